@@ -1,0 +1,38 @@
+// The path that the rig took in one pass, as its log recorded it.
+import ./geometry { Position }
+
+// The bounds leave room to multiply a number by a speed.
+pub type FrameNumber = Int where -1_000_000_000_000_000 < it < 1_000_000_000_000_000
+
+pub data Sample { frame: FrameNumber, position: Position }
+
+pub type Track { pub readonly samples: List<Sample> }
+  claim every i in 0..@samples.size {
+    every j in 0..i { @samples[j].frame < @samples[i].frame }
+  }
+
+pub data RepeatedFrame { frame: FrameNumber }
+
+// The samples may come in any order.
+pub fn Track.new(take samples: List<Sample>) -> Track {
+  samples.sort_by(sample => sample.frame)
+  for i in 1..samples.size {
+    if samples[i - 1].frame >= samples[i].frame { fail RepeatedFrame { frame: samples[i].frame } }
+  }
+
+  Track { samples }
+}
+
+// Returns none if the log has no row for the frame.
+pub fn Track.position_of(self, frame: Int) -> Position? {
+  claim if result is some(position) {
+    any sample in @samples { sample.frame == frame and sample.position == position }
+  }
+
+  claim if result is none {
+    every sample in @samples { sample.frame != frame }
+  }
+
+  sample = try @samples.get(@samples.partition_point(each => each.frame < frame))
+  if sample.frame == frame { sample.position } else { none }
+}
