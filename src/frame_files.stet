@@ -1,0 +1,80 @@
+// Works out which names in a pass's folder are its frames, and what their numbers are.
+import ./track { FrameNumber }
+
+pub type FrameFiles {
+  pub readonly names: Map<Int, Text>,  // by frame number, in rising order
+  pub readonly extension: Text,        // with its dot, or empty
+}
+
+pub type Problem = no_frames | several_sequences(Text, Text) | same_number(Text, Text)
+
+pub fn Problem.message(self) -> Text {
+  match self {
+    :no_frames => "it has no numbered frames"
+    :several_sequences(first, second) =>
+      "{first} and {second} are of different sequences (--extension chooses one kind of file)"
+    :same_number(first, second) => "{first} and {second} have the same number"
+  }
+}
+
+// The parts of a name such as take2.0041.exr, whose number is the last one before the extension.
+data FrameName { whole: Str, prefix: Str, frame: FrameNumber, suffix: Str, extension: Str }
+
+// Names that are hidden, have no number or lack the wanted extension aren't frames.
+pub fn find(names: [Text], wanted_extension: Str?) -> FrameFiles {
+  var frames = List<FrameName>()
+  for name in names {
+    parts = split_name(name) else continue
+    if wanted_extension is some(wanted) and not parts.has_extension(wanted) { continue }
+    frames.push(parts)
+  }
+
+  frames.sort_by_int(parts => parts.frame)
+  first = frames.first() else fail Problem.no_frames
+
+  var by_number = Map<Int, Text>()
+  for parts in frames {
+    if not parts.is_named_like(first) { fail Problem.several_sequences(first.whole, parts.whole) }
+    if by_number.get(parts.frame) is some(other) { fail Problem.same_number(other, parts.whole) }
+    by_number[parts.frame] = parts.whole
+  }
+
+  FrameFiles { names: by_number, extension: first.extension }
+}
+
+fn FrameName.has_extension(self, wanted: Str) -> Bool {
+  @extension.trim_prefix(".").equals_no_case_ascii(wanted.trim_prefix("."))
+}
+
+fn FrameName.is_named_like(self, other: FrameName) -> Bool {
+  (@prefix, @suffix, @extension) == (other.prefix, other.suffix, other.extension)
+}
+
+fn split_name(name: Str) -> FrameName? {
+  if name.starts_with(".") { return none }
+
+  stem = name[..extension_start(name)]
+  end = (try stem.bytes.find_last_where(byte => byte.is_digit())) + 1
+  var start = end
+  while start > 0 and stem[start - 1].is_digit() { start -= 1 }
+  if ends_with_minus_sign(stem[..start]) { start -= 1 }
+
+  FrameName {
+    whole: name,
+    prefix: stem[..start],
+    frame: try FrameNumber.of(try stem[start..end].to_int()),
+    suffix: stem[end..],
+    extension: name[stem.size..],
+  }
+}
+
+// An extension may have digits, as .cr2 does, but it also has a letter, which .0041 doesn't.
+fn extension_start(name: Str) -> Size {
+  dot = name.find_last('.') else return name.size
+  if name[dot..].bytes.any(byte => byte.is_letter()) { dot } else { name.size }
+}
+
+// The dash in take.-004.exr is a sign, and the one in take-0004.exr isn't.
+fn ends_with_minus_sign(prefix: Str) -> Bool {
+  prefix == "-" or prefix.ends_with(".-") or prefix.ends_with("_-")
+}
