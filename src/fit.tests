@@ -1,6 +1,5 @@
 import ./geometry { Tolerance }
 import ./moves { Move, Take }
-import ./timing { Speed }
 
 fn timing_of(reference: Take, pass: Take, tolerance: Tolerance = 0.5) -> Timing {
   best_timing(Reference(reference.track(), tolerance), pass.track()) else panic("no timing fits")
@@ -64,8 +63,8 @@ test "the fastest and slowest speeds are found" {
 
 test "a rig that never moves is matched frame for frame" {
   still = Take { move: :crane, start: 200.0, count: each(1, 30) }
-  pace = Pace { direction: :forward, speed: Speed { numbers: 1, frames: 1 } }
-  expect timing_of(still, Take { ..still, first_frame: 7 }) == Timing { pace, offset: -7 }
+  expect timing_of(still, Take { ..still, first_frame: 7 })
+    == Timing { pace: timing.same_pace, offset: -7 }
 }
 
 test "another move has no timing" {

@@ -13,8 +13,6 @@ type SpeedTerm = Int where 1 <= it <= max_speed_term
 // in 1. The ratio is in its lowest terms.
 pub data Speed { numbers: SpeedTerm, frames: SpeedTerm }
 
-pub const same_speed = Speed { numbers: 1, frames: 1 }
-
 pub fn Speed.text(self) -> Text {
   if @frames == 1 { "{@numbers}" } else { "{@numbers}/{@frames}" }
 }
@@ -32,6 +30,8 @@ pub fn speeds() -> List<Speed> {
 }
 
 pub data Pace { direction: Direction, speed: Speed }
+
+pub const same_pace = Pace { direction: :forward, speed: Speed { numbers: 1, frames: 1 } }
 
 // Time is counted in ticks, so that a frame of either pass lasts a whole number of them. The offset
 // is how many ticks the reference's count is ahead of the pass's.
