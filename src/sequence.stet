@@ -1,0 +1,116 @@
+// Decides which of a pass's frames go into its sequence, and accounts for the rest.
+import ./alignment { Alignment, Pair, comes_before }
+import ./frame_files { FrameFiles }
+import ./geometry { lies_within }
+import ./reference { Reference }
+import ./timing { Pace }
+import ./track { Track }
+
+pub data Pass { name: Text, track: Track, files: FrameFiles }
+
+pub data Stray { pair: Pair, distance: F64 }
+
+pub type Sequence {
+  pub readonly pace: Pace,
+  pub readonly links: List<Pair>,
+  pub readonly gaps: List<Int>,  // the numbers at which a frame was due, and none is linked
+  pub readonly strays: List<Stray>,
+}
+  // A sequence is wholly forward or wholly reversed, and uses no frame or number twice.
+  claim every i in 0..@links.size {
+    every j in 0..i { comes_before(@links[j], @links[i], @pace.direction) }
+  }
+
+pub spec fn is_in_place(pair: Pair, pass: Pass, reference: Reference) -> Bool {
+  any shot in pass.track.samples {
+    any wanted in reference.track.samples {
+      shot.frame == pair.frame
+        and wanted.frame == pair.number
+        and lies_within(shot.position, wanted.position, reference.tolerance)
+    }
+  }
+}
+
+pub fn Sequence.new(pass: Pass, aligned: Alignment, reference: Reference) -> Sequence {
+  // No frame is linked unless it was shot within the tolerance of the reference's position.
+  claim every link in result.links { is_in_place(link, pass, reference) }
+
+  // Whether a frame is linked, and as which number, doesn't depend on any other frame's file.
+  claim result.links == aligned.pairs.filter(pair => {
+    pass.files.names.has(pair.frame) and is_in_place(pair, pass, reference)
+  })
+
+  // A number that the logs give a frame is linked, or else it's a gap.
+  claim every wanted in reference.track.samples {
+    every pair in aligned.pairs {
+      if pair.number == wanted.frame { result.gaps.has(pair.number) != result.links.has(pair) }
+    }
+  }
+
+  // Unless the pass's speed skips numbers, so is every number from its first frame to its last.
+  claim every wanted in reference.track.samples {
+    if aligned.pace.speed.numbers == 1 and aligned.last_pair_up_to(wanted.frame) is not none {
+      result.gaps.has(wanted.frame) or result.links.any(link => link.number == wanted.frame)
+    }
+  }
+
+  numbers = reference.track.samples.map(sample => Int(sample.frame))
+  Sequence {
+    pace: aligned.pace,
+    links: aligned.pairs.filter(pair => can_link(pair, pass, reference)),
+    gaps: numbers.filter(number => is_gap(number, pass, aligned, reference)),
+    strays: aligned.pairs.filter_map(pair => stray_at(pair, pass, reference)),
+  }
+}
+
+fn can_link(pair: Pair, pass: Pass, reference: Reference) -> Bool {
+  claim result == (pass.files.names.has(pair.frame) and is_in_place(pair, pass, reference))
+
+  shot = pass.track.position_of(pair.frame) else return false
+  wanted = reference.track.position_of(pair.number) else return false
+  pass.files.names.has(pair.frame) and shot.is_within(wanted, reference.tolerance)
+}
+
+// The numbers that a faster pass skips aren't gaps.
+fn is_gap(number: Int, pass: Pass, aligned: Alignment, reference: Reference) -> Bool {
+  previous = aligned.last_pair_up_to(number) else return false
+  if previous.number == number { return not can_link(previous, pass, reference) }
+  (number - previous.number) % aligned.pace.speed.numbers == 0
+}
+
+fn stray_at(pair: Pair, pass: Pass, reference: Reference) -> Stray? {
+  if not pass.files.names.has(pair.frame) or can_link(pair, pass, reference) { return none }
+
+  shot = try pass.track.position_of(pair.frame)
+  Stray { pair, distance: shot.distance_to(try reference.track.position_of(pair.number)) }
+}
+
+pub data Span { first: Int, last: Int }
+
+pub fn Span.has(self, number: Int) -> Bool { @first <= number <= @last }
+
+pub fn Sequence.span(self) -> Span? {
+  Span { first: (try @links.first()).number, last: (try @links.last()).number }
+}
+
+spec fn covers(sequence: Sequence, number: Int) -> Bool {
+  (any link in sequence.links { link.number <= number })
+    and (any link in sequence.links { link.number >= number })
+}
+
+// Returns the part of the move that every sequence covers, though some may have gaps in it.
+pub fn shared_span(sequences: [Sequence]) -> Span? {
+  require sequences.size > 0
+  claim every number: Int {
+    (result is some(shared) and shared.first <= number <= shared.last)
+      == every sequence in sequences { covers(sequence, number) }
+  }
+
+  var shared = Span { first: Int.min_value(), last: Int.max_value() }
+  for sequence in sequences {
+    span = try sequence.span()
+    shared = Span { first: max(shared.first, span.first), last: min(shared.last, span.last) }
+  }
+
+  if shared.first <= shared.last { shared } else { none }
+}

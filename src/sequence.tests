@@ -1,0 +1,51 @@
+import ./align
+import ./moves { Take }
+import ./track { Sample }
+
+const dolly = Take { move: :dolly, count: 12 }
+
+// Returns the sequence of a pass that logged these samples, and has files for these frames.
+fn sequence_of(samples: [Sample], frames: [Int]) -> Sequence {
+  reference = Reference(dolly.track(), 0.5)
+  files = frame_files.find(frames.map(frame => "{frame}.exr"), none)
+  pass = Pass { name: "pass", track: Track(copy samples), files }
+  Sequence(pass, align.align(reference, pass.track), reference)
+}
+
+fn whole_sequence(pass: Take) -> Sequence {
+  sequence_of(pass.samples(), pass.samples().map(sample => Int(sample.frame)))
+}
+
+fn Sequence.listed(self) -> Text { @links.map(link => "{link.number}={link.frame}").join(" ") }
+
+type Loss = file | row | both
+
+test "a dropped frame leaves a gap, and its successors keep their numbers" {
+  loss = each(Loss.all)
+  pass = Take { ..dolly, start: 11.0, step: -2.0, count: 6 }
+  sequence = sequence_of(
+    pass.samples().filter(sample => loss is :file or sample.frame != 2),
+    [0, 1, 2, 3, 4, 5].filter(frame => loss is :row or frame != 2),
+  )
+
+  expect sequence.listed() == "1=5 3=4 5=3 9=1 11=0"
+  expect sequence.gaps == [7] and sequence.strays.is_empty()
+}
+
+test "a frame beyond the tolerance is a stray, and one at the tolerance isn't" {
+  var samples = Take { ..dolly, count: 5 }.samples()
+  samples[1].position.z = 0.5
+  samples[3].position.z = 0.500001
+  sequence = sequence_of(samples, [0, 1, 2, 3, 4])
+
+  expect sequence.listed() == "0=0 1=1 2=2 4=4" and sequence.gaps == [3]
+  expect sequence.strays == [Stray { pair: Pair { number: 3, frame: 3 }, distance: 0.500001 }]
+}
+
+test "the shared span is where the sequences overlap" {
+  early = whole_sequence(Take { ..dolly, start: -4.0 })
+  late = whole_sequence(Take { ..dolly, start: 3.0, step: 2.0 })
+  expect shared_span([early, late]) == Span { first: 3, last: 7 }
+  expect shared_span([early, whole_sequence(Take { ..dolly, start: 8.0 })]) is none
+  expect shared_span([early, whole_sequence(Take { move: :orbit })]) is none
+}
