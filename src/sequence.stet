@@ -10,11 +10,20 @@ pub data Pass { name: Text, track: Track, files: FrameFiles }
 
 pub data Stray { pair: Pair, distance: F64 }
 
+// Why a frame has no number in the reference.
+pub type Omission =
+  | unlogged  // the log has no row for it
+  | outside   // it was shot before or after the reference's part of the move
+  | between   // it was shot between two frames that the reference logged
+
+pub data LeftOut { frame: Int, why: Omission }
+
 pub type Sequence {
   pub readonly pace: Pace,
   pub readonly links: List<Pair>,
   pub readonly gaps: List<Int>,  // the numbers at which a frame was due, and none is linked
   pub readonly strays: List<Stray>,
+  pub readonly left_out: List<LeftOut>,
 }
   // A sequence is wholly forward or wholly reversed, and uses no frame or number twice.
   claim every i in 0..@links.size {
@@ -60,6 +69,7 @@ pub fn Sequence.new(pass: Pass, aligned: Alignment, reference: Reference) -> Seq
     links: aligned.pairs.filter(pair => can_link(pair, pass, reference)),
     gaps: numbers.filter(number => is_gap(number, pass, aligned, reference)),
     strays: aligned.pairs.filter_map(pair => stray_at(pair, pass, reference)),
+    left_out: unpaired_frames(pass, aligned),
   }
 }
 
@@ -83,6 +93,16 @@ fn stray_at(pair: Pair, pass: Pass, reference: Reference) -> Stray? {
 
   shot = try pass.track.position_of(pair.frame)
   Stray { pair, distance: shot.distance_to(try reference.track.position_of(pair.number)) }
+}
+
+fn unpaired_frames(pass: Pass, aligned: Alignment) -> List<LeftOut> {
+  paired = aligned.pairs.map(pair => Int(pair.frame)).sorted()
+  pass.files.names.keys().filter_map(frame => {
+    earlier = paired.partition_point(each => each < frame)
+    if paired.get(earlier) == frame { return none }
+    if pass.track.position_of(frame) is none { return LeftOut { frame, why: :unlogged } }
+    LeftOut { frame, why: if 0 < earlier < paired.size { :between } else { :outside } }
+  })
 }
 
 pub data Span { first: Int, last: Int }

@@ -42,6 +42,21 @@ test "a frame beyond the tolerance is a stray, and one at the tolerance isn't" {
   expect sequence.strays == [Stray { pair: Pair { number: 3, frame: 3 }, distance: 0.500001 }]
 }
 
+test "every file is linked, a stray or left out" (lost: Set<u8>, bumped: Set<u8>) {
+  var samples = Take { ..dolly, start: -2.0, step: 0.5, count: 32 }.samples()
+  for edit sample in samples {
+    if bumped.has(u8(sample.frame)) { sample.position.z = 1 }
+  }
+
+  frames = List.filled_by(32, frame => Int(frame))
+  sequence = sequence_of(samples.filter(sample => not lost.has(u8(sample.frame))), frames)
+
+  listed = sequence.links.map(link => Int(link.frame))
+    + sequence.strays.map(stray => Int(stray.pair.frame))
+    + sequence.left_out.map(left => left.frame)
+  expect listed.sorted() == frames
+}
+
 test "the shared span is where the sequences overlap" {
   early = whole_sequence(Take { ..dolly, start: -4.0 })
   late = whole_sequence(Take { ..dolly, start: 3.0, step: 2.0 })

@@ -1,0 +1,71 @@
+// Words what became of each pass, and what they all share.
+import printf
+import ./lineup { Lineup, Member }
+import ./runs
+import ./sequence { Omission, Sequence, Span }
+
+pub fn text(result: Lineup) -> Text {
+  shared = result.shared_span()
+  var lines = List<Text>()
+  for index, member in result.members {
+    lines.push("{member.pass.name}: {summary(member.sequence, is_reference: index == 0)}")
+    lines += details(member, shared).map(line => "  {line}")
+  }
+
+  unlogged = result.unlogged_spans().map(span_text).join(", ")
+  if unlogged != "" {
+    lines.push("gaps in every sequence, not in the reference's log: {unlogged}")
+  }
+
+  lines.push("shared range: {shared.map(span_text) else "none"}")
+
+  complete = result.complete_numbers()
+  lines.push("in every sequence: {if complete.is_empty() { "none" } else { runs.text(complete) }}")
+  lines.map(line => "{printf.replace_control_chars(line)}\n").join("")
+}
+
+fn summary(described: Sequence, is_reference: Bool) -> Text {
+  span = described.span() else return "no frame matches the reference"
+  pace = "{described.pace.direction.name} at speed {described.pace.speed.text()}"
+  count = described.links.size.with_noun("frame", "frames")
+  "{if is_reference { "the reference" } else { pace }}, {count} as {span_text(span)}"
+}
+
+fn details(member: Member, shared: Span?) -> List<Text> {
+  Member { pass, sequence: described } = member
+  var lines = List<Text>()
+  if not described.gaps.is_empty() { lines.push("gaps: {runs.text(described.gaps)}") }
+
+  for stray in described.strays {
+    name = pass.files.names.get(stray.pair.frame) else panic("a stray has a file")
+    distance = stray.distance.to_fixed(6).without_trailing_zeros()
+    lines.push("stray: {name} is {distance} from the reference's {stray.pair.number}")
+  }
+
+  if shared is some(span) {
+    unshared = described.links.map(link => Int(link.number)).filter(number => not span.has(number))
+    if not unshared.is_empty() {
+      lines.push("outside the shared range: {runs.text(unshared)}")
+    }
+  }
+
+  lines + Omission.all.filter_map(why => left_out_line(described, why))
+}
+
+fn left_out_line(described: Sequence, why: Omission) -> Text? {
+  frames = described.left_out.filter(left => left.why == why).map(left => left.frame)
+  if frames.is_empty() { return none }
+
+  // A slower pass has such frames all along, and a list of them would bury the rest.
+  is_routine = why is :between and described.pace.speed.frames > 1
+  which = if is_routine { "{frames.size} of its frames" } else { "its {runs.text(frames)}" }
+  "left out, {omission_text(why)}: {which}"
+}
+
+table omission_text(why: Omission) -> Str {
+  :unlogged => "not in its log"
+  :outside  => "outside the reference's move"
+  :between  => "between the reference's frames"
+}
+
+fn span_text(span: Span) -> Text { runs.range_text(span.first, span.last) }
