@@ -1,0 +1,46 @@
+// Reads a pass from its folder, which holds its frames and its rig's log.
+import io
+import ./frame_files
+import ./rig_log
+import ./sequence { Pass }
+
+pub data BadInput { message: Text }
+
+pub fn read(folder: Path, log_name: Str, extension: Str?) -> Pass {
+  read_pass(folder, log_name, extension) catch e {
+    message = match e {
+      BadInput(bad) => bad.message
+      io.Error(error) => error.unquoted()
+      rig_log.Problem(problem) => "{shown(folder, log_name)}: {problem.message()}"
+      frame_files.Problem(problem) => "{folder.display()}: {problem.message()}"
+    }
+
+    fail BadInput { message }
+  }
+}
+
+fn read_pass(folder: Path, log_name: Str, extension: Str?) -> Pass {
+  entries =
+    io.list(folder).filter(entry => entry.stat.kind is not :folder and entry.name != log_name)
+  files = frame_files.find(entries.map(entry => entry.name), extension)
+
+  // A hard link to a symbolic link would be another symbolic link, which may lead nowhere.
+  special = Set.of(entries.filter(entry => entry.stat.kind is not :file).map(entry => entry.name))
+  for _, name in files.names {
+    if special.has(name) {
+      fail BadInput { message: "{shown(folder, name)}: it isn't a regular file" }
+    }
+  }
+
+  Pass { name: name_of(folder), track: rig_log.parse(io.read_text("{folder}/{log_name}")), files }
+}
+
+fn shown(folder: Path, name: Str) -> Text { "{folder.display().trim_suffix("/")}/{name}" }
+
+// A pass is called what the user called its folder, unless that was something like "..".
+fn name_of(folder: Path) -> Text {
+  given = last_name(folder.display())
+  if given is "" | "." | ".." { last_name(io.real_path(folder)) } else { given }
+}
+
+fn last_name(path: Str) -> Text { path.split('/').filter(name => name != "").last() else "" }
