@@ -1,9 +1,10 @@
-// The command: reads the passes, lines them up and prints the report.
+// The command: reads the passes, lines them up, builds their sequences and prints the report.
 import cli
 import io
 import system
 import ./geometry { Tolerance }
 import ./lineup { Lineup }
+import ./output
 import ./pass_folder { BadInput }
 import ./report
 import ./sequence { Pass }
@@ -13,6 +14,7 @@ data Options {
   reference: cli.File,    // the folder of the pass whose numbers the others take
   passes: Folders,        // the folders of the other passes
   tolerance: Tolerance,   // how far from the reference a frame may be, in the logs' unit
+  out: cli.File?,         // build the sequences in this folder, and don't just report
   log: Text = "rig.csv",  // the name of the log in each folder, with the columns frame, x, y and z
   extension: Text?,       // take only files with this extension for frames
 }
@@ -23,6 +25,7 @@ Options is cli.Cli {
   reference as "REFERENCE",
   passes as "PASS",
   tolerance as "-t --tolerance DISTANCE",
+  out as "-o --out FOLDER",
   log as "--log NAME",
   extension as "--extension EXT"
 }
@@ -34,10 +37,10 @@ table Outcome | exit_code: u8 {
   not_written | 3
 }
 
-fn read_passes(options: Options) -> List<Pass> {
+fn read_passes(folders: [Path], options: Options) -> List<Pass> {
   var passes = List<Pass>()
-  for folder in [options.reference] + options.passes {
-    pass = pass_folder.read(folder.path(), options.log, options.extension)
+  for folder in folders {
+    pass = pass_folder.read(folder, options.log, options.extension)
     if passes.any(other => other.name == pass.name) {
       fail BadInput { message: "two passes are named {pass.name}" }
     }
@@ -54,8 +57,19 @@ fn complain(outcome: Outcome, message: Str) -> u8 {
 
 fn main() -> u8 {
   options = cli.read<Options>("lineup") catch e { return cli.report(e) }
-  passes = read_passes(options) catch e { return complain(:bad_input, e.message) }
+  folders = ([options.reference] + options.passes).map(folder => folder.path())
+  passes = read_passes(folders, options) catch e { return complain(:bad_input, e.message) }
   result = Lineup(passes[0], passes[1..], options.tolerance)
+
+  if options.out is some(out) {
+    output.build(result, folders, out.path()) catch e {
+      return match e {
+        output.Refusal(refusal) => complain(:bad_input, refusal.message)
+        output.NotLinked { cause } => complain(:not_written, "can't link {cause.unquoted()}")
+        io.Error(error) => complain(:not_written, error.unquoted())
+      }
+    }
+  }
 
   io.with_stdout(print => print(report.text(result))) catch e {
     return complain(:not_written, "the report is incomplete: {e.unquoted()}")

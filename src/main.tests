@@ -1,5 +1,6 @@
 // These tests run the real main on a simulated machine.
 import file_details
+import io
 import server/scenarios { CommandResult, main_host, remove_file, run_command, write_file }
 
 // Writes a pass whose frames count from `first`, and were shot at these places along x. Each file
@@ -80,5 +81,100 @@ test "input that can't be used exits with 2, and is named" with scenarios {
 
     main_host().run_function(() => file_details.make_symlink("f1.exr", "fill/f5.exr") catch _ {})
     expect run_command("key fill -t 1") == failure(2, "fill/f5.exr: it isn't a regular file")
+  })
+}
+
+// Returns a line for each file below the folder, with what it holds.
+fn contents_of(folder: Path) -> List<Text> {
+  main_host().run_function(() => list_files(folder) catch e { panic("{e}") })
+}
+
+fn list_files(folder: Path) -> List<Text> {
+  if not io.exists(folder) { return [] }
+  files = io.walk(folder, _ => true).filter(entry => entry.stat.kind is not :folder)
+  files.map(file => "{file.name}: {io.read_text(file.path)}")
+}
+
+const built_files: List<Text> = [
+  "fill/fill.0101.exr: fill at 0",
+  "fill/fill.0102.exr: fill at 10",
+  "fill/fill.0103.exr: fill at 20",
+  "key/key.0101.exr: key at 0",
+  "key/key.0102.exr: key at 10",
+  "key/key.0103.exr: key at 20",
+]
+
+test "equal numbers show the same position, and the passes are left as they were" with scenarios {
+  in_studio(() => {
+    before = contents_of("key") + contents_of("fill")
+    expect run_command("key fill -t 0.5 -o out") == CommandResult { stdout: clean_report }
+    expect contents_of("out") == built_files
+    expect contents_of("key") + contents_of("fill") == before
+  })
+}
+
+test "a dropped frame or a stray has no link" with scenarios {
+  in_studio(() => {
+    if each(true, false) { remove_file("fill/f3.exr") } else { shoot("fill", 1, [30, 20, 11, 0]) }
+    expect run_command("key fill -t 0.5 -o out").exit_code == 1
+    expect contents_of("out") == built_files.filter(line => not line.contains("fill.0102"))
+  })
+}
+
+test "a run can be repeated, and can add a pass" with scenarios {
+  in_studio(() => {
+    _ = run_command("key fill -t 0.5 -o out")
+    expect run_command("key fill -t 0.5 -o out") == CommandResult { stdout: clean_report }
+
+    shoot("rim", 7, [0, 20])
+    expect run_command("key fill rim -t 0.5 -o out").exit_code == 0
+    expect contents_of("out")
+      == built_files + ["rim/rim.0101.exr: rim at 0", "rim/rim.0103.exr: rim at 20"]
+  })
+}
+
+// The scenario's `remove_file` knows a file by only one of its names.
+fn unlink(path: Path) {
+  main_host().run_function(() => io.remove(path) catch e { panic("{e}") })
+}
+
+type Change = another_reference | frame_replaced | frame_removed | link_removed | foreign_file
+
+test "an output folder that holds anything else is refused and kept" with scenarios {
+  change = each(Change.all)
+  in_studio(() => {
+    _ = run_command("key fill -t 0.5 -o out")
+    var passes = "key fill"
+    match change {
+      :another_reference => passes = "fill key"
+      :frame_replaced => {
+        unlink("fill/f3.exr")
+        write_file("fill/f3.exr", "fill at 10")
+      }
+      :frame_removed => unlink("fill/f3.exr")
+      :link_removed => unlink("out/fill/fill.0102.exr")
+      :foreign_file => write_file("out/notes.txt", "mine")
+    }
+
+    before = contents_of("out")
+    refused = run_command("{passes} -t 0.5 -o out")
+    expect refused.exit_code == 2 and refused.stderr.contains("isn't what this run builds")
+    expect contents_of("out") == before
+  })
+}
+
+test "the output can't be in a pass, or a pass in the output" with scenarios {
+  in_studio(() => {
+    expect run_command("key fill -t 1 -o fill/out") == failure(2, "fill/out overlaps the pass fill")
+    expect run_command("key fill -t 1 -o .") == failure(2, ". overlaps the pass key")
+  })
+}
+
+test "a pass on another disk builds nothing" with scenarios {
+  in_studio(() => {
+    shoot("/tmp/rim", 1, [0, 10, 20])
+    expect run_command("key /tmp/rim -t 1 -o out")
+      == failure(3, "can't link /tmp/rim/f1.exr: the two are on different disks")
+    expect contents_of("out").is_empty()
   })
 }

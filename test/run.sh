@@ -35,8 +35,14 @@ expect_text() {
 shoot key 0 10 20 30 40
 shoot fill 60 40 20 0
 
-expect_exit 0 "$PROGRAM" key fill --tolerance 0.5
+expect_exit 0 "$PROGRAM" key fill --tolerance 0.5 --out lined
 expect_text printed 'fill: backward at speed 2, 3 frames as 1-5'
+[ "$(ls -A lined | xargs)" = 'fill key' ]
+[ "$(ls -A lined/fill | xargs)" = 'fill.0001.exr fill.0003.exr fill.0005.exr' ]
+
+# The new names are hard links, and not copies.
+[ "$(stat -c %i lined/fill/fill.0001.exr)" = "$(stat -c %i fill/f4.exr)" ]
+[ "$(stat -c %i lined/key/key.0002.exr)" = "$(stat -c %i key/f2.exr)" ]
 
 # A pass that's given as . is named after its folder.
 (cd key && "$PROGRAM" . ../fill --tolerance 0.5) > printed
