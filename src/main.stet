@@ -1,5 +1,6 @@
 // The command: reads the passes, lines them up, builds their sequences and prints the report.
 import cli
+import file_details
 import io
 import system
 import ./geometry { Tolerance }
@@ -8,6 +9,19 @@ import ./output
 import ./pass_folder { BadInput }
 import ./report
 import ./sequence { Pass }
+
+// No file is written or replaced, and only `output.build` removes anything.
+claim never uses files except [
+  files.read,
+  file_details.make_hard_link,
+  io.lock,
+  io.make_folders,
+  io.remove_tree,
+  io.rename_new,
+  io.sync,
+]
+
+claim never uses io.remove_tree except [output.build]
 
 // Renumbers the frames of repeated camera moves, so that equal numbers show the same position.
 data Options {

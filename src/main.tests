@@ -1,7 +1,9 @@
 // These tests run the real main on a simulated machine.
 import file_details
 import io
-import server/scenarios { CommandResult, main_host, remove_file, run_command, write_file }
+import server/scenarios {
+  CommandResult, check_concurrent, main_host, power_loss, remove_file, run_command, write_file,
+}
 
 // Writes a pass whose frames count from `first`, and were shot at these places along x. Each file
 // holds its pass's name and its place.
@@ -177,4 +179,28 @@ test "a pass on another disk builds nothing" with scenarios {
       == failure(3, "can't link /tmp/rim/f1.exr: the two are on different disks")
     expect contents_of("out").is_empty()
   })
+}
+
+test "whatever fails, each sequence is whole or missing, and a rerun finishes" with scenarios {
+  in_studio(() => {
+    before = contents_of("key") + contents_of("fill")
+    first = simulate(() => run_command("key fill -t 0.5 -o out"))
+
+    left = contents_of("out")
+    for name in ["key/", "fill/"] {
+      found = left.filter(line => line.starts_with(name))
+      is_missing = found.is_empty() and first.exit_code != 0
+      expect is_missing or found == built_files.filter(line => line.starts_with(name))
+    }
+
+    expect run_command("key fill -t 0.5 -o out") == CommandResult { stdout: clean_report }
+    power_loss()
+    expect contents_of("out") == built_files
+    expect contents_of("key") + contents_of("fill") == before
+  })
+}
+
+test "two runs at once act as if one ran after the other" with scenarios {
+  second = each("key fill", "fill key")
+  in_studio(() => check_concurrent("key fill -t 1 -o out", "{second} -t 1 -o out"))
 }

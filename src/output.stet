@@ -24,6 +24,9 @@ data Plan { name: Text, source_folder: Path, links: List<Link> }
 pub fn build(built: Lineup, folders: [Path], out: Path) {
   require folders.size == built.members.size
 
+  // The only thing that's ever removed is this program's own hidden folder.
+  claim before io.remove_tree(removed, _) { removed.bytes == unfinished_folder(out).bytes }
+
   for folder in folders {
     if io.is_within(out, folder) or io.is_within(folder, out) {
       fail Refusal { message: "{out.display()} overlaps the pass {folder.display()}" }
