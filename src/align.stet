@@ -1,19 +1,178 @@
 // Pairs a pass's frames with the reference's.
+//
+// One timing usually holds for the whole pass. But a camera that drops a frame may not count it,
+// and then the timing slips: every later frame is further along than its number says. So this walks
+// outward from a frame where the timing is known to hold, and changes its offset where it has to.
 import ./alignment { Alignment, Pair }
 import ./fit
 import ./reference { Reference }
-import ./track { Track }
-import ./timing
+import ./timing { Timing }
+import ./track { Sample, Track }
+
+const frames_to_suspect = 3   // Fewer frames than this that miss in a row are just strays.
+const frames_to_confirm = 50  // A slip lasts, whereas a rig that was pushed comes back.
+const frames_of_history = 16  // These show how closely the rig usually repeats itself.
 
 pub fn align(reference: Reference, pass: Track) -> Alignment {
-  found = fit.best_timing(reference, pass) else return Alignment(timing.same_pace, [])
+  found = fit.best_fit(reference, pass) else return Alignment(timing.same_pace, [])
+  at = pass.samples.partition_point(sample => sample.frame < found.anchor)
+  (onward, back) = (pass.samples[at..], pass.samples[..at + 1].reversed())
+  sign = found.timing.pace.direction.sign
 
-  var pairs = List<Pair>()
-  for sample in pass.samples {
-    number = found.number_of(sample.frame) else continue
-    if reference.track.position_of(number) is none { continue }
-    pairs.push(Pair { number, frame: sample.frame })
+  // Both walks begin with the anchor.
+  earlier = follow(reference, found.timing, ahead: back, behind: onward, heading: -sign)
+  later = follow(reference, found.timing, ahead: onward, behind: back, heading: sign)
+  pairs = earlier.reversed() + later[1..]
+  Alignment(found.timing.pace, if sign > 0 { pairs } else { pairs.reversed() })
+}
+
+// The number that a timing gives a frame, and how far the frame is from that number's position.
+data Landing { sample: Sample, number: Int, distance: F64 }
+
+type Walk {
+  reference: read Reference,
+  heading: Int,  // 1 if the reference's numbers rise along the walk, and -1 if they fall
+  timing: Timing,
+  landings: List<Landing>,
+  history: List<F64>,  // the distances so far
+  settled: Int,        // the last number that was matched well, which no slip may go back over
+}
+
+fn follow(
+  reference: Reference,
+  start: Timing,
+  ahead: [Sample],
+  behind: [Sample],
+  heading: Int,
+) -> List<Pair> {
+  anchor = landing_of(ahead[0], start, reference) else panic("the anchor voted for the timing")
+  history = next_distances(behind, start, reference, frames_of_history).reversed()
+  var walk = Walk {
+    reference,
+    heading,
+    timing: start,
+    landings: [anchor],
+    history,
+    settled: anchor.number,
   }
 
-  Alignment(found.pace, pairs.sorted_by(pair => pair.number))
+  for at in 1..ahead.size { walk.step(ahead[at..]) }
+  walk.landings.map(landing => Pair { number: landing.number, frame: landing.sample.frame })
+}
+
+// Places the first of the frames that are ahead.
+fn Walk.step(edit self, ahead: [Sample]) {
+  limit = @miss_limit()
+  if @find_slip(ahead, limit) is some(slipped) { @slip_to(slipped) }
+
+  landing = landing_of(ahead[0], @timing, @reference) else return
+
+  // After a slip back, this frame takes the place of those that had missed.
+  while @landings.last() is some(last) and not @is_beyond(landing.number, last.number) {
+    _ = @landings.pop()
+  }
+
+  @landings.push(landing)
+  @history.push(landing.distance)
+  if landing.distance <= limit { @settled = landing.number }
+}
+
+fn Walk.is_beyond(self, number: Int, other: Int) -> Bool { @heading * number > @heading * other }
+
+// Returns the distance beyond which a frame has missed. In a slow move a slip may stay within the
+// tolerance, so a distance that's far above the recent ones counts too, unless it's tiny.
+fn Walk.miss_limit(self) -> F64 {
+  recent = @history.last_items(frames_of_history).sorted_by(distance => distance)
+  tolerance = F64(@reference.tolerance)
+  (4.0 * recent[recent.size * 3 / 4]).clamp(tolerance / 20.0, tolerance)
+}
+
+data Candidate { timing: Timing, worst_distance: F64 }
+
+// Returns a new timing if the next few frames all miss, and fit much better somewhere else.
+fn Walk.find_slip(self, ahead: [Sample], limit: F64) -> Timing? {
+  least_miss = try @suspect_distances(ahead, @timing)?.min()
+  if least_miss <= limit { return none }
+
+  candidates = @candidates(ahead, min(least_miss / 2.0, F64(@reference.tolerance)))
+  best = try candidates.map(candidate => candidate.worst_distance).min()
+
+  // Where the rig stands still, many fit about as well, and the smallest slip is the likeliest.
+  likely = candidates.filter(candidate => candidate.worst_distance <= 2.0 * best)
+  slipped = (try likely.min_by(each => (each.timing.offset - @timing.offset).abs())).timing
+  if @comes_back(ahead, slipped, limit) { none } else { slipped }
+}
+
+// Returns the timings under which the next few frames are all within the distance.
+fn Walk.candidates(self, ahead: [Sample], max_distance: F64) -> List<Candidate> {
+  pace = @timing.pace
+  var found = List<Candidate>()
+
+  // One of these frames lands, whatever the offset.
+  for sample in ahead.first_items(pace.speed.frames) {
+    for neighbor in @reference.near(sample.position) {
+      if not @is_beyond(neighbor.frame, @settled) { continue }
+      if neighbor.position.distance_to(sample.position) > max_distance { continue }
+
+      slipped = Timing { pace, offset: pace.offset_between(sample.frame, neighbor.frame) }
+      worst_distance = @suspect_distances(ahead, slipped)?.max() else continue
+      if worst_distance <= max_distance {
+        found.push(Candidate { timing: slipped, worst_distance })
+      }
+    }
+  }
+
+  found
+}
+
+// Returns none if too few frames land to tell.
+fn Walk.suspect_distances(self, ahead: [Sample], tried: Timing) -> List<F64>? {
+  distances = next_distances(ahead, tried, @reference, frames_to_suspect)
+  if distances.size == frames_to_suspect { distances } else { none }
+}
+
+// Returns true if a run of frames soon misses under the slip, and fits much better without it.
+fn Walk.comes_back(self, ahead: [Sample], slipped: Timing, limit: F64) -> Bool {
+  unslipped = next_distances(ahead, @timing, @reference, frames_to_confirm)
+  var run = 0
+  for at, distance in next_distances(ahead, slipped, @reference, unslipped.size) {
+    run = if distance > limit and unslipped[at] <= distance / 2.0 { run + 1 } else { 0 }
+    if run == frames_to_suspect { return true }
+  }
+
+  false
+}
+
+// A drop in a slow stretch is only noticed once the rig speeds up, so this also moves the latest
+// frames on, for as long as they fit better there. The anchor stays, since the other walk has it.
+fn Walk.slip_to(edit self, slipped: Timing) {
+  @timing = slipped
+  for at in reverse 1..@landings.size {
+    before = @landings[at]
+    moved = landing_of(before.sample, slipped, @reference) else break
+    if moved.distance >= before.distance or not @is_beyond(moved.number, before.number) { break }
+    @landings[at] = moved
+  }
+}
+
+fn landing_of(sample: Sample, tried: Timing, reference: Reference) -> Landing? {
+  number = try tried.number_of(sample.frame)
+  distance = sample.position.distance_to(try reference.track.position_of(number))
+  Landing { sample, number, distance }
+}
+
+// Returns the distances of the first `count` frames that land, or fewer if most don't.
+fn next_distances(
+  samples: [Sample],
+  tried: Timing,
+  reference: Reference,
+  count: Size,
+) -> List<F64> {
+  var distances = List<F64>()
+  for sample in samples.first_items(2 * count * tried.pace.speed.frames) {
+    if distances.size == count { break }
+    if landing_of(sample, tried, reference) is some(landing) { distances.push(landing.distance) }
+  }
+
+  distances
 }

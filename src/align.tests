@@ -1,3 +1,4 @@
+import ./geometry
 import ./moves { Move, Take }
 import ./track { Sample }
 
@@ -40,6 +41,97 @@ test "a bump moves no frame, even if it's to where the next frame belongs" (run:
   var samples = pass.samples()
   samples[each(30, 31)].position = samples[32].position
   expect aligned(:crane, samples) == true_pairs(pass, samples)
+}
+
+test "a stretch that's pushed along the path for a moment moves no frame" (run: Run) {
+  pass = run.of(each(Move.dolly, Move.creep))
+  var samples = pass.samples()
+  for at in 20..28 { samples[at].position = samples[at + 4].position }
+  expect aligned(pass.move, samples) == true_pairs(pass, samples)
+}
+
+test "noise in a long stop opens no gap" (seed: u64) {
+  reference = Take { move: :crane, count: 240, noise: 0.08 }
+  pass = Take { ..reference, seed }
+  pairs = align(Reference(reference.track(), 0.5), pass.track()).pairs
+  expect pairs == List.filled_by(240, frame => Pair { number: frame, frame })
+}
+
+// Numbers the samples as a camera does that doesn't count the frames it drops.
+fn closed_up(samples: [Sample]) -> List<Sample> {
+  List.filled_by(samples.size, frame => Sample { ..samples[frame], frame })
+}
+
+fn expect_drops_found(pass: Take, dropped: [Int]) {
+  kept = pass.samples().filter(sample => not dropped.has(sample.frame - pass.first_frame))
+  found = aligned(pass.move, closed_up(kept))
+  expect found.map(pair => Pair { ..pair, frame: kept[pair.frame].frame }) == true_pairs(pass, kept)
+}
+
+type Percent = Int where 25 <= it <= 75
+type DropSize = Int where 1 <= it <= 5
+
+test "frames that the camera didn't count move no other frame" (
+  run: Run,
+  at: Percent,
+  size: DropSize,
+  seed: u64,
+) {
+  pass = run.of(each(Move.dolly, Move.crane, Move.orbit), noise: 0.05, seed)
+  expect_drops_found(pass, List.filled_by(size, i => run.count * at / 100 + i))
+}
+
+test "many uncounted drops are found" (run: Run) {
+  expect_drops_found(
+    run.of(:dolly),
+    [20, 27, 28, 35, 46, 53, 54, 55, 62].filter(at => at < run.count - 15),
+  )
+}
+
+test "uncounted drops at a strict, short interval pass for a speed, and still move no frame" {
+  pass = Take { move: :dolly }
+  kept = pass.samples().filter(sample => sample.frame % 7 != 3)
+  found = aligned(:dolly, closed_up(kept))
+  expect found.size >= 17 and found.all(pair => kept[pair.frame].frame == pair.number)
+}
+
+test "an uncounted drop is found even if its successors would be within the tolerance" {
+  expect_drops_found(Take { move: :creep, count: 121 }, [30, 31, 80, 81])
+  expect_drops_found(Take { move: :crane }, [each(3, 4, 116)])
+}
+
+test "a frame that the reference didn't count is left out of the others" {
+  pass = Take { move: :crane }.samples()
+  reference = closed_up(pass.filter(sample => sample.frame != 40))
+  pairs = align(Reference(Track(reference), 0.5), Track(pass)).pairs
+  expect pairs == List.filled_by(120, number => {
+    Pair { number, frame: if number < 40 { number } else { number + 1 } }
+  })
+}
+
+type Place = Int where 0 <= it <= 6
+
+fn track_through(places: [Place]) -> Track {
+  Track(List.filled_by(places.size, frame => {
+    Sample { frame, position: geometry.Position { x: geometry.Length(places[frame]), y: 0, z: 0 } }
+  }))
+}
+
+test "however a pass is cut up, its pairs are in order" (
+  places: List<Place>,
+  cuts: List<(u8, u8)>,
+) {
+  if places.is_empty() { return }
+
+  var pass = List<Place>()
+  for (start, size) in cuts {
+    pass.extend(places[Int(start) % places.size..].first_items(Int(size) % 12))
+  }
+
+  if each(true, false) { pass.reverse() }
+
+  // This panics if they aren't.
+  _ = align(Reference(track_through(places), each(0, 1)), track_through(pass))
 }
 
 test "another move has no pairs" {

@@ -7,6 +7,7 @@ import random
 import ./reference { Reference }
 import ./timing { Direction, Pace, Timing }
 import ./track { FrameNumber, Track }
+import ./geometry
 
 // A frame's votes share one unit of `share`. A long stop therefore counts as much as one frame of
 // the move, and can't outvote it. `score` is the share, scaled up for a close match.
@@ -14,14 +15,32 @@ data Vote { frame: FrameNumber, number: FrameNumber, share: F64, score: F64 }
 
 data Tally { timing: Timing, share: F64 = 0.0, score: F64 = 0.0 }
 
+// The timing may not hold all along the pass, but it does at the anchor.
+pub data Fit { timing: Timing, anchor: FrameNumber }
+
 // Returns none if no frame of the pass is near the reference's path.
-pub fn best_timing(reference: Reference, pass: Track) -> Timing? {
+pub fn best_fit(reference: Reference, pass: Track) -> Fit? {
   votes = collect_votes(reference, pass)
   tallies = cores.map(paces(), pace => best_tally(votes, pace)).filter_map(tally => tally)
   best = try tallies.max_by(tally => tally.score)
 
   // A move that goes out and back fits both directions, and noise mustn't choose between them.
-  tallies.first_where(tally => tally.is_as_good_as(best))?.timing
+  chosen = (tallies.first_where(tally => tally.is_as_good_as(best)) else best).timing
+  Fit { timing: chosen, anchor: anchor_of(chosen, votes) }
+}
+
+const votes_around_anchor = 32
+
+// Returns the frame in the middle of the timing's best run of votes.
+fn anchor_of(chosen: Timing, votes: [Vote]) -> FrameNumber {
+  in_favor = votes.filter(vote => chosen.number_of(vote.frame) == vote.number)
+  size = min(votes_around_anchor, in_favor.size)
+  run_scores = List.filled_by(in_favor.size - size + 1, start => {
+    in_favor[start..start + size].sum(vote => vote.score)
+  })
+
+  start = run_scores.find_max_by(score => score) else panic("there's at least one run")
+  in_favor[start + size / 2].frame
 }
 
 // Returns the paces in order of preference.
@@ -74,6 +93,6 @@ fn collect_votes(reference: Reference, pass: Track) -> List<Vote> {
 // even if the tolerance is loose enough to admit the timings beside it. It's squared because few
 // frames land at a speed such as 4/3, and they have to outvote many rough matches at speed 1.
 fn closeness(distance: F64, tolerance: F64) -> F64 {
-  finest = max(tolerance / 1000.0, 0.000_001)
+  finest = max(tolerance / 1000.0, geometry.resolution)
   (1.0 + ((tolerance + finest) / (distance + finest)).ln()).powi(2)
 }

@@ -2,7 +2,8 @@ import ./geometry { Tolerance }
 import ./moves { Move, Take }
 
 fn timing_of(reference: Take, pass: Take, tolerance: Tolerance = 0.5) -> Timing {
-  best_timing(Reference(reference.track(), tolerance), pass.track()) else panic("no timing fits")
+  best_fit(Reference(reference.track(), tolerance), pass.track())?.timing
+    else panic("no timing fits")
 }
 
 // The reference's frame n has to be the one that's shot at time n.
@@ -69,5 +70,5 @@ test "a rig that never moves is matched frame for frame" {
 
 test "another move has no timing" {
   reference = Reference(Take { move: :dolly }.track(), 0.5)
-  expect best_timing(reference, Take { move: :orbit }.track()) is none
+  expect best_fit(reference, Take { move: :orbit }.track()) is none
 }

@@ -4,6 +4,8 @@
 // distance isn't refused for a rounding error.
 pub type Length = Decimal(6)
 
+pub const resolution = 0.000_001
+
 // The bounds keep the square of any distance within an i128.
 pub type Coordinate = Length where -1_000_000_000_000 <= it <= 1_000_000_000_000
 pub type Tolerance = Length where 0 <= it <= 1_000_000_000_000, "has to be from 0 to 10^12"
