@@ -25,7 +25,9 @@ pub fn best_fit(reference: Reference, pass: Track) -> Fit? {
   best = try tallies.max_by(tally => tally.score)
 
   // A move that goes out and back fits both directions, and noise mustn't choose between them.
-  chosen = (tallies.first_where(tally => tally.is_as_good_as(best)) else best).timing
+  forward = Pace { ..best.timing.pace, direction: :forward }
+  rival = tallies.first_where(tally => tally.timing.pace == forward and tally.is_as_good_as(best))
+  chosen = (rival else best).timing
   Fit { timing: chosen, anchor: anchor_of(chosen, votes) }
 }
 
@@ -43,7 +45,7 @@ fn anchor_of(chosen: Timing, votes: [Vote]) -> FrameNumber {
   in_favor[start + size / 2].frame
 }
 
-// Returns the paces in order of preference.
+// Of two paces that tie, the earlier one wins.
 fn paces() -> List<Pace> {
   timing.speeds().flat_map(speed => Direction.all.map(direction => Pace { direction, speed }))
 }

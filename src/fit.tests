@@ -1,5 +1,6 @@
-import ./geometry { Tolerance }
+import ./geometry { Coordinate, Position, Tolerance }
 import ./moves { Move, Take }
+import ./track { Sample }
 
 fn timing_of(reference: Take, pass: Take, tolerance: Tolerance = 0.5) -> Timing {
   best_fit(Reference(reference.track(), tolerance), pass.track())?.timing
@@ -45,6 +46,19 @@ test "a move that's the same in both directions is taken as forward" (seed: u64)
 test "a few exact matches outvote many rough ones" {
   pass = Take { move: :creep, start: 134.0, step: -4.0 / 3.0, count: 97, noise: 0.002, seed: 0 }
   expect_true_timing(Take { move: :creep, noise: 0.002 }, pass)
+}
+
+fn sample_at(frame: Int, x: Coordinate) -> Sample {
+  Sample { frame, position: Position { x, y: 0, z: 0 } }
+}
+
+test "a short pass with a drop keeps its speed under a loose tolerance" {
+  places: List<Coordinate> = [0, 0.3, 0.55, 0.8, 1.1, 1.2, 1.2, 1.3, 1.6, 1.85, 2.1, 2.4]
+  reference = Track(List.filled_by(12, number => sample_at(number, places[number])))
+  dropped = each(1..5)
+  frames = [0, 1, 2, 3, 4, 5].filter(frame => frame != dropped)
+  pass = Track(frames.map(frame => sample_at(frame, places[2 * frame])))
+  expect best_fit(Reference(reference, 0.5), pass)?.timing.number_of(5) == 10
 }
 
 test "long stops at the same place don't outvote the move" {
