@@ -16,6 +16,7 @@ pub type Lineup { pub readonly reference: Reference, pub readonly members: List<
 
 pub fn Lineup.new(first: Pass, others: [Pass], tolerance: Tolerance) -> Lineup {
   claim result.reference.track == first.track and result.reference.tolerance == tolerance
+  claim result.members.map(member => member.pass) == [first] + others
 
   reference = Reference(first.track, tolerance)
   var members: List<Member> = [member_of(first, Alignment.with_itself(first.track), reference)]
@@ -36,6 +37,10 @@ pub fn Lineup.shared_span(self) -> sequence.Span? {
 
 // Returns the numbers at which every sequence has a frame.
 pub fn Lineup.complete_numbers(self) -> List<Int> {
+  claim every number in result {
+    every member in @members { member.sequence.links.any(link => link.number == number) }
+  }
+
   var numbers = @reference.track.samples.map(sample => Int(sample.frame))
   for member in @members {
     linked = Set.of(member.sequence.links.map(link => Int(link.number)))
