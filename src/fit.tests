@@ -48,17 +48,32 @@ test "a few exact matches outvote many rough ones" {
   expect_true_timing(Take { move: :creep, noise: 0.002 }, pass)
 }
 
-fn sample_at(frame: Int, x: Coordinate) -> Sample {
-  Sample { frame, position: Position { x, y: 0, z: 0 } }
+// The whole move is less than five tolerances long, with a stop at each end.
+const short_wave: List<(Coordinate, Coordinate)> = [
+  (0, 0),
+  (0.06, 0.06),
+  (0.21, 0.21),
+  (0.44, 0.3),
+  (0.72, 0.13),
+  (1.04, -0.2),
+  (1.36, -0.28),
+  (1.68, 0),
+  (1.96, 0.26),
+  (2.19, 0.28),
+  (2.34, 0.18),
+  (2.4, 0.12),
+]
+
+fn wave_sample(frame: Int, time: Int) -> Sample {
+  (x, y) = short_wave[time.clamp(0, 11)]
+  Sample { frame, position: Position { x, y, z: 0 } }
 }
 
 test "a short pass with a drop keeps its speed under a loose tolerance" {
-  places: List<Coordinate> = [0, 0.3, 0.55, 0.8, 1.1, 1.2, 1.2, 1.3, 1.6, 1.85, 2.1, 2.4]
-  reference = Track(List.filled_by(12, number => sample_at(number, places[number])))
-  dropped = each(1..5)
-  frames = [0, 1, 2, 3, 4, 5].filter(frame => frame != dropped)
-  pass = Track(frames.map(frame => sample_at(frame, places[2 * frame])))
-  expect best_fit(Reference(reference, 0.5), pass)?.timing.number_of(5) == 10
+  reference = Track(List.filled_by(32, number => wave_sample(number, number - 10)))
+  var pass = List.filled_by(24, frame => wave_sample(frame, 27 - 2 * frame))
+  _ = pass.remove(each(9..14))
+  expect best_fit(Reference(reference, 0.5), Track(pass))?.timing.number_of(10) == 17
 }
 
 test "long stops at the same place don't outvote the move" {
