@@ -25,15 +25,17 @@ claim never uses io.remove_tree except [output.build]
 
 // Renumbers the frames of repeated camera moves, so that equal numbers show the same position.
 data Options {
-  reference: cli.File,    // the folder of the pass whose numbers the others take
-  passes: Folders,        // the folders of the other passes
-  tolerance: Tolerance,   // how far from the reference a frame may be, in the logs' unit
-  out: cli.File?,         // build the sequences in this folder, and don't just report
-  log: Text = "rig.csv",  // the name of the log in each folder, with the columns frame, x, y and z
-  extension: Text?,       // take only files with this extension for frames
+  reference: cli.File,   // the folder of the pass whose numbers the others take
+  passes: Folders,       // the folders of the other passes
+  tolerance: Tolerance,  // how far from the reference a frame may be, in the logs' unit
+  out: cli.File?,        // build the sequences in this folder, and don't just report
+  // the name of the log in each folder, with the columns frame, x, y and z
+  log: LogName = "rig.csv",
+  extension: Text?,  // take only files with this extension for frames
 }
 
 type Folders = List<cli.File> where it.size > 0
+type LogName = Text where it != "" and not it.has('/'), "has to be a file's name, with no folder"
 
 Options is cli.Cli {
   reference as "REFERENCE",

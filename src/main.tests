@@ -63,6 +63,9 @@ test "a wrong command line exits with 2" with scenarios {
     for arguments in ["key -t 1", "key fill", "key fill -t -1", "key fill -t wide"] {
       expect run_command(arguments) is CommandResult { exit_code: 2, stdout: "", .. }
     }
+
+    expect run_command("key fill -t 1 --log logs/rig.csv")
+      == failure(2, "--log: has to be a file's name, with no folder (see --help)")
   })
 }
 
