@@ -67,6 +67,10 @@ fn Walk.step(edit self, ahead: [Sample]) {
 
   landing = landing_of(ahead[0], @timing, @reference) else return
 
+  // A slip is found from one of the next few frames. If rows are missing, those before it may land
+  // too, on numbers that are taken.
+  if not @is_beyond(landing.number, @settled) { return }
+
   // After a slip back, this frame takes the place of those that had missed.
   while @landings.last() is some(last) and not @is_beyond(landing.number, last.number) {
     _ = @landings.pop()

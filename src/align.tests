@@ -1,3 +1,4 @@
+import random
 import ./geometry
 import ./moves { Move, Take }
 import ./track { Sample }
@@ -132,6 +133,80 @@ test "however a pass is cut up, its pairs are in order" (
 
   // This panics if they aren't.
   _ = align(Reference(track_through(places), each(0, 1)), track_through(pass))
+}
+
+type Term = Int where 1 <= it <= 3
+type Time = Int where -5 <= it <= 125
+type PieceSize = Int where 1 <= it <= 24
+
+// A part of a pass. It starts anywhere in the move, or else near where the last one ended.
+data Piece {
+  start: Time,
+  is_near_last: Bool,
+  size: PieceSize,
+  speed: (Term, Term)?,  // if it differs from the pass's
+}
+
+type Pieces = List<Piece> where it.size <= 8
+type Shake = steady | slight | as_wide_as_the_tolerance
+
+fn spliced(move: Move, pieces: [Piece], step: F64, shake: Shake, seed: u64) -> List<Sample> {
+  noise = match shake {
+    :steady => 0.0
+    :slight => 0.05
+    :as_wide_as_the_tolerance => 0.3
+  }
+
+  var samples = List<Sample>(), time = 60.0
+  for piece in pieces {
+    shot = Take {
+      move,
+      start: if piece.is_near_last { time + F64(piece.start % 9 - 4) } else { F64(piece.start) },
+      step: piece.speed.map(((numbers, frames)) => F64(numbers) / F64(frames)) else step,
+      count: piece.size,
+      first_frame: samples.size,
+      noise,
+      seed: seed +% u64(samples.size),
+    }
+
+    samples += shot.samples()
+    time = shot.time_of(samples.size)
+  }
+
+  samples
+}
+
+test "pairs are in order whatever the pieces' speeds, the noise and the missing rows" (
+  move: Move,
+  pieces: Pieces,
+  speed: (Term, Term),
+  direction: timing.Direction,
+  shake: Shake,
+  seed: u64,
+) {
+  step = F64(direction.sign * speed.0) / F64(speed.1)
+  var rng = random.new(seed)
+  loss = each(0.0, 0.2, 0.6)
+  var pass = spliced(move, pieces, step, shake, seed), logged = Take { move }.samples()
+  pass.retain(_ => not rng.chance(loss))
+  logged.retain(_ => not rng.chance(loss / 4.0))
+
+  pairs = align(Reference(Track(logged), 0.5), Track(pass)).pairs
+  frames = pairs.map(pair => pair.frame)
+  expect pairs.map(pair => pair.number).is_sorted()
+  expect frames.is_sorted() or frames.reversed().is_sorted()
+  expect Set.of(pairs.map(pair => pair.number)).size == pairs.size
+  expect Set.of(frames).size == pairs.size
+}
+
+test "a slower pass with missing rows can't slip back over the frames that matched" {
+  shots = [(0, 10), (3, 11), (6, 9), (9, 10), (18, 13)]
+  reference = Take { move: :dolly }.samples()
+  var pass = shots.map(((frame, number)) => Sample { ..reference[number], frame })
+  for edit sample in pass[2..] { sample.position.z = 0.2 }
+
+  expect aligned(:dolly, pass).map(pair => (pair.frame, pair.number))
+    == [(0, 10), (3, 11), (18, 13)]
 }
 
 test "another move has no pairs" {
