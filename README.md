@@ -58,11 +58,10 @@ Proved:
 - A missing file changes no other frame's number, and its own number is listed as a gap. At a speed
   that skips no numbers, so is every other empty number that the reference logged between a pass's
   first and last paired frames.
+- A sequence is wholly forward or wholly reversed, and uses no frame twice.
 - The shared range is exactly the numbers that lie between every sequence's first and last frames.
 - The program writes no file's contents and replaces no name. All that it removes is its own hidden
   working folder.
-
-Checked on every run: a sequence is wholly forward or wholly reversed, and uses no frame twice.
 
 Only tested: reading logs and file names; pairing frames with the reference's, which includes finding
 the start, speed and direction, and drops that are missing from the log too; naming the links;

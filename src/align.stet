@@ -3,10 +3,10 @@
 // One timing usually holds for the whole pass. But a camera that drops a frame may not count it,
 // and then the timing slips: every later frame is further along than its number says. So this walks
 // outward from a frame where the timing is known to hold, and changes its offset where it has to.
-import ./alignment { Alignment, Pair }
+import ./alignment { Alignment, Pair, is_in_order }
 import ./fit
 import ./reference { Reference }
-import ./timing { Timing }
+import ./timing { Direction, Timing }
 import ./track { Sample, Track }
 
 const frames_to_suspect = 3   // Fewer frames than this that miss in a row are just strays.
@@ -17,13 +17,15 @@ pub fn align(reference: Reference, pass: Track) -> Alignment {
   found = fit.best_fit(reference, pass) else return Alignment(timing.same_pace, [])
   at = pass.samples.partition_point(sample => sample.frame < found.anchor)
   (onward, back) = (pass.samples[at..], pass.samples[..at + 1].reversed())
-  sign = found.timing.pace.direction.sign
+  (rising, falling) = match found.timing.pace.direction {
+    :forward => (onward, back[..])
+    :backward => (back[..], onward)
+  }
 
   // Both walks begin with the anchor.
-  earlier = follow(reference, found.timing, ahead: back, behind: onward, heading: -sign)
-  later = follow(reference, found.timing, ahead: onward, behind: back, heading: sign)
-  pairs = earlier.reversed() + later[1..]
-  Alignment(found.timing.pace, if sign > 0 { pairs } else { pairs.reversed() })
+  lower = follow(reference, found.timing, ahead: falling, behind: rising, heading: :backward)
+  higher = follow(reference, found.timing, ahead: rising, behind: falling, heading: :forward)
+  Alignment(found.timing.pace, lower.reversed() + higher[1..])
 }
 
 // The number that a timing gives a frame, and how far the frame is from that number's position.
@@ -31,11 +33,32 @@ data Landing { sample: Sample, number: Int, distance: F64 }
 
 type Walk {
   reference: read Reference,
-  heading: Int,  // 1 if the reference's numbers rise along the walk, and -1 if they fall
+  heading: Direction,  // forward if the reference's numbers rise along the walk
   timing: Timing,
   landings: List<Landing>,
   history: List<F64>,  // the distances so far
   settled: Int,        // the last number that was matched well, which no slip may go back over
+}
+  // The anchor comes first, and both the numbers and the frames go one way from it.
+  claim @landings.size > 0 and not is_past(@landings[0].number, @settled, @heading)
+  claim every i in 0..@landings.size {
+    every j in 0..i {
+      is_past(@landings[i].number, @landings[j].number, @heading)
+        and is_next(@landings[i].sample, @landings[j].sample, @timing, @heading)
+    }
+  }
+
+spec fn is_past(number: Int, other: Int, heading: Direction) -> Bool {
+  if heading is :forward { number > other } else { number < other }
+}
+
+// Says that a walk reaches the sample after the other.
+spec fn is_next(sample: Sample, other: Sample, followed: Timing, heading: Direction) -> Bool {
+  if heading == followed.pace.direction {
+    sample.frame > other.frame
+  } else {
+    sample.frame < other.frame
+  }
 }
 
 fn follow(
@@ -43,8 +66,20 @@ fn follow(
   start: Timing,
   ahead: [Sample],
   behind: [Sample],
-  heading: Int,
+  heading: Direction,
 ) -> List<Pair> {
+  proved require every i in 0..ahead.size {
+    every j in 0..i { is_next(ahead[i], ahead[j], start, heading) }
+  }
+
+  claim result.size > 0
+    and result[0].frame == ahead[0].frame
+    and start.number_of(ahead[0].frame) == result[0].number
+  claim is_in_order(
+    if heading is :forward { result } else { result.reversed() },
+    start.pace.direction,
+  )
+
   anchor = landing_of(ahead[0], start, reference) else panic("the anchor voted for the timing")
   history = next_distances(behind, start, reference, frames_of_history).reversed()
   var walk = Walk {
@@ -56,12 +91,27 @@ fn follow(
     settled: anchor.number,
   }
 
-  for at in 1..ahead.size { walk.step(ahead[at..]) }
+  for at in 1..ahead.size {
+    invariant walk.heading == heading and walk.timing.pace == start.pace
+    invariant identical(walk.landings[0], anchor)
+    invariant every landing in walk.landings {
+      not is_next(landing.sample, ahead[at - 1], start, heading)
+    }
+
+    walk.step(ahead[at..])
+  }
+
   walk.landings.map(landing => Pair { number: landing.number, frame: landing.sample.frame })
 }
 
 // Places the first of the frames that are ahead.
 fn Walk.step(edit self, ahead: [Sample]) {
+  proved require ahead.size > 0
+    and every landing in @landings { is_next(ahead[0], landing.sample, @timing, @heading) }
+  claim @heading == old @heading and @timing.pace == old @timing.pace
+  claim identical(@landings[0], old @landings[0])
+  claim every landing in @landings { not is_next(landing.sample, ahead[0], @timing, @heading) }
+
   limit = @miss_limit()
   if @find_slip(ahead, limit) is some(slipped) { @slip_to(slipped) }
 
@@ -81,7 +131,9 @@ fn Walk.step(edit self, ahead: [Sample]) {
   if landing.distance <= limit { @settled = landing.number }
 }
 
-fn Walk.is_beyond(self, number: Int, other: Int) -> Bool { @heading * number > @heading * other }
+fn Walk.is_beyond(self, number: Int, other: Int) -> Bool {
+  if @heading is :forward { number > other } else { number < other }
+}
 
 // Returns the distance beyond which a frame has missed. In a slow move a slip may stay within the
 // tolerance, so a distance that's far above the recent ones counts too, unless it's tiny.
@@ -95,6 +147,8 @@ data Candidate { timing: Timing, worst_distance: F64 }
 
 // Returns a new timing if the next few frames all miss, and fit much better somewhere else.
 fn Walk.find_slip(self, ahead: [Sample], limit: F64) -> Timing? {
+  claim if result is some(found) { found.pace == @timing.pace }
+
   least_miss = try @suspect_distances(ahead, @timing)?.min()
   if least_miss <= limit { return none }
 
@@ -109,6 +163,8 @@ fn Walk.find_slip(self, ahead: [Sample], limit: F64) -> Timing? {
 
 // Returns the timings under which the next few frames are all within the distance.
 fn Walk.candidates(self, ahead: [Sample], max_distance: F64) -> List<Candidate> {
+  claim every candidate in result { candidate.timing.pace == @timing.pace }
+
   pace = @timing.pace
   var found = List<Candidate>()
 
@@ -150,8 +206,17 @@ fn Walk.comes_back(self, ahead: [Sample], slipped: Timing, limit: F64) -> Bool {
 // A drop in a slow stretch is only noticed once the rig speeds up, so this also moves the latest
 // frames on, for as long as they fit better there. The anchor stays, since the other walk has it.
 fn Walk.slip_to(edit self, slipped: Timing) {
+  proved require slipped.pace == @timing.pace
+  claim @heading == old @heading and @timing == slipped
+  claim identical(@landings[0], old @landings[0])
+  claim @landings.size == old @landings.size
+    and every i, landing in @landings { landing.sample == (old @landings)[i].sample }
+
   @timing = slipped
   for at in reverse 1..@landings.size {
+    invariant at == @landings.size
+      or slipped.number_of(@landings[at].sample.frame) == @landings[at].number
+
     before = @landings[at]
     moved = landing_of(before.sample, slipped, @reference) else break
     if moved.distance >= before.distance or not @is_beyond(moved.number, before.number) { break }

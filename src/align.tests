@@ -118,6 +118,14 @@ fn track_through(places: [Place]) -> Track {
   }))
 }
 
+fn expect_in_order(pairs: [Pair]) {
+  frames = pairs.map(pair => pair.frame)
+  expect pairs.map(pair => pair.number).is_sorted()
+  expect frames.is_sorted() or frames.reversed().is_sorted()
+  expect Set.of(pairs.map(pair => pair.number)).size == pairs.size
+  expect Set.of(frames).size == pairs.size
+}
+
 test "however a pass is cut up, its pairs are in order" (
   places: List<Place>,
   cuts: List<(u8, u8)>,
@@ -131,8 +139,7 @@ test "however a pass is cut up, its pairs are in order" (
 
   if each(true, false) { pass.reverse() }
 
-  // This panics if they aren't.
-  _ = align(Reference(track_through(places), each(0, 1)), track_through(pass))
+  expect_in_order(align(Reference(track_through(places), each(0, 1)), track_through(pass)).pairs)
 }
 
 type Term = Int where 1 <= it <= 3
@@ -180,7 +187,7 @@ test "pairs are in order whatever the pieces' speeds, the noise and the missing 
   move: Move,
   pieces: Pieces,
   speed: (Term, Term),
-  direction: timing.Direction,
+  direction: Direction,
   shake: Shake,
   seed: u64,
 ) {
@@ -191,12 +198,7 @@ test "pairs are in order whatever the pieces' speeds, the noise and the missing 
   pass.retain(_ => not rng.chance(loss))
   logged.retain(_ => not rng.chance(loss / 4.0))
 
-  pairs = align(Reference(Track(logged), 0.5), Track(pass)).pairs
-  frames = pairs.map(pair => pair.frame)
-  expect pairs.map(pair => pair.number).is_sorted()
-  expect frames.is_sorted() or frames.reversed().is_sorted()
-  expect Set.of(pairs.map(pair => pair.number)).size == pairs.size
-  expect Set.of(frames).size == pairs.size
+  expect_in_order(align(Reference(Track(logged), 0.5), Track(pass)).pairs)
 }
 
 test "a slower pass with missing rows can't slip back over the frames that matched" {

@@ -6,19 +6,21 @@ import ./track { FrameNumber, Track }
 pub data Pair { number: FrameNumber, frame: FrameNumber }
 
 pub type Alignment { pub readonly pace: Pace, pub readonly pairs: List<Pair> }
-  claim every i in 0..@pairs.size {
-    every j in 0..i { comes_before(@pairs[j], @pairs[i], @pace.direction) }
+  claim is_in_order(@pairs, @pace.direction)
+
+// The pairs run wholly one way, and use no frame or number twice.
+pub spec fn is_in_order(pairs: [Pair], direction: Direction) -> Bool {
+  every i in 0..pairs.size {
+    every j in 0..i { comes_before(pairs[j], pairs[i], direction) }
   }
+}
 
 pub fn comes_before(a: Pair, b: Pair, direction: Direction) -> Bool {
   a.number < b.number and if direction is :forward { a.frame < b.frame } else { a.frame > b.frame }
 }
 
-// The search for the pairs isn't proved, so their order is checked here.
 pub fn Alignment.new(pace: Pace, take pairs: List<Pair>) -> Alignment {
-  for i in 1..pairs.size {
-    if not comes_before(pairs[i - 1], pairs[i], pace.direction) { panic("pairs are out of order") }
-  }
+  proved require is_in_order(pairs, pace.direction)
 
   Alignment { pace, pairs }
 }

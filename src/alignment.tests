@@ -1,14 +1,14 @@
-import sim
-import tasks
-
+// The claims on order all rest on `comes_before`, so this tests that it means what they need.
 fn is_accepted(direction: Direction, pairs: [(Int, Int)]) -> Bool {
-  pace = Pace { ..timing.same_pace, direction }
   listed = pairs.map(((number, frame)) => Pair { number, frame })
-  tasks.isolated(() => Alignment(pace, listed).pairs.size == pairs.size) catch _ { false }
+  for i in 1..listed.size {
+    if not comes_before(listed[i - 1], listed[i], direction) { return false }
+  }
+
+  true
 }
 
 test "pairs have to run wholly one way, and use each frame and number once" {
-  sim.allow_panics(3)
   expect is_accepted(:forward, [(1, 5), (2, 6), (4, 9)])
   expect is_accepted(:backward, [(1, 9), (2, 6), (4, 5)])
   expect not is_accepted(each(Direction.all), [(1, 5), (2, 7), (3, 6)])

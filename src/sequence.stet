@@ -1,5 +1,5 @@
 // Decides which of a pass's frames go into its sequence, and accounts for the rest.
-import ./alignment { Alignment, Pair, comes_before }
+import ./alignment { Alignment, Pair, is_in_order }
 import ./frame_files { FrameFiles }
 import ./geometry { lies_within }
 import ./reference { Reference }
@@ -26,9 +26,7 @@ pub type Sequence {
   pub readonly left_out: List<LeftOut>,
 }
   // A sequence is wholly forward or wholly reversed, and uses no frame or number twice.
-  claim every i in 0..@links.size {
-    every j in 0..i { comes_before(@links[j], @links[i], @pace.direction) }
-  }
+  claim is_in_order(@links, @pace.direction)
 
 pub spec fn is_in_place(pair: Pair, pass: Pass, reference: Reference) -> Bool {
   any shot in pass.track.samples {
