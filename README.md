@@ -55,9 +55,11 @@ Proved:
 
 - A frame is chosen for a sequence only if its logged position is within the tolerance of the
   reference's for that number. Every paired frame that has a file and is that close is chosen.
-- A missing file changes no other frame's number, and its own number is listed as a gap. At a speed
-  that skips no numbers, so is every other empty number that the reference logged between a pass's
-  first and last paired frames.
+- A missing file changes no other frame's number. At any speed, the gaps are exactly the reference's
+  numbers where a frame was due and none was chosen. One is due at each paired frame, and then at
+  each step of the pass's speed until the next.
+- Wherever a sequence jumps by more than its speed, there's a gap inside the jump, or a number that
+  the reference didn't log.
 - A sequence is wholly forward or wholly reversed, and uses no frame twice.
 - The shared range is exactly the numbers that lie between every sequence's first and last frames.
 - The program writes no file's contents and replaces no name. All that it removes is its own hidden

@@ -38,6 +38,50 @@ pub spec fn is_in_place(pair: Pair, pass: Pass, reference: Reference) -> Bool {
   }
 }
 
+pub spec fn is_logged(frame: Int, log: Track) -> Bool {
+  any sample in log.samples { sample.frame == frame }
+}
+
+pub spec fn Sequence.has_link(self, number: Int) -> Bool {
+  any link in @links { link.number == number }
+}
+
+// A frame is due where the logs put one, and then at each step of the pass's speed until the next.
+spec fn is_due(number: Int, aligned: Alignment) -> Bool {
+  pairs = aligned.pairs
+  (any pair in pairs { pair.number == number }) or any i in 1..pairs.size {
+    pairs[i - 1].number < number < pairs[i].number
+      and (number - pairs[i - 1].number) % aligned.pace.speed.numbers == 0
+  }
+}
+
+// Wherever a sequence jumps by more than its speed, there's a gap to say so, or else a number that
+// the reference didn't log.
+pub spec fn hides_no_jump(sequence: Sequence, reference: Reference) -> Bool {
+  links = sequence.links
+  every i in 1..links.size {
+    if links[i].number - links[i - 1].number > sequence.pace.speed.numbers {
+      any number in links[i - 1].number + 1..links[i].number {
+        sequence.gaps.has(number) or not is_logged(number, reference.track)
+      }
+    }
+  }
+}
+
+proof fn jump_has_due_number(aligned: Alignment, from: Pair, to: Pair) {
+  require aligned.pairs.has(from), aligned.pairs.has(to)
+  require to.number - from.number > aligned.pace.speed.numbers
+  claim any number in from.number + 1..to.number { is_due(number, aligned) }
+
+  if aligned.pairs.find(from) is some(at) {
+    prove at + 1 < aligned.pairs.size
+    prove is_due(
+      min(aligned.pairs[at + 1].number, from.number + aligned.pace.speed.numbers),
+      aligned,
+    )
+  }
+}
+
 pub fn Sequence.new(pass: Pass, aligned: Alignment, reference: Reference) -> Sequence {
   // No frame is linked unless it was shot within the tolerance of the reference's position.
   claim every link in result.links { is_in_place(link, pass, reference) }
@@ -61,6 +105,28 @@ pub fn Sequence.new(pass: Pass, aligned: Alignment, reference: Reference) -> Seq
     }
   }
 
+  // At any speed, the gaps are just the reference's numbers where a frame is due and none is
+  // linked.
+  claim every number: Int {
+    result.gaps.has(number)
+      == (is_logged(number, reference.track)
+        and is_due(number, aligned)
+        and not result.has_link(number))
+  }
+
+  claim result.pace == aligned.pace
+  claim hides_no_jump(result, reference) by {
+    prove every i in 1..result.links.size {
+      if result.links[i].number - result.links[i - 1].number > aligned.pace.speed.numbers {
+        any number in result.links[i - 1].number + 1..result.links[i].number {
+          is_due(number, aligned) and not result.has_link(number)
+        }
+      }
+    } by {
+      jump_has_due_number(aligned, result.links[i - 1], result.links[i])
+    }
+  }
+
   numbers = reference.track.samples.map(sample => Int(sample.frame))
   Sequence {
     pace: aligned.pace,
@@ -81,6 +147,11 @@ fn can_link(pair: Pair, pass: Pass, reference: Reference) -> Bool {
 
 // The numbers that a faster pass skips aren't gaps.
 fn is_gap(number: Int, pass: Pass, aligned: Alignment, reference: Reference) -> Bool {
+  claim result
+    == (is_due(number, aligned) and every pair in aligned.pairs {
+      pair.number != number or not can_link(pair, pass, reference)
+    })
+
   previous = aligned.last_pair_up_to(number) else return false
   if previous.number == number { return not can_link(previous, pass, reference) }
   (number - previous.number) % aligned.pace.speed.numbers == 0

@@ -5,8 +5,8 @@ import ./track { Sample }
 const dolly = Take { move: :dolly, count: 12 }
 
 // Returns the sequence of a pass that logged these samples, and has files for these frames.
-fn sequence_of(samples: [Sample], frames: [Int]) -> Sequence {
-  reference = Reference(dolly.track(), 0.5)
+fn sequence_of(samples: [Sample], frames: [Int], key: Take = dolly) -> Sequence {
+  reference = Reference(key.track(), 0.5)
   files = frame_files.find(frames.map(frame => "{frame}.exr"), none)
   pass = Pass { name: "pass", track: Track(copy samples), files }
   Sequence(pass, align.align(reference, pass.track), reference)
@@ -30,6 +30,30 @@ test "a dropped frame leaves a gap, and its successors keep their numbers" {
 
   expect sequence.listed() == "1=5 3=4 5=3 9=1 11=0"
   expect sequence.gaps == [7] and sequence.strays.is_empty()
+}
+
+test "at every speed, a dropped frame is the only gap" {
+  (loss, speed, direction) = (each(Loss.all), each(timing.speeds()), each(timing.Direction.all))
+  pass = Take {
+    move: :dolly,
+    start: 60.0,
+    step: F64(direction.sign * speed.numbers) / F64(speed.frames),
+    count: 5 * speed.frames + 1,
+  }
+
+  dropped = 2 * speed.frames
+  sequence = sequence_of(
+    pass.samples().filter(sample => loss is :file or sample.frame != dropped),
+    List
+      .filled_by(pass.count, frame => Int(frame))
+      .filter(frame => loss is :row or frame != dropped),
+    key: Take { move: :dolly },
+  )
+
+  stride = direction.sign * speed.numbers
+  expect sequence.gaps == [60 + 2 * stride]
+  expect sequence.links.sorted_by(link => link.frame)
+    == [0, 1, 3, 4, 5].map(step => Pair { number: 60 + step * stride, frame: step * speed.frames })
 }
 
 test "a frame beyond the tolerance is a stray, and one at the tolerance isn't" {
