@@ -35,6 +35,7 @@
   tolerance. Otherwise the frames are taken at their numbers, and are strays if they're too far.
 - Uncounted drops at a strict interval of up to 10 frames pass for a change of speed.
 - If the reference dropped a frame without counting it, the other passes' frames there are left out.
+  The report lists them, and the exit code is 1. If no pass has a frame due there, it goes unnoticed.
 - A frame's number is the last one in its name before the extension. A dash is a minus sign only at
   the start, or after a dot or an underscore. Hidden files, folders and names with no number aren't
   frames, and an empty file is one.

@@ -45,7 +45,7 @@ second number from 2 to 6.
 | Exit code | Meaning |
 |-|-|
 | 0 | The passes line up, and nothing was dropped or strayed. |
-| 1 | The sequences are built, but the report has gaps, strays or frames that a log lacks, or no number is in every sequence. |
+| 1 | The sequences are built, but the report has gaps, strays, frames that a log lacks or frames that the reference skipped, or no number is in every sequence. |
 | 2 | An argument or a pass can't be used, or the output folder holds something else. No sequence was built. |
 | 3 | Building or printing failed. Each sequence is whole or missing, and running it again finishes the job. |
 

@@ -72,8 +72,7 @@ pub fn Lineup.is_clean(self) -> Bool {
 // A stray leaves a gap, so it needs no test of its own.
 fn is_clean_sequence(checked: Sequence) -> Bool {
   checked.gaps.is_empty() and checked.left_out.all(left => match left.why {
-    :unlogged => false
-    :outside => true
-    :between => checked.pace.speed.frames > 1
+    :unlogged | :between => false
+    :outside | :off_step => true
   })
 }

@@ -57,15 +57,14 @@ fn left_out_line(described: Sequence, why: Omission) -> Text? {
   if frames.is_empty() { return none }
 
   // A slower pass has such frames all along, and a list of them would bury the rest.
-  is_routine = why is :between and described.pace.speed.frames > 1
-  which = if is_routine { "{frames.size} of its frames" } else { "its {runs.text(frames)}" }
+  which = if why is :off_step { "{frames.size} of its frames" } else { "its {runs.text(frames)}" }
   "left out, {omission_text(why)}: {which}"
 }
 
 table omission_text(why: Omission) -> Str {
-  :unlogged => "not in its log"
-  :outside  => "outside the reference's move"
-  :between  => "between the reference's frames"
+  :unlogged             => "not in its log"
+  :outside              => "outside the reference's move"
+  :between or :off_step => "between the reference's frames"
 }
 
 fn span_text(span: Span) -> Text { runs.range_text(span.first, span.last) }

@@ -82,6 +82,24 @@ test "any one flaw makes a lineup unclean" {
   expect not Lineup(flawed, [pass_of("key", key)], 0.5).is_clean()
 }
 
+test "a frame that the reference didn't count is reported, beside a slower pass too" {
+  var samples = Take { ..key, count: 21 }.samples().filter(sample => sample.frame != 1011)
+  for edit sample in samples[10..] { sample.frame -= 1 }
+  reference = Pass { ..pass_of("key", key), track: Track(samples) }
+
+  (slowness, is_backward) = (each(1, 2, 3), each(false, true))
+  shot = Take {
+    ..other,
+    start: if is_backward { 20.0 } else { 0.0 },
+    step: (if is_backward { -1.0 } else { 1.0 }) / F64(slowness),
+    count: 20 * slowness + 1,
+  }
+
+  result = Lineup(reference, [pass_of("fill", shot)], 0.5)
+  expect not result.is_clean()
+  expect text(result).contains("between the reference's frames: its {1 + 10 * slowness}\n")
+}
+
 test "a pass of another move shares nothing, and its name can't reach the terminal" {
   result = Lineup(pass_of("key", key), [pass_of("a\n", Take { ..other, move: :orbit })], 0.5)
   expect not result.is_clean()

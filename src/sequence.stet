@@ -14,7 +14,8 @@ pub data Stray { pair: Pair, distance: F64 }
 pub type Omission =
   | unlogged  // the log has no row for it
   | outside   // it was shot before or after the reference's part of the move
-  | between   // it was shot between two frames that the reference logged
+  | between   // its pass's speed should have given it one, but the reference has none there
+  | off_step  // it's one of those that a slower pass shoots between the reference's all along
 
 pub data LeftOut { frame: Int, why: Omission }
 
@@ -170,7 +171,10 @@ fn unpaired_frames(pass: Pass, aligned: Alignment) -> List<LeftOut> {
     earlier = paired.partition_point(each => each < frame)
     if paired.get(earlier) == frame { return none }
     if pass.track.position_of(frame) is none { return LeftOut { frame, why: :unlogged } }
-    LeftOut { frame, why: if 0 < earlier < paired.size { :between } else { :outside } }
+    if earlier == 0 or earlier == paired.size { return LeftOut { frame, why: :outside } }
+
+    is_in_step = (frame - paired[earlier - 1]) % aligned.pace.speed.frames == 0
+    LeftOut { frame, why: if is_in_step { :between } else { :off_step } }
   })
 }
 
