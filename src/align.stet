@@ -14,6 +14,8 @@ const frames_to_confirm = 50  // A slip lasts, whereas a rig that was pushed com
 const frames_of_history = 16  // These show how closely the rig usually repeats itself.
 
 pub fn align(reference: Reference, pass: Track) -> Alignment {
+  claim result.is_of(pass, reference.track)
+
   found = fit.best_fit(reference, pass) else return Alignment(timing.same_pace, [])
   at = pass.samples.partition_point(sample => sample.frame < found.anchor)
   (onward, back) = (pass.samples[at..], pass.samples[..at + 1].reversed())
@@ -39,6 +41,8 @@ type Walk {
   history: List<F64>,  // the distances so far
   settled: Int,        // the last number that was matched well, which no slip may go back over
 }
+  claim every landing in @landings { @reference.track.logs(landing.number) }
+
   // The anchor comes first, and both the numbers and the frames go one way from it.
   claim @landings.size > 0 and not is_past(@landings[0].number, @settled, @heading)
   claim every i in 0..@landings.size {
@@ -75,6 +79,10 @@ fn follow(
   claim result.size > 0
     and result[0].frame == ahead[0].frame
     and start.number_of(ahead[0].frame) == result[0].number
+  claim every pair in result {
+    reference.track.logs(pair.number) and any sample in ahead { sample.frame == pair.frame }
+  }
+
   claim is_in_order(
     if heading is :forward { result } else { result.reversed() },
     start.pace.direction,
@@ -93,7 +101,8 @@ fn follow(
 
   for at in 1..ahead.size {
     invariant walk.heading == heading and walk.timing.pace == start.pace
-    invariant identical(walk.landings[0], anchor)
+    invariant identical(walk.reference, reference) and identical(walk.landings[0], anchor)
+    invariant every landing in walk.landings { ahead.has(landing.sample) }
     invariant every landing in walk.landings {
       not is_next(landing.sample, ahead[at - 1], start, heading)
     }
@@ -109,8 +118,10 @@ fn Walk.step(edit self, ahead: [Sample]) {
   proved require ahead.size > 0
     and every landing in @landings { is_next(ahead[0], landing.sample, @timing, @heading) }
   claim @heading == old @heading and @timing.pace == old @timing.pace
-  claim identical(@landings[0], old @landings[0])
-  claim every landing in @landings { not is_next(landing.sample, ahead[0], @timing, @heading) }
+  claim identical(@reference, old @reference) and identical(@landings[0], old @landings[0])
+  claim every landing in @landings {
+    landing.sample == ahead[0] or any before in old @landings { before.sample == landing.sample }
+  }
 
   limit = @miss_limit()
   if @find_slip(ahead, limit) is some(slipped) { @slip_to(slipped) }
@@ -208,7 +219,7 @@ fn Walk.comes_back(self, ahead: [Sample], slipped: Timing, limit: F64) -> Bool {
 fn Walk.slip_to(edit self, slipped: Timing) {
   proved require slipped.pace == @timing.pace
   claim @heading == old @heading and @timing == slipped
-  claim identical(@landings[0], old @landings[0])
+  claim identical(@reference, old @reference) and identical(@landings[0], old @landings[0])
   claim @landings.size == old @landings.size
     and every i, landing in @landings { landing.sample == (old @landings)[i].sample }
 

@@ -25,6 +25,10 @@ pub fn Alignment.new(pace: Pace, take pairs: List<Pair>) -> Alignment {
   Alignment { pace, pairs }
 }
 
+pub spec fn Alignment.is_of(self, pass: Track, reference: Track) -> Bool {
+  every pair in @pairs { pass.logs(pair.frame) and reference.logs(pair.number) }
+}
+
 // Returns the reference's alignment, in which every frame keeps its number.
 pub fn Alignment.with_itself(reference: Track) -> Alignment {
   pairs = reference.samples.map(sample => Pair { number: sample.frame, frame: sample.frame })

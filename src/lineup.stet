@@ -28,6 +28,8 @@ pub fn Lineup.new(first: Pass, others: [Pass], tolerance: Tolerance) -> Lineup {
 }
 
 fn member_of(pass: Pass, aligned: Alignment, reference: Reference) -> Member {
+  proved require aligned.is_of(pass.track, reference.track)
+
   Member { pass, sequence: Sequence(pass, aligned, reference) }
 }
 

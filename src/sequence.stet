@@ -39,10 +39,6 @@ pub spec fn is_in_place(pair: Pair, pass: Pass, reference: Reference) -> Bool {
   }
 }
 
-pub spec fn is_logged(frame: Int, log: Track) -> Bool {
-  any sample in log.samples { sample.frame == frame }
-}
-
 pub spec fn Sequence.has_link(self, number: Int) -> Bool {
   any link in @links { link.number == number }
 }
@@ -63,9 +59,39 @@ pub spec fn hides_no_jump(sequence: Sequence, reference: Reference) -> Bool {
   every i in 1..links.size {
     if links[i].number - links[i - 1].number > sequence.pace.speed.numbers {
       any number in links[i - 1].number + 1..links[i].number {
-        sequence.gaps.has(number) or not is_logged(number, reference.track)
+        sequence.gaps.has(number) or not reference.track.logs(number)
       }
     }
+  }
+}
+
+// Says that the frame has a file and no pair, and that this is the reason.
+spec fn is_left_out(left: LeftOut, pass: Pass, aligned: Alignment) -> Bool {
+  LeftOut { frame, why } = left
+  is_inside = (any pair in aligned.pairs { pair.frame < frame })
+    and (any pair in aligned.pairs { pair.frame > frame })
+  is_in_step = any pair in aligned.pairs {
+    pair.frame < frame
+      and (frame - pair.frame) % aligned.pace.speed.frames == 0
+      and every other in aligned.pairs { other.frame <= pair.frame or other.frame > frame }
+  }
+
+  pass.files.names.has(frame)
+    and (every pair in aligned.pairs { pair.frame != frame })
+    and match why {
+      :unlogged => not pass.track.logs(frame)
+      :outside => pass.track.logs(frame) and not is_inside
+      :between => pass.track.logs(frame) and is_inside and is_in_step
+      :off_step => pass.track.logs(frame) and is_inside and not is_in_step
+    }
+}
+
+// Every file is linked, a stray or left out.
+pub spec fn loses_no_file(sequence: Sequence, pass: Pass) -> Bool {
+  every frame, _ in pass.files.names {
+    (any link in sequence.links { link.frame == frame })
+      or (any stray in sequence.strays { stray.pair.frame == frame })
+      or any left in sequence.left_out { left.frame == frame }
   }
 }
 
@@ -84,6 +110,8 @@ proof fn jump_has_due_number(aligned: Alignment, from: Pair, to: Pair) {
 }
 
 pub fn Sequence.new(pass: Pass, aligned: Alignment, reference: Reference) -> Sequence {
+  proved require aligned.is_of(pass.track, reference.track)
+
   // No frame is linked unless it was shot within the tolerance of the reference's position.
   claim every link in result.links { is_in_place(link, pass, reference) }
 
@@ -110,9 +138,7 @@ pub fn Sequence.new(pass: Pass, aligned: Alignment, reference: Reference) -> Seq
   // linked.
   claim every number: Int {
     result.gaps.has(number)
-      == (is_logged(number, reference.track)
-        and is_due(number, aligned)
-        and not result.has_link(number))
+      == (reference.track.logs(number) and is_due(number, aligned) and not result.has_link(number))
   }
 
   claim result.pace == aligned.pace
@@ -127,6 +153,17 @@ pub fn Sequence.new(pass: Pass, aligned: Alignment, reference: Reference) -> Seq
       jump_has_due_number(aligned, result.links[i - 1], result.links[i])
     }
   }
+
+  // The strays are the paired frames that have a file and are too far away.
+  claim every pair: Pair {
+    (any stray in result.strays { stray.pair == pair })
+      == (aligned.pairs.has(pair)
+        and pass.files.names.has(pair.frame)
+        and not is_in_place(pair, pass, reference))
+  }
+
+  claim every left in result.left_out { is_left_out(left, pass, aligned) }
+  claim loses_no_file(result, pass)
 
   numbers = reference.track.samples.map(sample => Int(sample.frame))
   Sequence {
@@ -166,16 +203,43 @@ fn stray_at(pair: Pair, pass: Pass, reference: Reference) -> Stray? {
 }
 
 fn unpaired_frames(pass: Pass, aligned: Alignment) -> List<LeftOut> {
-  paired = aligned.pairs.map(pair => Int(pair.frame)).sorted()
-  pass.files.names.keys().filter_map(frame => {
-    earlier = paired.partition_point(each => each < frame)
-    if paired.get(earlier) == frame { return none }
-    if pass.track.position_of(frame) is none { return LeftOut { frame, why: :unlogged } }
-    if earlier == 0 or earlier == paired.size { return LeftOut { frame, why: :outside } }
+  claim every left in result { is_left_out(left, pass, aligned) }
+  claim every frame, _ in pass.files.names {
+    (any pair in aligned.pairs { pair.frame == frame })
+      or any left in result { left.frame == frame }
+  }
 
-    is_in_step = (frame - paired[earlier - 1]) % aligned.pace.speed.frames == 0
-    LeftOut { frame, why: if is_in_step { :between } else { :off_step } }
-  })
+  paired = aligned.pairs.map(pair => Int(pair.frame)).sorted()
+  var left_out = List<LeftOut>()
+  for frame, _ in pass.files.names {
+    invariant every left in left_out { is_left_out(left, pass, aligned) }
+    invariant every done, _ in pass.files.names {
+      _rest.has(done)
+        or (any pair in aligned.pairs { pair.frame == done })
+        or any left in left_out { left.frame == done }
+    }
+
+    if omission_of(frame, pass, aligned, paired) is some(why) {
+      left_out.push(LeftOut { frame, why })
+    }
+  }
+
+  left_out
+}
+
+// `paired` has the alignment's frames in rising order.
+fn omission_of(frame: Int, pass: Pass, aligned: Alignment, paired: [Int]) -> Omission? {
+  proved require paired == aligned.pairs.map(pair => Int(pair.frame)).sorted()
+  claim (result is none) == any pair in aligned.pairs { pair.frame == frame }
+  claim if result is some(why) and pass.files.names.has(frame) {
+    is_left_out(LeftOut { frame, why }, pass, aligned)
+  }
+
+  earlier = paired.partition_point(each => each < frame)
+  if paired.get(earlier) == frame { return none }
+  if pass.track.position_of(frame) is none { return :unlogged }
+  if earlier == 0 or earlier == paired.size { return :outside }
+  if (frame - paired[earlier - 1]) % aligned.pace.speed.frames == 0 { :between } else { :off_step }
 }
 
 pub data Span { first: Int, last: Int }

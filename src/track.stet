@@ -23,6 +23,10 @@ pub fn Track.new(take samples: List<Sample>) -> Track {
   Track { samples }
 }
 
+pub spec fn Track.logs(self, frame: Int) -> Bool {
+  any sample in @samples { sample.frame == frame }
+}
+
 // Returns none if the log has no row for the frame.
 pub fn Track.position_of(self, frame: Int) -> Position? {
   claim if result is some(position) {
