@@ -3,20 +3,34 @@ import ./align
 import ./alignment { Alignment }
 import ./geometry { Tolerance }
 import ./reference { Reference }
-import ./sequence { Pass, Sequence, is_in_place }
+import ./runs { is_rising }
+import ./sequence {
+  Pass, Sequence, hides_no_jump, is_flawless, is_in_place, loses_no_file, skips_no_file,
+}
 
 pub data Member { pass: Pass, sequence: Sequence }
 
 // The first member is the reference.
 pub type Lineup { pub readonly reference: Reference, pub readonly members: List<Member> }
   claim @members.size > 0
-  claim every member in @members {
-    every link in member.sequence.links { is_in_place(link, member.pass, @reference) }
-  }
+  claim every member in @members { is_sound(member, @reference) }
+
+spec fn is_sound(member: Member, reference: Reference) -> Bool {
+  Member { pass, sequence: built } = member
+  (every link in built.links {
+    is_in_place(link, pass, reference) and pass.files.names.has(link.frame)
+  })
+    and hides_no_jump(built, reference)
+    and loses_no_file(built, pass)
+    and if is_flawless(built) { skips_no_file(built, pass) }
+}
 
 pub fn Lineup.new(first: Pass, others: [Pass], tolerance: Tolerance) -> Lineup {
   claim result.reference.track == first.track and result.reference.tolerance == tolerance
   claim result.members.map(member => member.pass) == [first] + others
+
+  // The reference's frames keep their numbers.
+  claim every link in result.members[0].sequence.links { link.number == link.frame }
 
   reference = Reference(first.track, tolerance)
   var members: List<Member> = [member_of(first, Alignment.with_itself(first.track), reference)]
@@ -29,6 +43,7 @@ pub fn Lineup.new(first: Pass, others: [Pass], tolerance: Tolerance) -> Lineup {
 
 fn member_of(pass: Pass, aligned: Alignment, reference: Reference) -> Member {
   proved require aligned.is_of(pass.track, reference.track)
+  claim is_sound(result, reference)
 
   Member { pass, sequence: Sequence(pass, aligned, reference) }
 }
@@ -37,14 +52,24 @@ pub fn Lineup.shared_span(self) -> sequence.Span? {
   sequence.shared_span(@members.map(member => member.sequence))
 }
 
+spec fn Lineup.is_complete_at(self, number: Int) -> Bool {
+  every member in @members { member.sequence.has_link(number) }
+}
+
 // Returns the numbers at which every sequence has a frame.
 pub fn Lineup.complete_numbers(self) -> List<Int> {
-  claim every number in result {
-    every member in @members { member.sequence.links.any(link => link.number == number) }
-  }
+  claim every number: Int { result.has(number) == @is_complete_at(number) }
+  claim is_rising(result)
 
   var numbers = @reference.track.samples.map(sample => Int(sample.frame))
-  for member in @members {
+  for at, member in @members {
+    invariant is_rising(numbers)
+    invariant every number: Int {
+      numbers.has(number)
+        == (@reference.track.logs(number)
+          and every done in @members[..at] { done.sequence.has_link(number) })
+    }
+
     linked = Set.of(member.sequence.links.map(link => Int(link.number)))
     numbers.retain(number => linked.has(number))
   }
@@ -52,8 +77,21 @@ pub fn Lineup.complete_numbers(self) -> List<Int> {
   numbers
 }
 
+spec fn Lineup.is_unlogged(self, number: Int) -> Bool {
+  samples = @reference.track.samples
+  samples.size > 0
+    and samples[0].frame < number < samples[samples.size - 1].frame
+    and not @reference.track.logs(number)
+}
+
 // Returns the numbers that the reference's log skips. They have no position, so no frame is linked.
 pub fn Lineup.unlogged_spans(self) -> List<sequence.Span> {
+  claim every number: Int {
+    (any span in result { span.first <= number <= span.last }) == @is_unlogged(number)
+  }
+
+  claim every span in result { span.first <= span.last }
+
   samples = @reference.track.samples
   var spans = List<sequence.Span>()
   for i in 1..samples.size {
@@ -66,6 +104,23 @@ pub fn Lineup.unlogged_spans(self) -> List<sequence.Span> {
 
 // Returns true if nothing was dropped or strayed. Passes may still differ in their start and speed.
 pub fn Lineup.is_clean(self) -> Bool {
+  claim result
+    == ((every member in @members { is_flawless(member.sequence) })
+      and (every number: Int { not @is_unlogged(number) })
+      and any number: Int { @is_complete_at(number) })
+
+  // A clean sequence never jumps by more than its speed, and has no file in between that it skips.
+  claim if result {
+    every member in @members {
+      links = member.sequence.links
+      skips_no_file(member.sequence, member.pass) and every i in 1..links.size {
+        links[i].number - links[i - 1].number <= member.sequence.pace.speed.numbers
+      }
+    }
+  }
+
+  prove if @unlogged_spans().first() is some(span) { @is_unlogged(span.first) }
+  prove if @complete_numbers().first() is some(number) { @is_complete_at(number) }
   @members.all(member => is_clean_sequence(member.sequence))
     and @unlogged_spans().is_empty()
     and not @complete_numbers().is_empty()
@@ -73,6 +128,8 @@ pub fn Lineup.is_clean(self) -> Bool {
 
 // A stray leaves a gap, so it needs no test of its own.
 fn is_clean_sequence(checked: Sequence) -> Bool {
+  claim result == is_flawless(checked)
+
   checked.gaps.is_empty() and checked.left_out.all(left => match left.why {
     :unlogged | :between => false
     :outside | :off_step => true

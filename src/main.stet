@@ -72,6 +72,15 @@ fn complain(outcome: Outcome, message: Str) -> u8 {
 }
 
 fn main() -> u8 {
+  // Once the passes have been judged, the exit code is the verdict.
+  claim every Lineup.is_clean(_) returned is_clean {
+    result == if is_clean { 0 } else { 1 }
+  }
+
+  claim if result <= 1 {
+    after Lineup.new(_, _, _) returned _ { Lineup.is_clean called }
+  }
+
   options = cli.read<Options>("lineup") catch e { return cli.report(e) }
   folders = ([options.reference] + options.passes).map(folder => folder.path())
   passes = read_passes(folders, options) catch e { return complain(:bad_input, e.message) }

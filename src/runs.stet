@@ -1,5 +1,11 @@
 // Writes lists of frame numbers as compositors do, as in 1-10, 14, 20-30x2.
 
+pub spec fn is_rising(numbers: [Int]) -> Bool {
+  every i in 0..numbers.size {
+    every j in 0..i { numbers[j] < numbers[i] }
+  }
+}
+
 // The numbers have to be rising.
 pub fn text(numbers: [Int]) -> Text {
   var parts = List<Text>(), rest = numbers

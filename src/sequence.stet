@@ -28,6 +28,7 @@ pub type Sequence {
 }
   // A sequence is wholly forward or wholly reversed, and uses no frame or number twice.
   claim is_in_order(@links, @pace.direction)
+  claim every stray in @strays { @gaps.has(stray.pair.number) }
 
 pub spec fn is_in_place(pair: Pair, pass: Pass, reference: Reference) -> Bool {
   any shot in pass.track.samples {
@@ -92,6 +93,49 @@ pub spec fn loses_no_file(sequence: Sequence, pass: Pass) -> Bool {
     (any link in sequence.links { link.frame == frame })
       or (any stray in sequence.strays { stray.pair.frame == frame })
       or any left in sequence.left_out { left.frame == frame }
+  }
+}
+
+pub spec fn is_flawless(sequence: Sequence) -> Bool {
+  sequence.gaps.is_empty()
+    and sequence.strays.is_empty()
+    and every left in sequence.left_out { left.why is :outside | :off_step }
+}
+
+// The log has every file, and from each link to the next the sequence passes over no file that's a
+// whole number of its pass's steps along. At speed 1 or 2, that's no file at all.
+pub spec fn skips_no_file(sequence: Sequence, pass: Pass) -> Bool {
+  links = sequence.links
+  every frame, _ in pass.files.names {
+    pass.track.logs(frame) and every i in 1..links.size {
+      not is_step_between(frame, links[i - 1], links[i], sequence.pace)
+    }
+  }
+}
+
+spec fn is_step_between(frame: Int, a: Pair, b: Pair, pace: Pace) -> Bool {
+  low = min(a.frame, b.frame)
+  low < frame < max(a.frame, b.frame) and (frame - low) % pace.speed.frames == 0
+}
+
+proof fn flawless_skips_no_file(sequence: Sequence, pass: Pass, aligned: Alignment) {
+  require is_flawless(sequence), loses_no_file(sequence, pass)
+  require sequence.links == aligned.pairs, sequence.pace == aligned.pace
+  require every pair in aligned.pairs { pass.track.logs(pair.frame) }
+  require every left in sequence.left_out { is_left_out(left, pass, aligned) }
+  claim skips_no_file(sequence, pass)
+
+  prove every frame, _ in pass.files.names { pass.track.logs(frame) }
+  prove every left in sequence.left_out {
+    every i in 1..aligned.pairs.size {
+      not is_step_between(left.frame, aligned.pairs[i - 1], aligned.pairs[i], aligned.pace)
+    }
+  }
+
+  prove every pair in aligned.pairs {
+    every i in 1..aligned.pairs.size {
+      not is_step_between(pair.frame, aligned.pairs[i - 1], aligned.pairs[i], aligned.pace)
+    }
   }
 }
 
@@ -164,6 +208,12 @@ pub fn Sequence.new(pass: Pass, aligned: Alignment, reference: Reference) -> Seq
 
   claim every left in result.left_out { is_left_out(left, pass, aligned) }
   claim loses_no_file(result, pass)
+  claim if is_flawless(result) { skips_no_file(result, pass) } by {
+    prove every pair in aligned.pairs { result.links.has(pair) }
+    prove every pair in aligned.pairs { can_link(pair, pass, reference) }
+    prove result.links == aligned.pairs
+    flawless_skips_no_file(result, pass, aligned)
+  }
 
   numbers = reference.track.samples.map(sample => Int(sample.frame))
   Sequence {
