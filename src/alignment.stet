@@ -31,6 +31,11 @@ pub spec fn Alignment.is_of(self, pass: Track, reference: Track) -> Bool {
 
 // Returns the reference's alignment, in which every frame keeps its number.
 pub fn Alignment.with_itself(reference: Track) -> Alignment {
+  claim result.pace == timing.same_pace
+  claim every pair: Pair {
+    result.pairs.has(pair) == (pair.number == pair.frame and reference.logs(pair.frame))
+  }
+
   pairs = reference.samples.map(sample => Pair { number: sample.frame, frame: sample.frame })
   Alignment(timing.same_pace, pairs)
 }

@@ -30,7 +30,19 @@ pub fn Lineup.new(first: Pass, others: [Pass], tolerance: Tolerance) -> Lineup {
   claim result.members.map(member => member.pass) == [first] + others
 
   // The reference's frames keep their numbers.
-  claim every link in result.members[0].sequence.links { link.number == link.frame }
+  claim identical(
+    result.members[0].sequence,
+    Sequence(first, Alignment.with_itself(first.track), result.reference),
+  )
+
+  // The others' come from the two whole logs, so no missing file can change them.
+  claim before align.align(reference, _) { reference.track == first.track }
+  claim before Sequence.new(pass, aligned, _) {
+    align.align never called
+      or (last align.align(_, log) returned found and log == pass.track and found == aligned)
+  }
+
+  claim align.align.calls.size == others.size
 
   reference = Reference(first.track, tolerance)
   var members: List<Member> = [member_of(first, Alignment.with_itself(first.track), reference)]
