@@ -7,11 +7,11 @@ import server/scenarios {
 
 // Writes a pass whose frames count from `first`, and were shot at these places along x. Each file
 // holds its pass's name and its place.
-fn shoot(name: Str, first: Int, places: [Int]) {
+fn shoot(name: Str, first: Int, places: [Int], prefix: Str = "f") {
   var log = "frame,x,y,z\n"
   for index, x in places {
     log.add("{first + index},{x},0,0\n")
-    write_file("{name}/f{first + index}.exr", "{name} at {x}")
+    write_file("{name}/{prefix}{first + index}.exr", "{name} at {x}")
   }
 
   write_file("{name}/rig.csv", log)
@@ -115,6 +115,32 @@ test "equal numbers show the same position, and the passes are left as they were
     expect run_command("key fill -t 0.5 -o out") == CommandResult { stdout: clean_report }
     expect contents_of("out") == built_files
     expect contents_of("key") + contents_of("fill") == before
+  })
+}
+
+const paddings: List<(Int, Text)> = [
+  (-1, "-001 0000 0001"),
+  (9997, "9997 9998 9999"),
+  (9998, "09998 09999 10000"),
+  (-10001, "-10001 -10000 -9999"),
+  (999_999_999_999_997, "999999999999997 999999999999998 999999999999999"),
+]
+
+test "a link's number keeps its sign, and is as wide as the reference's last" with scenarios {
+  (first, numbers) = each(paddings)
+  scenarios.run(main, autostart: false, () => {
+    shoot("key", first, [0, 10, 20], prefix: "")
+    shoot("fill", 1, [20, 10, 0])
+    expect run_command("key fill -t 0.5 -o out").exit_code == 0
+
+    var expected = List<Text>()
+    for name in ["fill", "key"] {
+      for index, number in numbers.words().list() {
+        expected.push("{name}/{name}.{number}.exr: {name} at {10 * index}")
+      }
+    }
+
+    expect contents_of("out") == expected.sorted()
   })
 }
 

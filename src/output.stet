@@ -5,6 +5,7 @@
 import file_details
 import io
 import ./lineup { Lineup, Member }
+import ./sequence { Pass }
 
 const unfinished_name = ".lineup-unfinished"
 const min_digits = 4
@@ -27,6 +28,14 @@ pub fn build(built: Lineup, folders: [Path], out: Path) {
   // The only thing that's ever removed is this program's own hidden folder.
   claim before io.remove_tree(removed, _) { removed.bytes == unfinished_folder(out).bytes }
 
+  // Whatever it links follows the plan for one of the members.
+  claim before make_links(plan, _) {
+    any index, member in built.members {
+      is_plan_for(plan, member, digits_for(built))
+        and plan.source_folder.bytes == folders[index].bytes
+    }
+  }
+
   for folder in folders {
     if io.is_within(out, folder) or io.is_within(folder, out) {
       fail Refusal { message: "{out.display()} overlaps the pass {folder.display()}" }
@@ -35,6 +44,11 @@ pub fn build(built: Lineup, folders: [Path], out: Path) {
 
   var plans = List<Plan>()
   for index, member in built.members {
+    invariant plans.size == index and every at, plan in plans {
+      is_plan_for(plan, built.members[at], digits_for(built))
+        and plan.source_folder.bytes == folders[at].bytes
+    }
+
     plans.push(plan_for(member, folders[index], digits_for(built)))
   }
 
@@ -53,11 +67,43 @@ pub fn build(built: Lineup, folders: [Path], out: Path) {
 
 // All names are padded alike, so that they sort in order.
 fn digits_for(built: Lineup) -> Int {
+  claim result == max(
+    4,
+    built.reference.track.samples.last().map(last => signed_decimal(last.frame).size) else 0,
+  )
+
   last = built.reference.track.samples.last() else return min_digits
   max("{last.frame}".size, min_digits)
 }
 
+spec fn link_name(pass: Pass, number: Int, digits: Int) -> [u8] {
+  pass.name.bytes + ".".bytes + zero_padded(number, digits) + pass.files.extension.bytes
+}
+
+// The plan has a link for each of the sequence's, from that frame's file to that number's name.
+spec fn is_plan_for(plan: Plan, member: Member, digits: Int) -> Bool {
+  Member { pass, sequence: chosen } = member
+  plan.name == pass.name
+    and plan.links.size == chosen.links.size
+    and every i, link in chosen.links {
+      pass.files.names.get(link.frame) == plan.links[i].source
+        and plan.links[i].name.bytes == link_name(pass, link.number, digits)
+    }
+}
+
+// Whoever reads a link's name gets its number, with its sign. So no two numbers share a name.
+pub proof fn names_read_back(pass: Pass, number: Int, digits: Int) {
+  claim {
+    name = link_name(pass, number, digits)
+    parsed_int(name[pass.name.size + 1..name.size - pass.files.extension.size]) == number
+  }
+
+  int_reads_back(number, digits)
+}
+
 fn plan_for(member: Member, source_folder: Path, digits: Int) -> Plan {
+  claim is_plan_for(result, member, digits) and result.source_folder.bytes == source_folder.bytes
+
   pass = member.pass
   links = member.sequence.links.map(link => Link {
     source: pass.files.names.get(link.frame) else panic("a linked frame has a file"),
@@ -70,6 +116,12 @@ fn plan_for(member: Member, source_folder: Path, digits: Int) -> Plan {
 // A sequence that's already there is kept if it's just what this run would build. Anything else
 // might be numbered by another reference, so it's refused.
 fn plans_not_built(plans: [Plan], out: Path) -> List<Plan> {
+  claim if succeeds {
+    every missing in result {
+      any plan in plans { identical(plan, missing) }
+    }
+  }
+
   names = io.list_names(out)
   for name in names {
     is_expected = if plans.first_where(plan => plan.name == name) is some(plan) {
@@ -104,6 +156,10 @@ fn is_hidden(name: Str) -> Bool { name.starts_with(".") }
 
 // Every link is made before any sequence appears, so a pass on another disk leaves none behind.
 fn add_sequences(plans: [Plan], out: Path) {
+  claim before make_links(made, _) {
+    any plan in plans { identical(plan, made) }
+  }
+
   unfinished = unfinished_folder(out)
   for plan in plans { make_links(plan, "{unfinished}/{plan.name}") }
   for plan in plans {
@@ -114,6 +170,21 @@ fn add_sequences(plans: [Plan], out: Path) {
 }
 
 fn make_links(plan: Plan, folder: Path) {
+  // It makes just the planned links, and all of them unless it fails.
+  claim before file_details.make_hard_link(from, at) {
+    any link in plan.links {
+      is_path_to(from, plan.source_folder, link.source) and is_path_to(at, folder, link.name)
+    }
+  }
+
+  claim if succeeds {
+    every link in plan.links {
+      any file_details.make_hard_link(from, at) returned _ {
+        is_path_to(from, plan.source_folder, link.source) and is_path_to(at, folder, link.name)
+      }
+    }
+  }
+
   io.make_folders(folder)
   for link in plan.links {
     source: Path = "{plan.source_folder}/{link.source}"
@@ -124,6 +195,13 @@ fn make_links(plan: Plan, folder: Path) {
 
   io.sync(folder)
 }
+
+spec fn is_path_to(path: Path, folder: Path, name: Str) -> Bool {
+  path.bytes == path_in(folder, name).bytes
+}
+
+// This is for claims, which can't write out a path.
+fn path_in(folder: Path, name: Str) -> Path { "{folder}/{name}" }
 
 fn unfinished_folder(out: Path) -> Path { "{out}/{unfinished_name}" }
 
