@@ -1,10 +1,12 @@
 // Works out which names in a pass's folder are its frames, and what their numbers are.
+import ./runs { is_rising }
 import ./track { FrameNumber }
 
 pub type FrameFiles {
-  pub readonly names: Map<Int, Text>,  // by frame number, in rising order
+  pub readonly names: Map<Int, Text>,  // by frame number
   pub readonly extension: Text,        // with its dot, or empty
 }
+  claim is_rising(@names.keys())
 
 pub type Problem = no_frames | several_sequences(Text, Text) | same_number(Text, Text)
 
@@ -33,7 +35,10 @@ pub fn find(names: [Text], wanted_extension: Str?) -> FrameFiles {
   first = frames.first() else fail Problem.no_frames
 
   var by_number = Map<Int, Text>()
-  for parts in frames {
+  for at, parts in frames {
+    invariant is_rising(by_number.keys())
+    invariant by_number.keys() == frames[..at].map(done => Int(done.frame))
+
     if not parts.is_named_like(first) { fail Problem.several_sequences(first.whole, parts.whole) }
     if by_number.get(parts.frame) is some(other) { fail Problem.same_number(other, parts.whole) }
     by_number[parts.frame] = parts.whole

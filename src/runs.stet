@@ -6,17 +6,64 @@ pub spec fn is_rising(numbers: [Int]) -> Bool {
   }
 }
 
-// The numbers have to be rising.
+data Run { first: Int, last: Int, step: Int }
+
+// What a reader takes the run to stand for.
+spec fn Run.names(self, number: Int) -> Bool {
+  @step > 0 and @first <= number <= @last and (number - @first) % @step == 0
+}
+
 pub fn text(numbers: [Int]) -> Text {
-  var parts = List<Text>(), rest = numbers
-  while not rest.is_empty() {
-    size = first_run_size(rest)
-    step = if size == 1 { 1 } else { rest[1] - rest[0] }
-    parts.push(range_text(rest[0], rest[size - 1]) + if step == 1 { "" } else { "x{step}" })
-    rest = rest[size..]
+  proved require is_rising(numbers)
+
+  runs_of(numbers).map(run => run.text()).join(", ")
+}
+
+fn runs_of(numbers: [Int]) -> List<Run> {
+  proved require is_rising(numbers)
+  claim every number: Int {
+    (any run in result { run.names(number) }) == numbers.has(number)
   }
 
-  parts.join(", ")
+  var runs = List<Run>(), done = 0
+  while done < numbers.size {
+    invariant done <= numbers.size
+    invariant every number: Int {
+      (any run in runs { run.names(number) }) == numbers[..done].has(number)
+    }
+
+    rest = numbers[done..]
+    size = first_run_size(rest)
+    run = Run {
+      first: rest[0],
+      last: rest[size - 1],
+      step: if size == 1 { 1 } else { rest[1] - rest[0] },
+    }
+
+    proof run_names_its_numbers(run, rest[..size])
+    runs.push(run)
+    done += size
+  }
+
+  runs
+}
+
+proof fn run_names_its_numbers(run: Run, numbers: [Int]) {
+  require numbers.size > 0,
+    run.step > 0,
+    run.first == numbers[0],
+    run.last == numbers[numbers.size - 1]
+  require every i in 1..numbers.size { numbers[i] - numbers[i - 1] == run.step }
+  claim every number: Int { run.names(number) == numbers.has(number) }
+
+  prove every i in 0..numbers.size { numbers[i] == run.first + i * run.step }
+  prove every number: Int {
+    if run.names(number) { numbers.get((number - run.first) / run.step) == number }
+  }
+}
+
+fn Run.text(self) -> Text {
+  range_text(@first, @last) + if @step == 1 { "" } else { "x{@step}" }
 }
 
 pub fn range_text(first: Int, last: Int) -> Text {
@@ -25,6 +72,10 @@ pub fn range_text(first: Int, last: Int) -> Text {
 
 // Two numbers that aren't neighbors read better apart than as a run.
 fn first_run_size(numbers: [Int]) -> Size {
+  proved require numbers.size > 0
+  claim 1 <= result <= numbers.size
+  claim every i in 1..result { numbers[i] - numbers[i - 1] == numbers[1] - numbers[0] }
+
   if numbers.size == 1 { return 1 }
 
   step = numbers[1] - numbers[0]

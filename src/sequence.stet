@@ -3,6 +3,7 @@ import ./alignment { Alignment, Pair, is_in_order }
 import ./frame_files { FrameFiles }
 import ./geometry { lies_within }
 import ./reference { Reference }
+import ./runs { is_rising }
 import ./timing { Pace }
 import ./track { Track }
 
@@ -28,6 +29,7 @@ pub type Sequence {
 }
   // A sequence is wholly forward or wholly reversed, and uses no frame or number twice.
   claim is_in_order(@links, @pace.direction)
+  claim is_rising(@gaps) and is_rising(@left_out.map(left => left.frame))
   claim every stray in @strays { @gaps.has(stray.pair.number) }
 
 pub spec fn is_in_place(pair: Pair, pass: Pass, reference: Reference) -> Bool {
@@ -253,6 +255,7 @@ fn stray_at(pair: Pair, pass: Pass, reference: Reference) -> Stray? {
 }
 
 fn unpaired_frames(pass: Pass, aligned: Alignment) -> List<LeftOut> {
+  claim is_rising(result.map(left => left.frame))
   claim every left in result { is_left_out(left, pass, aligned) }
   claim every frame, _ in pass.files.names {
     (any pair in aligned.pairs { pair.frame == frame })
@@ -261,11 +264,16 @@ fn unpaired_frames(pass: Pass, aligned: Alignment) -> List<LeftOut> {
 
   paired = aligned.pairs.map(pair => Int(pair.frame)).sorted()
   var left_out = List<LeftOut>()
-  for frame, _ in pass.files.names {
+  frames = pass.files.names.keys()
+  for at, frame in frames {
+    invariant is_rising(left_out.map(left => left.frame))
+    invariant every left in left_out {
+      every later in frames[at..] { left.frame < later }
+    }
+
     invariant every left in left_out { is_left_out(left, pass, aligned) }
-    invariant every done, _ in pass.files.names {
-      _rest.has(done)
-        or (any pair in aligned.pairs { pair.frame == done })
+    invariant every done in frames[..at] {
+      (any pair in aligned.pairs { pair.frame == done })
         or any left in left_out { left.frame == done }
     }
 
