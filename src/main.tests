@@ -4,6 +4,8 @@ import io
 import server/scenarios {
   CommandResult, check_concurrent, main_host, power_loss, remove_file, run_command, write_file,
 }
+import ./reading { numbers_in }
+import ./shoots { Fate, Flaws, Frame, Shot }
 
 // Writes a pass whose frames count from `first`, and were shot at these places along x. Each file
 // holds its pass's name and its place.
@@ -150,6 +152,99 @@ test "a dropped frame or a stray has no link" with scenarios {
     expect run_command("key fill -t 0.5 -o out").exit_code == 1
     expect contents_of("out") == built_files.filter(line => not line.contains("fill.0102"))
   })
+}
+
+fn write_frames(name: Str, frames: [Frame]) {
+  var log = "frame,x,y,z\n"
+  for frame in frames {
+    if frame.has_row {
+      log.add("{frame.number},{frame.x},0,{Int(frame.is_bumped)}\n")
+    }
+
+    if frame.has_file { write_file("{name}/f_{frame.number}.exr", "{frame.x}") }
+  }
+
+  write_file("{name}/rig.csv", log)
+}
+
+// Returns what follows the label on each line that begins with it.
+fn after_label(lines: [Str], label: Str) -> List<Text> {
+  lines.filter_map(line => line.strip_prefix(label).map(rest => copy rest))
+}
+
+fn listed(lines: [Str], label: Str) -> List<Int> {
+  after_label(lines, label).flat_map(list => numbers_in(list))
+}
+
+// Returns the indented lines below the pass's own.
+fn details_of(name: Str, lines: [Str]) -> [Str] {
+  below =
+    lines[(lines.find_where(line => line.starts_with("{name}: ")) else panic("no line")) + 1..]
+  below[..below.find_where(line => not line.starts_with("  ")) else below.size]
+}
+
+// Reads a pass's fate from its folder and the report. Each link has to show its number's place.
+fn observed_fate(name: Str, details: [Str], reference: [Frame]) -> Fate {
+  links = contents_of("out/{name}").map(line => {
+    number = line.split('.').get(1)?.to_int() else panic("{line} has no number")
+    expect line.ends_with(".exr: {reference[number - reference[0].number].x}")
+    number
+  })
+
+  between = "  left out, between the reference's frames: "
+  Fate {
+    links: links.sorted(),
+    gaps: listed(details, "  gaps: "),
+    strays: after_label(details, "  stray: ").filter_map(line => line.words().last()?.to_int()),
+    unlogged: listed(details, "  left out, not in its log: its "),
+    outside: listed(details, "  left out, outside the reference's move: its "),
+    skipped_by_reference: listed(details, "{between}its "),
+    off_step_count: after_label(details, between)
+      .sum(rest => { rest.trim_suffix(" of its frames").to_int() else 0 }),
+  }
+}
+
+test "the folders, the report and the exit code follow from how the passes were shot" (
+  first_frame: i16,
+  reference_flaws: Flaws,
+  fill: Shot,
+  rim: Shot,
+) with scenarios {
+  // Few drawn shoots would be clean, so each is also tried without its flaws.
+  is_flawed = each(true, false)
+  passes = [shoots.reference_shot(first_frame, reference_flaws), fill, rim].map(shot => {
+    Shot { ..shot, flaws: if is_flawed { shot.flaws } else { [] } }.frames()
+  })
+
+  (names, reference) = (["key", "fill", "rim"], passes[0])
+  fates = passes.map(frames => shoots.fate_of(frames, reference))
+  numbers = reference.map(frame => frame.number)
+  logged = reference.filter(frame => frame.has_row).map(frame => frame.number)
+  unlogged = numbers.filter(number => is_amid(number, logged) and not logged.has(number))
+  shared = numbers.filter(number => fates.all(fate => is_amid(number, fate.links)))
+  complete = numbers.filter(number => fates.all(fate => fate.links.has(number)))
+  is_clean = fates.all(fate => fate.is_flawless()) and unlogged.is_empty() and complete.size > 0
+
+  scenarios.run(main, autostart: false, () => {
+    for index, name in names { write_frames(name, passes[index]) }
+    ran = run_command("key fill rim -t 0.5 -o out")
+    expect (ran.exit_code, ran.stderr) == (if is_clean { 0 } else { 1 }, "")
+
+    lines = ran.stdout.lines()
+    expect listed(lines, "gaps in every sequence, not in the reference's log: ") == unlogged
+    expect listed(lines, "shared range: ") == shared
+    expect listed(lines, "in every sequence: ") == complete
+    for index, name in names {
+      details = details_of(name, lines)
+      expect observed_fate(name, details, reference) == fates[index]
+      expect listed(details, "  outside the shared range: ")
+        == fates[index].links.filter(number => shared.size > 0 and not shared.has(number))
+    }
+  })
+}
+
+fn is_amid(number: Int, others: [Int]) -> Bool {
+  others.any(other => other <= number) and others.any(other => other >= number)
 }
 
 test "a run can be repeated, and can add a pass" with scenarios {
