@@ -46,3 +46,4 @@
 - The output folder may hold only hidden files, and sequences that are just what this run would
   build. So a run can be repeated, or add a pass, but never replaces an earlier result.
 - A run that's killed may leave .lineup-unfinished in the output folder. The next run removes it.
+  So a pass of that name is refused if there's an output folder.

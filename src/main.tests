@@ -289,6 +289,26 @@ test "an output folder that holds anything else is refused and kept" with scenar
   })
 }
 
+test "a hidden pass's old links aren't taken for a file browser's leftovers" with scenarios {
+  in_studio(() => {
+    shoot(".rim", 1, [0, 11, 20])
+    expect run_command("key .rim -t 2 -o out").exit_code == 0
+
+    write_file("out/.rim/.DS_Store", "")
+    expect run_command("key .rim -t 2 -o out").exit_code == 0
+    expect run_command("key .rim -t 0.5 -o out").exit_code == 2
+  })
+}
+
+test "a pass can't have the working folder's name" with scenarios {
+  in_studio(() => {
+    shoot(".lineup-unfinished", 1, [0, 10, 20])
+    expect run_command("key .lineup-unfinished -t 1 -o out")
+      == failure(2, "a pass can't be named .lineup-unfinished")
+    expect contents_of("out").is_empty()
+  })
+}
+
 test "the output can't be in a pass, or a pass in the output" with scenarios {
   in_studio(() => {
     expect run_command("key fill -t 1 -o fill/out") == failure(2, "fill/out overlaps the pass fill")

@@ -42,6 +42,10 @@ pub fn build(built: Lineup, folders: [Path], out: Path) {
     }
   }
 
+  if built.members.any(member => member.pass.name == unfinished_name) {
+    fail Refusal { message: "a pass can't be named {unfinished_name}" }
+  }
+
   var plans = List<Plan>()
   for index, member in built.members {
     invariant plans.size == index and every at, plan in plans {
@@ -145,7 +149,11 @@ fn is_built(plan: Plan, folder: Path) -> Bool {
   if io.stat_no_follow(folder)?.kind != :folder { return false }
 
   planned = Set.of(plan.links.map(link => link.name))
-  io.list_names(folder).all(name => planned.has(name) or is_hidden(name))
+
+  // If a pass's name is hidden, so are its links'.
+  io.list_names(folder).all(name => {
+    planned.has(name) or (is_hidden(name) and not name.starts_with("{plan.name}."))
+  })
     and plan.links.all(link => {
       io.is_same_file("{plan.source_folder}/{link.source}", "{folder}/{link.name}")
     })
