@@ -22,6 +22,8 @@ claim never uses files except [
 ]
 
 claim never uses io.remove_tree except [output.build]
+claim never uses io.rename_new except [output.add_sequences]
+claim never uses file_details.make_hard_link except [output.make_links]
 
 // Renumbers the frames of repeated camera moves, so that equal numbers show the same position.
 data Options {

@@ -26,7 +26,10 @@ pub fn build(built: Lineup, folders: [Path], out: Path) {
   require folders.size == built.members.size
 
   // The only thing that's ever removed is this program's own hidden folder.
-  claim before io.remove_tree(removed, _) { removed.bytes == unfinished_folder(out).bytes }
+  claim before io.remove_tree(removed, _) { is_path_to(removed, out, ".lineup-unfinished") }
+
+  // It waits for its turn first, since another run may be using that folder.
+  claim before io.remove_tree(_, _) { io.lock returned _ }
 
   // Whatever it links follows the plan for one of the members.
   claim before make_links(plan, _) {
@@ -69,7 +72,7 @@ pub fn build(built: Lineup, folders: [Path], out: Path) {
   remove_unfinished(out)
 }
 
-// All names are padded alike, so that they sort in order.
+// All names are padded alike, so that those from 0 up sort in order.
 fn digits_for(built: Lineup) -> Int {
   claim result == max(
     4,
@@ -149,14 +152,15 @@ fn is_built(plan: Plan, folder: Path) -> Bool {
   if io.stat_no_follow(folder)?.kind != :folder { return false }
 
   planned = Set.of(plan.links.map(link => link.name))
-
-  // If a pass's name is hidden, so are its links'.
-  io.list_names(folder).all(name => {
-    planned.has(name) or (is_hidden(name) and not name.starts_with("{plan.name}."))
-  })
+  io.list_names(folder).all(name => planned.has(name) or is_leftover(name, plan))
     and plan.links.all(link => {
       io.is_same_file("{plan.source_folder}/{link.source}", "{folder}/{link.name}")
     })
+}
+
+// If a pass's name is hidden then so are its links', and those aren't leftovers.
+fn is_leftover(name: Str, plan: Plan) -> Bool {
+  is_hidden(name) and not name.starts_with("{plan.name}.")
 }
 
 // File browsers leave such files in the folders that they show.
@@ -164,12 +168,38 @@ fn is_hidden(name: Str) -> Bool { name.starts_with(".") }
 
 // Every link is made before any sequence appears, so a pass on another disk leaves none behind.
 fn add_sequences(plans: [Plan], out: Path) {
+  // A sequence is made in the hidden folder, and is only given its name once it's whole.
+  claim before make_links(plan, folder) {
+    is_path_to(folder, path_in(out, ".lineup-unfinished"), plan.name)
+  }
+
+  claim before io.rename_new(from, to, _) {
+    any make_links(plan, folder) returned _ {
+      from.bytes == folder.bytes and is_path_to(to, out, plan.name)
+    }
+  }
+
+  claim if succeeds {
+    every plan in plans {
+      any io.rename_new(_, to, _) returned _ { is_path_to(to, out, plan.name) }
+    }
+  }
+
   claim before make_links(made, _) {
     any plan in plans { identical(plan, made) }
   }
 
   unfinished = unfinished_folder(out)
-  for plan in plans { make_links(plan, "{unfinished}/{plan.name}") }
+  for at, plan in plans {
+    invariant every done in plans[..at] {
+      any make_links(made, folder) returned _ {
+        made.name == done.name and is_path_to(folder, unfinished, done.name)
+      }
+    }
+
+    make_links(plan, "{unfinished}/{plan.name}")
+  }
+
   for plan in plans {
     io.rename_new("{unfinished}/{plan.name}", "{out}/{plan.name}")
   }
@@ -190,6 +220,13 @@ fn make_links(plan: Plan, folder: Path) {
       any file_details.make_hard_link(from, at) returned _ {
         is_path_to(from, plan.source_folder, link.source) and is_path_to(at, folder, link.name)
       }
+    }
+  }
+
+  // They're on the disk by the time it returns.
+  claim if succeeds {
+    after file_details.make_hard_link(_, _) returned _ {
+      any io.sync(synced) returned _ { synced.bytes == folder.bytes }
     }
   }
 
