@@ -36,7 +36,6 @@ pub fn find(names: [Text], wanted_extension: Str?) -> FrameFiles {
 
   var by_number = Map<Int, Text>()
   for at, parts in frames {
-    invariant is_rising(by_number.keys())
     invariant by_number.keys() == frames[..at].map(done => Int(done.frame))
 
     if not parts.is_named_like(first) { fail Problem.several_sequences(first.whole, parts.whole) }

@@ -75,7 +75,6 @@ pub fn Lineup.complete_numbers(self) -> List<Int> {
 
   var numbers = @reference.track.samples.map(sample => Int(sample.frame))
   for at, member in @members {
-    invariant is_rising(numbers)
     invariant every number: Int {
       numbers.has(number)
         == (@reference.track.logs(number)

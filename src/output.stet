@@ -104,8 +104,6 @@ pub proof fn names_read_back(pass: Pass, number: Int, digits: Int) {
     name = link_name(pass, number, digits)
     parsed_int(name[pass.name.size + 1..name.size - pass.files.extension.size]) == number
   }
-
-  int_reads_back(number, digits)
 }
 
 fn plan_for(member: Member, source_folder: Path, digits: Int) -> Plan {

@@ -27,7 +27,7 @@ fn runs_of(numbers: [Int]) -> List<Run> {
 
   var runs = List<Run>(), done = 0
   while done < numbers.size {
-    invariant done <= numbers.size
+    // The runs so far name just the numbers that are done.
     invariant every number: Int {
       (any run in runs { run.names(number) }) == numbers[..done].has(number)
     }
@@ -57,9 +57,6 @@ proof fn run_names_its_numbers(run: Run, numbers: [Int]) {
   claim every number: Int { run.names(number) == numbers.has(number) }
 
   prove every i in 0..numbers.size { numbers[i] == run.first + i * run.step }
-  prove every number: Int {
-    if run.names(number) { numbers.get((number - run.first) / run.step) == number }
-  }
 }
 
 fn Run.text(self) -> Text {

@@ -126,19 +126,6 @@ proof fn flawless_skips_no_file(sequence: Sequence, pass: Pass, aligned: Alignme
   require every pair in aligned.pairs { pass.track.logs(pair.frame) }
   require every left in sequence.left_out { is_left_out(left, pass, aligned) }
   claim skips_no_file(sequence, pass)
-
-  prove every frame, _ in pass.files.names { pass.track.logs(frame) }
-  prove every left in sequence.left_out {
-    every i in 1..aligned.pairs.size {
-      not is_step_between(left.frame, aligned.pairs[i - 1], aligned.pairs[i], aligned.pace)
-    }
-  }
-
-  prove every pair in aligned.pairs {
-    every i in 1..aligned.pairs.size {
-      not is_step_between(pair.frame, aligned.pairs[i - 1], aligned.pairs[i], aligned.pace)
-    }
-  }
 }
 
 proof fn jump_has_due_number(aligned: Alignment, from: Pair, to: Pair) {
@@ -147,7 +134,6 @@ proof fn jump_has_due_number(aligned: Alignment, from: Pair, to: Pair) {
   claim any number in from.number + 1..to.number { is_due(number, aligned) }
 
   if aligned.pairs.find(from) is some(at) {
-    prove at + 1 < aligned.pairs.size
     prove is_due(
       min(aligned.pairs[at + 1].number, from.number + aligned.pace.speed.numbers),
       aligned,
