@@ -61,6 +61,11 @@ fn member_of(pass: Pass, aligned: Alignment, reference: Reference) -> Member {
 }
 
 pub fn Lineup.shared_span(self) -> sequence.Span? {
+  claim every number: Int {
+    (result is some(shared) and shared.has(number))
+      == every member in @members { sequence.covers(member.sequence, number) }
+  }
+
   sequence.shared_span(@members.map(member => member.sequence))
 }
 

@@ -127,6 +127,15 @@ fn plans_not_built(plans: [Plan], out: Path) -> List<Plan> {
     }
   }
 
+  // No sequence is passed over unless the folder has its name.
+  claim if succeeds {
+    any io.list_names(listed) returned present {
+      listed.bytes == out.bytes and every plan in plans {
+        present.has(plan.name) or any missing in result { identical(plan, missing) }
+      }
+    }
+  }
+
   names = io.list_names(out)
   for name in names {
     is_expected = if plans.first_where(plan => plan.name == name) is some(plan) {
@@ -181,6 +190,10 @@ fn add_sequences(plans: [Plan], out: Path) {
     every plan in plans {
       any io.rename_new(_, to, _) returned _ { is_path_to(to, out, plan.name) }
     }
+  }
+
+  claim if succeeds {
+    any io.sync(synced) returned _ { synced.bytes == out.bytes }
   }
 
   claim before make_links(made, _) {

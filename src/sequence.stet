@@ -294,7 +294,7 @@ pub fn Sequence.span(self) -> Span? {
   Span { first: (try @links.first()).number, last: (try @links.last()).number }
 }
 
-spec fn covers(sequence: Sequence, number: Int) -> Bool {
+pub spec fn covers(sequence: Sequence, number: Int) -> Bool {
   (any link in sequence.links { link.number <= number })
     and (any link in sequence.links { link.number >= number })
 }
