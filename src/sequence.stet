@@ -1,4 +1,6 @@
 // Decides which of a pass's frames go into its sequence, and accounts for the rest.
+part proofs/sequence
+
 import ./alignment { Alignment, Pair, is_in_order }
 import ./frame_files { FrameFiles }
 import ./geometry { lies_within }
@@ -120,27 +122,6 @@ spec fn is_step_between(frame: Int, a: Pair, b: Pair, pace: Pace) -> Bool {
   low < frame < max(a.frame, b.frame) and (frame - low) % pace.speed.frames == 0
 }
 
-proof fn flawless_skips_no_file(sequence: Sequence, pass: Pass, aligned: Alignment) {
-  require is_flawless(sequence), loses_no_file(sequence, pass)
-  require sequence.links == aligned.pairs, sequence.pace == aligned.pace
-  require every pair in aligned.pairs { pass.track.logs(pair.frame) }
-  require every left in sequence.left_out { is_left_out(left, pass, aligned) }
-  claim skips_no_file(sequence, pass)
-}
-
-proof fn jump_has_due_number(aligned: Alignment, from: Pair, to: Pair) {
-  require aligned.pairs.has(from), aligned.pairs.has(to)
-  require to.number - from.number > aligned.pace.speed.numbers
-  claim any number in from.number + 1..to.number { is_due(number, aligned) }
-
-  if aligned.pairs.find(from) is some(at) {
-    prove is_due(
-      min(aligned.pairs[at + 1].number, from.number + aligned.pace.speed.numbers),
-      aligned,
-    )
-  }
-}
-
 pub fn Sequence.new(pass: Pass, aligned: Alignment, reference: Reference) -> Sequence {
   proved require aligned.is_of(pass.track, reference.track)
 
@@ -166,8 +147,7 @@ pub fn Sequence.new(pass: Pass, aligned: Alignment, reference: Reference) -> Seq
     }
   }
 
-  // At any speed, the gaps are just the reference's numbers where a frame is due and none is
-  // linked.
+  // At any speed, the gaps are just the logged numbers where a frame is due and none is linked.
   claim every number: Int {
     result.gaps.has(number)
       == (reference.track.logs(number) and is_due(number, aligned) and not result.has_link(number))
