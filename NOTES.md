@@ -25,6 +25,8 @@
 - Speeds are ratios of whole numbers up to 10, such as 2, 1/2 or 5/4. Only frames that land on one
   of the reference's get a number, so half of a half-speed pass is left out.
 - The numbers that a faster pass skips aren't gaps, and don't make the exit code 1.
+- A lost frame that would have had no number isn't a gap. Nor is one that's gone from both the folder
+  and the log at either end of a pass, which then just covers less of the move.
 - A move that's the same in both directions is taken as forward.
 - A stray isn't linked, and nor is a frame that its log lacks. Either leaves a gap.
 - A number that the reference's log lacks is a gap in every sequence. If only the reference's file

@@ -44,29 +44,55 @@ second number from 2 to 6.
 
 | Exit code | Meaning |
 |-|-|
-| 0 | The passes line up, and nothing was dropped or strayed. |
+| 0 | The passes line up, with none of the flaws in the next row. |
 | 1 | The sequences are built, but the report has gaps, strays, frames that a log lacks or frames that the reference skipped, or no number is in every sequence. |
 | 2 | An argument or a pass can't be used, or the output folder holds something else. No sequence was built. |
 | 3 | Building or printing failed. Each sequence is whole or missing, and running it again finishes the job. |
 
 ## How sure it is
 
-Proved:
+The proofs start from the logs and file names as they were read. They hold for any pairing of a
+pass's frames with the reference's that the search comes up with, and don't say that it's the right
+one. They don't rule out a panic.
+
+Proved about the sequences:
 
 - A frame is chosen for a sequence only if its logged position is within the tolerance of the
   reference's for that number. Every paired frame that has a file and is that close is chosen.
+- A sequence is wholly forward or wholly reversed, and uses no frame twice.
 - A missing file changes no other frame's number. At any speed, the gaps are exactly the reference's
-  numbers where a frame was due and none was chosen. One is due at each paired frame, and then at
-  each step of the pass's speed until the next.
+  logged numbers where a frame was due and none was chosen. One is due at each paired frame, and
+  then at each step of the pass's speed until the next.
 - Wherever a sequence jumps by more than its speed, there's a gap inside the jump, or a number that
   the reference didn't log.
-- A sequence is wholly forward or wholly reversed, and uses no frame twice.
-- The shared range is exactly the numbers that lie between every sequence's first and last frames.
+- Every frame's file is chosen, a stray or left out. The strays are exactly the paired frames that
+  have a file and are too far away.
+
+Proved about the report and the exit code:
+
+- The shared range is exactly the numbers that lie between every sequence's first and last frames,
+  and the numbers "in every sequence" are exactly those at which each has a frame.
+- A list is cut into runs that name just its numbers. Printing those is only tested.
+- Of the exit codes 0 and 1, a lineup gets 0 exactly when there's no gap or stray, every file is in
+  its log, no frame that was due to get a number is left out between two paired ones, the reference's
+  log skips no number, and some number is in every sequence.
+
+Proved about the files, provided that the system does what it's asked:
+
+- Each link is made from a chosen frame's file, and named for that frame's number, with its sign and
+  padding. The number can be read back from the name.
+- A sequence is given its name only after all of its links are made and synced.
 - The program writes no file's contents and replaces no name. All that it removes is its own hidden
   working folder.
 
-Only tested: reading logs and file names; pairing frames with the reference's, which includes finding
-the start, speed and direction, and drops that are missing from the log too; naming the links;
-wording the report; and surviving a crash, a power cut or a second run at the same time.
+Only tested:
+
+- Reading the command line, logs and file names.
+- Which frames are paired. That includes finding the start, speed and direction, and drops that are
+  missing from the log too.
+- The report's wording, and that each list is printed on the right line. Random shoots are run
+  through the whole program, and its folders, lists and exit code are compared with how they were shot.
+- Telling whether the output folder already holds what this run would build.
+- Surviving a crash, a power cut or a second run at the same time.
 
 Three passes of a 20,000-frame move take about 2 seconds, and of a 200,000-frame move about 20.
