@@ -1,6 +1,7 @@
 import random
 import ./geometry
 import ./moves { Move, Take }
+import ./routes { Filming, Handle, Leg, Step }
 import ./track { Sample }
 
 fn aligned(move: Move, pass: [Sample]) -> List<Pair> {
@@ -213,4 +214,14 @@ test "a slower pass with missing rows can't slip back over the frames that match
 
 test "another move has no pairs" {
   expect aligned(:dolly, Take { move: :orbit }.samples()).is_empty()
+}
+
+fn pairs_of(pass: Filming, reference: Filming) -> List<Pair> {
+  align(Reference(reference.track(), 0.5), pass.track()).pairs
+}
+
+test "an uncounted drop in a short move between two stops makes no strays" {
+  reference = Filming { legs: [Leg { to: 240.0, frames: 48 }], handles: (48, 48) }
+  pass = Filming { ..reference, step: :double, dropped: [24.0] }
+  expect pairs_of(pass, reference) == pass.true_pairs(reference)
 }

@@ -53,6 +53,6 @@ pub fn Take.samples(self) -> List<Sample> {
 
 pub fn Take.track(self) -> Track { Track(@samples()) }
 
-fn coordinate(value: F64) -> Coordinate {
+pub fn coordinate(value: F64) -> Coordinate {
   Length.from_float(value, :half_even) else panic("test moves are small")
 }
