@@ -225,3 +225,20 @@ test "an uncounted drop in a short move between two stops makes no strays" {
   pass = Filming { ..reference, step: :double, dropped: [24.0] }
   expect pairs_of(pass, reference) == pass.true_pairs(reference)
 }
+
+type Length = Int where 32 <= it <= 64
+type Handles = (Handle, Handle)
+
+test "an uncounted drop costs no other frame, however long the move and its stops" (
+  frames: Length,
+  handles: (Handles, Handles),
+  at: Percent,
+  seed: u64,
+) {
+  reference = Filming { legs: [Leg { to: 5.0 * F64(frames), frames }], handles: handles.0 }
+  whole = Filming { ..reference, handles: handles.1, step: each(Step.all), noise: 0.02, seed }
+  dropped = whole.times().min_by(time => (time - F64(frames * at / 100)).abs())
+    else panic("a pass has frames")
+  pass = Filming { ..whole, dropped: [dropped] }
+  expect pairs_of(pass, reference) == pass.true_pairs(reference)
+}
