@@ -33,7 +33,8 @@ pub fn best_fit(reference: Reference, pass: Track) -> Fit? {
 
 const votes_around_anchor = 32
 
-// Returns the frame in the middle of the timing's best run of votes.
+// Returns the frame in the middle of the timing's best run of votes. That's the middle by score,
+// since the frames of a stop vote for every timing, whether or not it holds there.
 fn anchor_of(chosen: Timing, votes: [Vote]) -> FrameNumber {
   in_favor = votes.filter(vote => chosen.number_of(vote.frame) == vote.number)
   size = min(votes_around_anchor, in_favor.size)
@@ -42,7 +43,13 @@ fn anchor_of(chosen: Timing, votes: [Vote]) -> FrameNumber {
   })
 
   start = run_scores.find_max_by(score => score) else panic("there's at least one run")
-  in_favor[start + size / 2].frame
+  var score = 0.0
+  for vote in in_favor[start..start + size] {
+    score += vote.score
+    if score >= run_scores[start] / 2.0 { return vote.frame }
+  }
+
+  panic("a run's votes add up to its score")
 }
 
 // Of two paces that tie, the earlier one wins.
