@@ -242,3 +242,16 @@ test "an uncounted drop costs no other frame, however long the move and its stop
   pass = Filming { ..whole, dropped: [dropped] }
   expect pairs_of(pass, reference) == pass.true_pairs(reference)
 }
+
+test "an uncounted drop in a pause of a slow move is found when the rig moves on" {
+  legs = [
+    Leg { to: 15.0, frames: 120 },
+    Leg { to: 15.0, frames: 60 },
+    Leg { to: 30.0, frames: 120 },
+  ]
+  reference = Filming { legs }
+  pass = Filming { ..reference, dropped: [150.0] }
+  (found, wanted) = (pairs_of(pass, reference), pass.true_pairs(reference))
+  expect found.first_items(110) == wanted.first_items(110)
+  expect found.last_items(110) == wanted.last_items(110)
+}
