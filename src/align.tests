@@ -255,3 +255,35 @@ test "an uncounted drop in a pause of a slow move is found when the rig moves on
   expect found.first_items(110) == wanted.first_items(110)
   expect found.last_items(110) == wanted.last_items(110)
 }
+
+type LegLength = Int where 60 <= it <= 240
+type Hundredths = Int where 10 <= it <= 60
+
+test "wherever an uncounted drop falls, the frames shot at speed keep their numbers" (
+  frames: LegLength,
+  pause: Handle,
+  speed: Hundredths,
+  turns_back: Bool,
+  at: Percent,
+  seed: u64,
+) {
+  far = F64(frames * speed) / 100.0
+  legs = [
+    Leg { to: far, frames },
+    Leg { to: far, frames: pause + 1 },
+    Leg { to: if turns_back { -0.5 * far } else { 2.0 * far }, frames },
+  ]
+
+  reference = Filming { legs }
+  whole = Filming { legs, step: each(Step.all), noise: 0.001, seed }
+  times = whole.times()
+  pass = Filming { ..whole, dropped: [times[times.size * at / 100]] }
+
+  middles = [frames / 2, frames + pause + frames / 2]
+  expect near_numbers(pairs_of(pass, reference), middles, frames / 4)
+    == near_numbers(pass.true_pairs(reference), middles, frames / 4)
+}
+
+fn near_numbers(pairs: [Pair], numbers: [Int], reach: Int) -> List<Pair> {
+  pairs.filter(pair => numbers.any(number => (pair.number - number).abs() <= reach))
+}
