@@ -39,6 +39,7 @@ type Walk {
   timing: Timing,
   landings: List<Landing>,
   history: List<F64>,  // the distances so far
+  clean_limit: F64,    // the miss limit, leaving out any growth where a slip could have hidden
   settled: Int,        // the last number that was matched well, which no slip may go back over
 }
   claim every landing in @landings { @reference.track.logs(landing.number) }
@@ -96,6 +97,7 @@ fn follow(
     timing: start,
     landings: [anchor],
     history,
+    clean_limit: miss_limit(history, reference),
     settled: anchor.number,
   }
 
@@ -123,7 +125,7 @@ fn Walk.step(edit self, ahead: [Sample]) {
     landing.sample == ahead[0] or any before in old @landings { before.sample == landing.sample }
   }
 
-  limit = @miss_limit()
+  limit = @next_limit(ahead)
   if @find_slip(ahead, limit) is some(slipped) { @slip_to(slipped) }
 
   landing = landing_of(ahead[0], @timing, @reference) else return
@@ -148,10 +150,29 @@ fn Walk.is_beyond(self, number: Int, other: Int) -> Bool {
 
 // Returns the distance beyond which a frame has missed. In a slow move a slip may stay within the
 // tolerance, so a distance that's far above the recent ones counts too, unless it's tiny.
-fn Walk.miss_limit(self) -> F64 {
-  recent = @history.last_items(frames_of_history).sorted_by(distance => distance)
-  tolerance = F64(@reference.tolerance)
+fn miss_limit(history: [F64], reference: Reference) -> F64 {
+  recent = history.last_items(frames_of_history).sorted_by(distance => distance)
+  tolerance = F64(reference.tolerance)
   (4.0 * recent[recent.size * 3 / 4]).clamp(tolerance / 20.0, tolerance)
+}
+
+// After a drop in a slow stretch the distances grow as the rig speeds up, and drag the limit along.
+// So once the rig is fast enough for a slip to show, it's held to the limit from before.
+fn Walk.next_limit(edit self, ahead: [Sample]) -> F64 {
+  recent = miss_limit(@history, @reference)
+  @clean_limit = min(@clean_limit, recent)
+  if least_travel(ahead) > 2.0 * @clean_limit { replace(edit @clean_limit, recent) } else { recent }
+}
+
+// Returns how far the rig goes in a frame. It takes the least of a few, which a bump can't raise.
+fn least_travel(ahead: [Sample]) -> F64 {
+  next = ahead.first_items(frames_to_suspect + 1)
+  travels = List.filled_by(next.size - 1, at => {
+    (from, to) = (next[at], next[at + 1])
+    from.position.distance_to(to.position) / F64((to.frame - from.frame).abs())
+  })
+
+  travels.min() else 0.0
 }
 
 data Candidate { timing: Timing, worst_distance: F64 }
