@@ -287,3 +287,16 @@ test "wherever an uncounted drop falls, the frames shot at speed keep their numb
 fn near_numbers(pairs: [Pair], numbers: [Int], reach: Int) -> List<Pair> {
   pairs.filter(pair => numbers.any(number => (pair.number - number).abs() <= reach))
 }
+
+// Adds a count of 0.1 to x, as an encoder does that's on the edge between two.
+fn flicker(edit samples: [Sample], first: Int, count: Int) {
+  for edit sample in samples[first..].first_items(count) { sample.position.x += 0.1 }
+}
+
+test "a log that flickers by a count in a stop opens no gap" {
+  pass = Filming { legs: [Leg { to: 240.0, frames: 48 }], handles: (0, 48) }
+  var logged = pass.samples(), shot = pass.samples()
+  flicker(edit logged, 80, 3)
+  flicker(edit shot, 60, 3)
+  expect align(Reference(Track(logged), 0.5), Track(shot)).pairs == pass.true_pairs(pass)
+}
