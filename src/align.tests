@@ -288,15 +288,41 @@ fn near_numbers(pairs: [Pair], numbers: [Int], reach: Int) -> List<Pair> {
   pairs.filter(pair => numbers.any(number => (pair.number - number).abs() <= reach))
 }
 
+// Where each one starts, and how many frames it lasts.
+type Flickers = List<(u8, DropSize)> where it.size <= 8
+
 // Adds a count of 0.1 to x, as an encoder does that's on the edge between two.
-fn flicker(edit samples: [Sample], first: Int, count: Int) {
-  for edit sample in samples[first..].first_items(count) { sample.position.x += 0.1 }
+fn flickering(shot: Filming, flickers: Flickers) -> Track {
+  var samples = shot.samples()
+  runs = flickers.map(((spot, count)) => (Int(spot) % samples.size, count))
+  for edit sample in samples {
+    if runs.any(((first, count)) => first <= sample.frame < first + count) {
+      sample.position.x += 0.1
+    }
+  }
+
+  Track(samples)
 }
 
 test "a log that flickers by a count in a stop opens no gap" {
   pass = Filming { legs: [Leg { to: 240.0, frames: 48 }], handles: (0, 48) }
-  var logged = pass.samples(), shot = pass.samples()
-  flicker(edit logged, 80, 3)
-  flicker(edit shot, 60, 3)
-  expect align(Reference(Track(logged), 0.5), Track(shot)).pairs == pass.true_pairs(pass)
+  found = align(Reference(flickering(pass, [(80, 3)]), 0.5), flickering(pass, [(60, 3)]))
+  expect found.pairs == pass.true_pairs(pass)
+}
+
+test "a pass that lost nothing has no gap, wherever the logs flicker" (
+  pause: Handle,
+  handles: (Handles, Handles),
+  flickers: (Flickers, Flickers),
+) {
+  legs = [
+    Leg { to: 240.0, frames: 24 },
+    Leg { to: 240.0, frames: pause + 1 },
+    Leg { to: 400.0, frames: 24 },
+  ]
+
+  reference = Filming { legs, handles: handles.0 }
+  pass = Filming { legs, handles: handles.1, step: each(Step.all) }
+  found = align(Reference(flickering(reference, flickers.0), 0.5), flickering(pass, flickers.1))
+  expect found.pairs == pass.true_pairs(reference)
 }
