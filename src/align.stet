@@ -182,7 +182,7 @@ fn Walk.find_slip(self, ahead: [Sample], limit: F64) -> Timing? {
   claim if result is some(found) { found.pace == @timing.pace }
 
   least_miss = try @suspect_distances(ahead, @timing)?.min()
-  if least_miss <= limit { return none }
+  if least_miss <= limit or @is_flicker(ahead, least_miss, limit) { return none }
 
   candidates = @candidates(ahead, min(least_miss / 2.0, F64(@reference.tolerance)))
   best = try candidates.map(candidate => candidate.worst_distance).min()
@@ -191,6 +191,22 @@ fn Walk.find_slip(self, ahead: [Sample], limit: F64) -> Timing? {
   likely = candidates.filter(candidate => candidate.worst_distance <= 2.0 * best)
   slipped = (try likely.min_by(each => (each.timing.offset - @timing.offset).abs())).timing
   if @comes_back(ahead, slipped, limit) { none } else { slipped }
+}
+
+// Where the rig stands still, its log may flicker by a count, and some other part of the stop will
+// match that by chance. Such a miss is within the tolerance, and ends before the rig has moved on.
+fn Walk.is_flicker(self, ahead: [Sample], miss: F64, limit: F64) -> Bool {
+  if miss > F64(@reference.tolerance) { return false }
+
+  landings = next_landings(ahead, @timing, @reference, frames_to_confirm)
+  start = @reference.track.position_of(landings[0].number) else panic("a landing is logged")
+  for landing in landings {
+    if landing.sample.position.distance_to(start) > 2.0 * miss { return false }
+    if landing.distance <= limit { return true }
+  }
+
+  // The pass may end before the flicker does, but then it has got no further away.
+  landings[landings.size - 1].sample.position.distance_to(start) <= landings[0].distance + limit
 }
 
 // Returns the timings under which the next few frames are all within the distance.
@@ -262,18 +278,27 @@ fn landing_of(sample: Sample, tried: Timing, reference: Reference) -> Landing? {
   Landing { sample, number, distance }
 }
 
-// Returns the distances of the first `count` frames that land, or fewer if most don't.
+// Returns the first `count` frames that land, or fewer if most don't.
+fn next_landings(
+  samples: [Sample],
+  tried: Timing,
+  reference: Reference,
+  count: Size,
+) -> List<Landing> {
+  var landings = List<Landing>()
+  for sample in samples.first_items(2 * count * tried.pace.speed.frames) {
+    if landings.size == count { break }
+    if landing_of(sample, tried, reference) is some(landing) { landings.push(landing) }
+  }
+
+  landings
+}
+
 fn next_distances(
   samples: [Sample],
   tried: Timing,
   reference: Reference,
   count: Size,
 ) -> List<F64> {
-  var distances = List<F64>()
-  for sample in samples.first_items(2 * count * tried.pace.speed.frames) {
-    if distances.size == count { break }
-    if landing_of(sample, tried, reference) is some(landing) { distances.push(landing.distance) }
-  }
-
-  distances
+  next_landings(samples, tried, reference, count).map(landing => landing.distance)
 }

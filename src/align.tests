@@ -326,3 +326,15 @@ test "a pass that lost nothing has no gap, wherever the logs flicker" (
   found = align(Reference(flickering(reference, flickers.0), 0.5), flickering(pass, flickers.1))
   expect found.pairs == pass.true_pairs(reference)
 }
+
+test "a slow move's drop isn't taken for a flicker, however long it is or near the end" {
+  (first, count) = each((113, 5), (20, 9), (40, 60))
+  expect_drops_found(Take { move: :creep }, List.filled_by(count, i => first + i))
+}
+
+test "two flickers that end a pass open no gap" {
+  reference = Filming { legs: [Leg { to: 240.0, frames: 24 }], handles: (26, 0) }
+  pass = Filming { ..reference, handles: (9, 0) }
+  found = align(Reference(flickering(reference, [(16, 2)]), 0.5), flickering(pass, [(1, 2)]))
+  expect found.pairs == pass.true_pairs(reference)
+}
