@@ -338,3 +338,17 @@ test "two flickers that end a pass open no gap" {
   found = align(Reference(flickering(reference, [(16, 2)]), 0.5), flickering(pass, [(1, 2)]))
   expect found.pairs == pass.true_pairs(reference)
 }
+
+fn out_and_back(out: Int, back: Int) -> List<Leg> {
+  [Leg { to: 240.0, frames: out }, Leg { to: 0.0, frames: back }]
+}
+
+fn direction_of(pass: [Sample], logged: [Sample]) -> Direction {
+  align(Reference(Track(copy logged), 0.5), Track(copy pass)).pace.direction
+}
+
+test "a row that's missing from each log doesn't reverse an out-and-back move" {
+  samples = Filming { legs: out_and_back(60, 60) }.samples()
+  logged = samples.filter(sample => sample.frame != 30)
+  expect direction_of(samples.filter(sample => sample.frame != 90), logged) == :forward
+}
