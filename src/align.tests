@@ -352,3 +352,23 @@ test "a row that's missing from each log doesn't reverse an out-and-back move" {
   logged = samples.filter(sample => sample.frame != 30)
   expect direction_of(samples.filter(sample => sample.frame != 90), logged) == :forward
 }
+
+type Noise = Int where 0 <= it <= 15  // in hundredths
+
+test "noise and missing rows never reverse an out-and-back move" (
+  frames: LegLength,
+  handles: (Handles, Handles),
+  step: Step,
+  noise: Noise,
+  seed: u64,
+) {
+  legs = out_and_back(frames, frames)
+  reference = Filming { legs, handles: handles.0, noise: F64(noise) / 100.0, seed }
+  var logged = reference.samples(), rng = random.new(seed +% 1)
+  var pass = Filming { ..reference, handles: handles.1, step, seed: seed +% 2 }.samples()
+
+  loss = each(0.0, 0.05)
+  logged.retain(_ => not rng.chance(loss))
+  pass.retain(_ => not rng.chance(loss))
+  expect direction_of(pass, logged) == :forward
+}
