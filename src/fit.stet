@@ -6,14 +6,14 @@ import cores
 import random
 import ./reference { Reference }
 import ./timing { Direction, Pace, Timing }
-import ./track { FrameNumber, Track }
+import ./track { FrameNumber, Sample, Track }
 import ./geometry
 
 // A frame's votes share one unit of `share`. A long stop therefore counts as much as one frame of
 // the move, and can't outvote it. `score` is the share, scaled up for a close match.
-data Vote { frame: FrameNumber, number: FrameNumber, share: F64, score: F64 }
+data Vote { sample: Sample, number: FrameNumber, distance: F64, share: F64, score: F64 }
 
-data Tally { timing: Timing, share: F64 = 0.0, score: F64 = 0.0 }
+data Tally { timing: Timing, score: F64 = 0.0 }
 
 // The timing may not hold all along the pass, but it does at the anchor.
 pub data Fit { timing: Timing, anchor: FrameNumber }
@@ -26,9 +26,16 @@ pub fn best_fit(reference: Reference, pass: Track) -> Fit? {
 
   // A move that goes out and back fits both directions, and noise mustn't choose between them.
   forward = Pace { ..best.timing.pace, direction: :forward }
-  rival = tallies.first_where(tally => tally.timing.pace == forward and tally.is_as_good_as(best))
-  chosen = (rival else best).timing
+  mirror = tallies.first_where(tally => {
+    tally.timing.pace == forward and tally.is_as_good_as(best, votes, reference)
+  })
+
+  chosen = (mirror else best).timing
   Fit { timing: chosen, anchor: anchor_of(chosen, votes) }
+}
+
+fn votes_for(chosen: Timing, votes: [Vote]) -> List<Vote> {
+  votes.filter(vote => chosen.number_of(vote.sample.frame) == vote.number)
 }
 
 const votes_around_anchor = 32
@@ -36,7 +43,7 @@ const votes_around_anchor = 32
 // Returns the frame in the middle of the timing's best run of votes. That's the middle by score,
 // since the frames of a stop vote for every timing, whether or not it holds there.
 fn anchor_of(chosen: Timing, votes: [Vote]) -> FrameNumber {
-  in_favor = votes.filter(vote => chosen.number_of(vote.frame) == vote.number)
+  in_favor = votes_for(chosen, votes)
   size = min(votes_around_anchor, in_favor.size)
   run_scores = List.filled_by(in_favor.size - size + 1, start => {
     in_favor[start..start + size].sum(vote => vote.score)
@@ -46,7 +53,7 @@ fn anchor_of(chosen: Timing, votes: [Vote]) -> FrameNumber {
   var score = 0.0
   for vote in in_favor[start..start + size] {
     score += vote.score
-    if score >= run_scores[start] / 2.0 { return vote.frame }
+    if score >= run_scores[start] / 2.0 { return vote.sample.frame }
   }
 
   panic("a run's votes add up to its score")
@@ -57,16 +64,47 @@ fn paces() -> List<Pace> {
   timing.speeds().flat_map(speed => Direction.all.map(direction => Pace { direction, speed }))
 }
 
-fn Tally.is_as_good_as(self, best: Tally) -> Bool {
-  @score >= 0.8 * best.score and @share > best.share - 1.0
+fn Tally.is_as_good_as(self, best: Tally, votes: [Vote], reference: Reference) -> Bool {
+  // In a coarse log a few exact matches can swing the score, but not the mean distance.
+  is_as_near =
+    mean_distance(votes_for(@timing, votes)) <= 1.5 * mean_distance(votes_for(best.timing, votes))
+  least_part = if is_as_near { 0.6 } else { 0.8 }
+  @score >= least_part * best.score and not best.covers_more_than(self, votes, reference)
+}
+
+fn mean_distance(votes: [Vote]) -> F64 {
+  votes.sum(vote => vote.share * vote.distance) / votes.sum(vote => vote.share)
+}
+
+// Returns true if the frames that tell the two timings apart are mostly on this one's side.
+fn Tally.covers_more_than(self, other: Tally, votes: [Vote], reference: Reference) -> Bool {
+  wins = share_missed(votes_for(@timing, votes), other.timing, reference)
+  losses = share_missed(votes_for(other.timing, votes), @timing, reference)
+  wins >= 2.0 * losses + 1.0
+}
+
+// Returns the share of the votes whose frames a rival timing misses by more than the rig's noise.
+fn share_missed(votes: [Vote], rival: Timing, reference: Reference) -> F64 {
+  far = F64(reference.tolerance) + 4.0 * mean_distance(votes)
+  votes.filter(vote => is_missed(vote.sample, rival, reference.track, far)).sum(vote => vote.share)
+}
+
+// A frame that falls between two numbers may be anywhere between their positions, and one that
+// falls on a number that the log skips may be anywhere at all. Beyond the log's ends the rig is
+// taken to stand still, so a longer stop isn't a miss.
+fn is_missed(sample: Sample, tried: Timing, reference: Track, far: F64) -> Bool {
+  (low, high) = tried.numbers_around(sample.frame)
+  (first, last) = (reference.samples[0].frame, reference.samples[reference.samples.size - 1].frame)
+  before = reference.position_of(low.clamp(first, last)) else return false
+  after = reference.position_of(high.clamp(first, last)) else return false
+  sample.position.distance_to(before) > far + before.distance_to(after)
 }
 
 fn best_tally(votes: [Vote], pace: Pace) -> Tally? {
   var by_offset = Map<Int, Tally>()
   for vote in votes {
-    offset = pace.offset_between(vote.frame, vote.number)
+    offset = pace.offset_between(vote.sample.frame, vote.number)
     edit tally = by_offset.get_or_insert(offset, Tally { timing: Timing { pace, offset } })
-    tally.share += vote.share
     tally.score += vote.score
   }
 
@@ -91,7 +129,7 @@ fn collect_votes(reference: Reference, pass: Track) -> List<Vote> {
       share = stands_for / F64(neighbors.size)
       distance = sample.position.distance_to(neighbor.position)
       score = share * closeness(distance, F64(reference.tolerance))
-      votes.push(Vote { frame: sample.frame, number: neighbor.frame, share, score })
+      votes.push(Vote { sample, number: neighbor.frame, distance, share, score })
     }
   }
 

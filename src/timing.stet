@@ -51,3 +51,9 @@ pub fn Timing.number_of(self, frame: Int) -> Int? {
   ticks = @pace.ticks_at(frame) + @offset
   if ticks % @pace.speed.frames == 0 { ticks / @pace.speed.frames } else { none }
 }
+
+// Returns the numbers that the frame falls between, which are equal if it lands on one.
+pub fn Timing.numbers_around(self, frame: Int) -> (Int, Int) {
+  ticks = @pace.ticks_at(frame) + @offset
+  (ticks.floor_div(@pace.speed.frames), ticks.ceil_div(@pace.speed.frames))
+}
