@@ -372,3 +372,9 @@ test "noise and missing rows never reverse an out-and-back move" (
   pass.retain(_ => not rng.chance(loss))
   expect direction_of(pass, logged) == :forward
 }
+
+test "backlash doesn't hide a backward pass of a move that comes back faster" {
+  reference = Filming { legs: out_and_back(80, 40), backlash: 0.05 }
+  pass = Filming { ..reference, step: :back }
+  expect pairs_of(pass, reference) == pass.true_pairs(reference)
+}

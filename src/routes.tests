@@ -28,6 +28,7 @@ pub data Filming {
   step: Step = :same,
   dropped: List<F64> = [],  // the times at which no frame was shot
   noise: F64 = 0.0,         // the standard deviation on each axis
+  backlash: F64 = 0.0,      // how far the camera trails the drive, whichever way that goes
   seed: u64 = 1,
 }
 
@@ -58,9 +59,13 @@ pub fn Filming.times(self) -> List<F64> {
 
 pub fn Filming.samples(self) -> List<Sample> {
   var samples = List<Sample>(), rng = random.new(@seed)
-  for frame, time in @times() {
+  times = @times()
+  var place = @place_at(times[0])
+  for frame, time in times {
+    driven = @place_at(time)
+    place = place.clamp(driven - @backlash, driven + @backlash)
     position = Position {
-      x: coordinate(@place_at(time) + @noise * rng.normal()),
+      x: coordinate(place + @noise * rng.normal()),
       y: coordinate(@noise * rng.normal()),
       z: coordinate(@noise * rng.normal()),
     }
