@@ -378,3 +378,36 @@ test "backlash doesn't hide a backward pass of a move that comes back faster" {
   pass = Filming { ..reference, step: :back }
   expect pairs_of(pass, reference) == pass.true_pairs(reference)
 }
+
+type Backlash = Int where 0 <= it <= 15  // in hundredths
+
+test "a move that retraces its path at another speed is found either way, despite backlash" (
+  frames: Length,
+  lengths: (Term, Term),
+  handles: (Handles, Handles),
+  backlash: Backlash,
+  seed: u64,
+) {
+  // Legs of one length make a move that's the same in both directions, which has its own tests.
+  if lengths.0 == lengths.1 { return }
+
+  legs = out_and_back(frames * lengths.0, frames * lengths.1)
+  reference = Filming { legs, handles: handles.0, backlash: F64(backlash) / 100.0 }
+  pass = Filming { ..reference, handles: handles.1, step: each(Step.all), noise: 0.002, seed }
+  expect pairs_of(pass, reference) == pass.true_pairs(reference)
+}
+
+test "a few frames that differ between the way out and the way back show the direction" (
+  at: Percent,
+  size: DropSize,
+  seed: u64,
+) {
+  reference = Filming { legs: out_and_back(100, 100), noise: 0.02 }
+  var logged = reference.samples(), pass = Filming { ..reference, step: :back, seed }.samples()
+  for time in at..at + size {
+    logged[time].position.z += 2
+    pass[200 - time].position.z += 2
+  }
+
+  expect direction_of(pass, logged) == :backward
+}
