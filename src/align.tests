@@ -411,3 +411,9 @@ test "a few frames that differ between the way out and the way back show the dir
 
   expect direction_of(pass, logged) == :backward
 }
+
+test "backlash of a frame's travel doesn't put a pass a frame out" {
+  reference = Filming { legs: out_and_back(63, 189), backlash: 0.15 }
+  pass = Filming { ..reference, step: :half_back }
+  expect pairs_of(pass, reference) == pass.true_pairs(reference)
+}

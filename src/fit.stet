@@ -13,7 +13,7 @@ import ./geometry
 // the move, and can't outvote it. `score` is the share, scaled up for a close match.
 data Vote { sample: Sample, number: FrameNumber, distance: F64, share: F64, score: F64 }
 
-data Tally { timing: Timing, score: F64 = 0.0 }
+data Tally { timing: Timing, share: F64 = 0.0, score: F64 = 0.0 }
 
 // The timing may not hold all along the pass, but it does at the anchor.
 pub data Fit { timing: Timing, anchor: FrameNumber }
@@ -21,8 +21,17 @@ pub data Fit { timing: Timing, anchor: FrameNumber }
 // Returns none if no frame of the pass is near the reference's path.
 pub fn best_fit(reference: Reference, pass: Track) -> Fit? {
   votes = collect_votes(reference, pass)
-  tallies = cores.map(paces(), pace => best_tally(votes, pace)).filter_map(tally => tally)
-  best = try tallies.max_by(tally => tally.score)
+  tallies = cores
+    .map(paces(), pace => tallies_at(pace, votes).max_by(tally => tally.score))
+    .filter_map(tally => tally)
+  closest = widened(try tallies.max_by(tally => tally.score), votes, reference)
+
+  // A rig repeats itself best in the same direction. So where a move retraces its path, a backward
+  // pass may match a part of it closely forward, and the whole of it only roughly backward.
+  opposed = tallies.filter(tally => tally.timing.pace.direction != closest.timing.pace.direction)
+  closest_opposed = opposed.max_by(tally => tally.score) else panic("every pace has the same votes")
+  rival = widened(closest_opposed, votes, reference)
+  best = if rival.covers_more_than(closest, votes, reference) { rival } else { closest }
 
   // A move that goes out and back fits both directions, and noise mustn't choose between them.
   forward = Pace { ..best.timing.pace, direction: :forward }
@@ -64,6 +73,14 @@ fn paces() -> List<Pace> {
   timing.speeds().flat_map(speed => Direction.all.map(direction => Pace { direction, speed }))
 }
 
+// Where the rig trails by a frame's travel, the next offset matches closely, and may outscore the
+// one that matches all along.
+fn widened(closest: Tally, votes: [Vote], reference: Reference) -> Tally {
+  widest = tallies_at(closest.timing.pace, votes).max_by(tally => tally.share)
+    else panic("the closest is among them")
+  if widest.covers_more_than(closest, votes, reference) { widest } else { closest }
+}
+
 fn Tally.is_as_good_as(self, best: Tally, votes: [Vote], reference: Reference) -> Bool {
   // In a coarse log a few exact matches can swing the score, but not the mean distance.
   is_as_near =
@@ -89,26 +106,29 @@ fn share_missed(votes: [Vote], rival: Timing, reference: Reference) -> F64 {
   votes.filter(vote => is_missed(vote.sample, rival, reference.track, far)).sum(vote => vote.share)
 }
 
-// A frame that falls between two numbers may be anywhere between their positions, and one that
-// falls on a number that the log skips may be anywhere at all. Beyond the log's ends the rig is
-// taken to stand still, so a longer stop isn't a miss.
+// A frame that falls between two numbers should be part of the way from one position to the next,
+// and one by a number that the log skips may be anywhere. Beyond the log's ends the rig is taken to
+// stand still, so a longer stop isn't a miss.
 fn is_missed(sample: Sample, tried: Timing, reference: Track, far: F64) -> Bool {
-  (low, high) = tried.numbers_around(sample.frame)
+  (number, part) = tried.place_of(sample.frame)
+  next = if part > 0.0 { number + 1 } else { number }
   (first, last) = (reference.samples[0].frame, reference.samples[reference.samples.size - 1].frame)
-  before = reference.position_of(low.clamp(first, last)) else return false
-  after = reference.position_of(high.clamp(first, last)) else return false
-  sample.position.distance_to(before) > far + before.distance_to(after)
+  before = reference.position_of(number.clamp(first, last)) else return false
+  after = reference.position_of(next.clamp(first, last)) else return false
+  (before.distance_to(sample.position) - part * before.distance_to(after)).abs() > far
 }
 
-fn best_tally(votes: [Vote], pace: Pace) -> Tally? {
+// Returns a tally for each offset that has a vote.
+fn tallies_at(pace: Pace, votes: [Vote]) -> List<Tally> {
   var by_offset = Map<Int, Tally>()
   for vote in votes {
     offset = pace.offset_between(vote.sample.frame, vote.number)
     edit tally = by_offset.get_or_insert(offset, Tally { timing: Timing { pace, offset } })
+    tally.share += vote.share
     tally.score += vote.score
   }
 
-  by_offset.values().max_by(tally => tally.score)
+  by_offset.values()
 }
 
 const votes_per_pass = 250_000

@@ -52,8 +52,8 @@ pub fn Timing.number_of(self, frame: Int) -> Int? {
   if ticks % @pace.speed.frames == 0 { ticks / @pace.speed.frames } else { none }
 }
 
-// Returns the numbers that the frame falls between, which are equal if it lands on one.
-pub fn Timing.numbers_around(self, frame: Int) -> (Int, Int) {
-  ticks = @pace.ticks_at(frame) + @offset
-  (ticks.floor_div(@pace.speed.frames), ticks.ceil_div(@pace.speed.frames))
+// Returns the number at or before the frame, and how far on it is toward the next, from 0 to 1.
+pub fn Timing.place_of(self, frame: Int) -> (Int, F64) {
+  (ticks, per_number) = (@pace.ticks_at(frame) + @offset, @pace.speed.frames)
+  (ticks.floor_div(per_number), F64(ticks.floor_mod(per_number)) / F64(per_number))
 }
