@@ -2,8 +2,19 @@
 
 ## Open questions about the spec
 
+- **Can a camera close up its file numbers after a drop, while the rig's log counts on?** File N is
+  taken to be the log's row N. If not, every later frame shows the wrong position, and the only sign
+  is a gap at the pass's end. The alternative is to refuse a pass whose log outlasts its files.
 - **Is a position only a place?** The spec speaks of a distance, so a position is x, y and z. Pan,
-  tilt, roll and focus aren't compared, and a move that only turns the camera can't be lined up.
+  tilt, roll and focus aren't compared. A move that only turns the camera is taken as forward at
+  speed 1, from a start that the logs' noise chooses, and exits with 0. It could be refused, or the
+  angles could have a tolerance of their own.
+- **How small a jump is a dropped frame?** An uncounted drop that moves the later frames by less than
+  a twentieth of the tolerance shifts them unreported, with exit code 0. A lower limit would find
+  more drops in very slow moves, and would take more of the rig's drift for drops.
+- **Should a pass's direction and speed be given on the command line?** They're only inferred, and
+  some logs can be read in two ways. See the rules below on out-and-back moves and regular drops.
+- **Is an empty file a dropped frame?** It's linked like any other, though a full card can leave one.
 - **What does a frame "stray from"?** It may be the shared range or the reference's position. The
   report lists both kinds.
 - **What fills the numbers that a double-speed pass never shot?** Nothing does. Repeating a frame
@@ -27,7 +38,11 @@
 - The numbers that a faster pass skips aren't gaps, and don't make the exit code 1.
 - A lost frame that would have had no number isn't a gap. Nor is one that's gone from both the folder
   and the log at either end of a pass, which then just covers less of the move.
-- A move that's the same in both directions is taken as forward.
+- A move that's the same in both directions is taken as forward, even if the pass ran backward. It
+  may be taken as backward if the logs start or end in mid-move and more of it matches that way, or
+  if it's short and the logs are coarse.
+- Where the rig's error is as large as a frame's travel, a frame may get a neighbor's number, and a
+  lag may be reported as a gap. Rule 1 still holds.
 - A stray isn't linked, and nor is a frame that its log lacks. Either leaves a gap.
 - A number that the reference's log lacks is a gap in every sequence. If only the reference's file
   is missing, the other passes keep that number.
@@ -35,6 +50,11 @@
 - If the camera dropped a frame without counting it, the jump in position opens the gap. That takes
   three frames on each side, and a jump well above the rig's noise and over a twentieth of the
   tolerance. Otherwise the frames are taken at their numbers, and are strays if they're too far.
+- An uncounted drop in a pause or a slow stretch is found if the rig then moves by over a tenth of the
+  tolerance in a frame, and well above its noise. The gap may be put anywhere in the pause. One just
+  beside a pause may be reported twice, at the cost of a frame in the pause.
+- A jump that's undone within 50 frames is taken for a push and not a drop. So if the reference and a
+  pass each drop an uncounted frame that close together, those in between are taken at their numbers.
 - Uncounted drops at a strict interval of up to 10 frames pass for a change of speed.
 - If the reference dropped a frame without counting it, the other passes' frames there are left out.
   The report lists them, and the exit code is 1. If no pass has a frame due there, it goes unnoticed.
@@ -42,7 +62,8 @@
   the start, or after a dot or an underscore. Hidden files, folders and names with no number aren't
   frames, and an empty file is one.
 - A pass is refused if it has several sequences, two files with one number, a frame that's a symbolic
-  link, a frame that's logged twice, or the same folder name as another pass.
+  link, a frame that's logged twice, a log that isn't UTF-8 or is a link out of the folder, or the
+  same folder name as another pass.
 - Positions are rounded to six decimal places. The tolerance can't have more.
 - Links are named PASS.NUMBER.EXT. Numbers are padded to four digits, or to the reference's last.
 - The output folder may hold only hidden files, and sequences that are just what this run would

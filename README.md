@@ -47,13 +47,14 @@ second number from 2 to 6.
 | 0 | The passes line up, with none of the flaws in the next row. |
 | 1 | The sequences are built, but the report has gaps, strays, frames that a log lacks or frames that the reference skipped, or no number is in every sequence. |
 | 2 | An argument or a pass can't be used, or the output folder holds something else. No sequence was built. |
-| 3 | Building or printing failed. Each sequence is whole or missing, and running it again finishes the job. |
+| 3 | Building or printing failed. Each sequence is whole or missing. Once the cause is mended, running it again finishes the job. |
 
 ## How sure it is
 
-The proofs start from the logs and file names as they were read. They hold for any pairing of a
-pass's frames with the reference's that the search comes up with, and don't say that it's the right
-one. They don't rule out a panic.
+The proofs start from the logs and file names as they were read, and trust that the file numbered N
+was shot at the log's row for frame N. They hold for any pairing of a pass's frames with the
+reference's that the search comes up with, and don't say that it's the right one. They don't rule
+out a panic.
 
 Proved about the sequences:
 
@@ -87,7 +88,8 @@ Proved about the files, provided that the system does what it's asked:
 
 Only tested:
 
-- Reading the command line, logs and file names.
+- Reading the command line, logs and file names, and that the command then runs each proved step on
+  them, with your tolerance.
 - Which frames are paired. That includes finding the start, speed and direction, and drops that are
   missing from the log too.
 - The report's wording, and that each list is printed on the right line. Random shoots are run
