@@ -154,6 +154,48 @@ test "a dropped frame or a stray has no link" with scenarios {
   })
 }
 
+const six_places = [10, 20, 30, 40, 50, 60]
+
+test "a log that outlasts its files is warned of, and file N is still row N" with scenarios {
+  scenarios.run(main, autostart: false, () => {
+    shoot("key", 1, six_places)
+    shoot("fill", 1, [10, 20, 30, 40, 50, 60, 70, 80])
+    remove_file("fill/f8.exr")
+
+    stdout = """
+      key: the reference, 6 frames as 1-6
+      fill: forward at speed 1, 6 frames as 1-6
+        its log outlasts its files, so a drop may be hidden: its 8
+        left out, outside the reference's move: its 7
+      shared range: 1-6
+      in every sequence: 1-6
+
+      """
+    expect run_command("key fill -t 0.5 -o lined") == CommandResult { exit_code: 1, stdout }
+    expect contents_of("lined/fill") == six_places.map(x => "fill.000{x / 10}.exr: fill at {x}")
+  })
+}
+
+test "the reference's log can outlast its files too" with scenarios {
+  scenarios.run(main, autostart: false, () => {
+    shoot("key", 1, six_places)
+    shoot("fill", 1, six_places)
+    for frame in [5, 6] { remove_file("key/f{frame}.exr") }
+
+    stdout = """
+      key: the reference, 4 frames as 1-4
+        its log outlasts its files, so a drop may be hidden: its 5-6
+        gaps: 5-6
+      fill: forward at speed 1, 6 frames as 1-6
+        outside the shared range: 5-6
+      shared range: 1-4
+      in every sequence: 1-4
+
+      """
+    expect run_command("key fill -t 0.5") == CommandResult { exit_code: 1, stdout }
+  })
+}
+
 fn write_frames(name: Str, frames: [Frame]) {
   var log = "frame,x,y,z\n"
   for frame in frames {
