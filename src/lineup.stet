@@ -135,6 +135,15 @@ pub fn Lineup.is_clean(self) -> Bool {
     }
   }
 
+  // A camera that closed up its numbers after a drop has no file for the log's last row.
+  claim if result {
+    every member in @members {
+      every sample in member.pass.track.samples {
+        any frame, _ in member.pass.files.names { frame >= sample.frame }
+      }
+    }
+  }
+
   prove if @unlogged_spans().first() is some(span) { @is_unlogged(span.first) }
   prove if @complete_numbers().first() is some(number) { @is_complete_at(number) }
   @members.all(member => is_clean_sequence(member.sequence))

@@ -5,7 +5,7 @@ import server/scenarios {
   CommandResult, check_concurrent, main_host, power_loss, remove_file, run_command, write_file,
 }
 import ./reading { numbers_in }
-import ./shoots { Fate, Flaws, Frame, Shot }
+import ./shoots { Fate, Flaws, Frame, Shot, Spots }
 
 // Writes a pass whose frames count from `first`, and were shot at these places along x. Each file
 // holds its pass's name and its place.
@@ -225,6 +225,8 @@ fn details_of(name: Str, lines: [Str]) -> [Str] {
   below[..below.find_where(line => not line.starts_with("  ")) else below.size]
 }
 
+const outlasts = "  its log outlasts its files, so a drop may be hidden: its "
+
 // Reads a pass's fate from its folder and the report. Each link has to show its number's place.
 fn observed_fate(name: Str, details: [Str], reference: [Frame]) -> Fate {
   links = contents_of("out/{name}").map(line => {
@@ -235,6 +237,7 @@ fn observed_fate(name: Str, details: [Str], reference: [Frame]) -> Fate {
 
   between = "  left out, between the reference's frames: "
   Fate {
+    past_files: listed(details.first_items(1), outlasts),
     links: links.sorted(),
     gaps: listed(details, "  gaps: "),
     strays: after_label(details, "  stray: ").filter_map(line => line.words().last()?.to_int()),
@@ -287,6 +290,35 @@ test "the folders, the report and the exit code follow from how the passes were 
 
 fn is_amid(number: Int, others: [Int]) -> Bool {
   others.any(other => other <= number) and others.any(other => other >= number)
+}
+
+test "wherever a camera closes up its file numbers, its pass is warned of and the exit code is 1" (
+  first_frame: i16,
+  fill: Shot,
+  missed: Spots,
+) with scenarios {
+  culprit = each("key", "fill")
+  passes = [("key", shoots.reference_shot(first_frame, [])), ("fill", Shot { ..fill, flaws: [] })]
+  scenarios.run(main, autostart: false, () => {
+    var unused = List<Int>()
+    for (name, shot) in passes {
+      frames = shot.frames()
+      write_frames(name, frames)
+      if name != culprit { continue }
+
+      taken = frames.filter(frame => not missed.any(spot => frames[spot % frames.size] == frame))
+      for index, frame in taken {
+        write_file("{name}/f_{frames[index].number}.exr", "{frame.x}")
+      }
+
+      unused = frames[taken.size..].map(frame => frame.number)
+      for number in unused { remove_file("{name}/f_{number}.exr") }
+    }
+
+    ran = run_command("key fill -t 0.5")
+    expect ran.exit_code == if missed.is_empty() { 0 } else { 1 }
+    expect listed(details_of(culprit, ran.stdout.lines()).first_items(1), outlasts) == unused
+  })
 }
 
 test "a run can be repeated, and can add a pass" with scenarios {

@@ -12,6 +12,8 @@ type Lead = Int where -4 <= it <= 4
 // Even the fastest pass has eight frames in the move, so two are left to show its timing.
 pub type Flaws = List<(Spot, Flaw)> where it.size <= 3
 
+pub type Spots = List<Spot> where it.size <= 3
+
 pub data Shot {
   first_frame: i16,
   speed: (Term, Term),
@@ -44,8 +46,9 @@ pub fn Shot.frames(self) -> List<Frame> {
   })
 }
 
-// The numbers are the reference's, except those of the frames that are left out.
+// The numbers are the reference's, except those of the frames that are left out or past the files.
 pub data Fate {
+  past_files: List<Int> = [],
   links: List<Int> = [],
   gaps: List<Int> = [],
   strays: List<Int> = [],
@@ -60,7 +63,11 @@ pub fn fate_of(pass: [Frame], reference: [Frame]) -> Fate {
   matched = pass.filter(frame => frame.has_row and numbers.has(frame.x)).map(frame => frame.number)
 
   var fate = Fate {}
-  for frame in pass {
+  for index, frame in pass {
+    if frame.has_row and not pass[index..].any(later => later.has_file) {
+      fate.past_files.push(frame.number)
+    }
+
     is_inside = matched[0] <= frame.number <= matched[matched.size - 1]
     if numbers.get(frame.x) is some(number) and is_inside {
       is_known = frame.has_file and frame.has_row
@@ -94,5 +101,5 @@ pub fn fate_of(pass: [Frame], reference: [Frame]) -> Fate {
 }
 
 pub fn Fate.is_flawless(self) -> Bool {
-  (@gaps + @strays + @unlogged + @skipped_by_reference).is_empty()
+  (@past_files + @gaps + @strays + @unlogged + @skipped_by_reference).is_empty()
 }
