@@ -2,9 +2,6 @@
 
 ## Open questions about the spec
 
-- **Can a camera close up its file numbers after a drop, while the rig's log counts on?** File N is
-  taken to be the log's row N. If not, every later frame shows the wrong position, and the only sign
-  is a gap at the pass's end. The alternative is to refuse a pass whose log outlasts its files.
 - **Is a position only a place?** The spec speaks of a distance, so a position is x, y and z. Pan,
   tilt, roll and focus aren't compared. A move that only turns the camera is taken as forward at
   speed 1, from a start that the logs' noise chooses, and exits with 0. It could be refused, or the
@@ -30,6 +27,8 @@
 5. The shared range is just the part of the move that every sequence covers.
 6. My frames, and whatever is in the output folder already, are never changed or removed.
 7. A sequence's folder is whole or isn't there, even after a crash or a power cut.
+8. The exit code is never 0 if a log outlasts its files. Rules 1, 2 and 4 take file N for the log's
+   row N, and that's the only sign of a camera that closed up its file numbers after a drop.
 
 ## Other rules
 

@@ -42,10 +42,14 @@ Now `lined/key/key.0002.exr` and `lined/fill/fill.0002.exr` show the same positi
 numbers are the reference's, except that those after "its" are the pass's own. `2-6x2` is every
 second number from 2 to 6.
 
+If a log has frames numbered above its folder's highest frame file, the report says that the log
+outlasts its files, and lists them. The camera may have missed a frame and closed up its numbers, and
+then the links after the drop show the wrong position. They're still built, so check that pass.
+
 | Exit code | Meaning |
 |-|-|
 | 0 | The passes line up, with none of the flaws in the next row. |
-| 1 | The sequences are built, but the report has gaps, strays, frames that a log lacks or frames that the reference skipped, or no number is in every sequence. |
+| 1 | The sequences are built, but the report has gaps, strays, frames that a log lacks, frames that the reference skipped or a log that outlasts its files, or no number is in every sequence. |
 | 2 | An argument or a pass can't be used, or the output folder holds something else. No sequence was built. |
 | 3 | Building or printing failed. Each sequence is whole or missing. Once the cause is mended, running it again finishes the job. |
 
@@ -73,10 +77,11 @@ Proved about the report and the exit code:
 
 - The shared range is exactly the numbers that lie between every sequence's first and last frames,
   and the numbers "in every sequence" are exactly those at which each has a frame.
+- The frames by which a log outlasts its files are exactly those that it numbers above every file.
 - A list is cut into runs that name just its numbers. Printing those is only tested.
 - Of the exit codes 0 and 1, a lineup gets 0 exactly when there's no gap or stray, every file is in
-  its log, no frame that was due to get a number is left out between two paired ones, the reference's
-  log skips no number, and some number is in every sequence.
+  its log, no log outlasts its files, no frame that was due to get a number is left out between two
+  paired ones, the reference's log skips no number, and some number is in every sequence.
 
 Proved about the files, provided that the system does what it's asked:
 

@@ -5,8 +5,14 @@ import ./track { FrameNumber }
 pub type FrameFiles {
   pub readonly names: Map<Int, Text>,  // by frame number
   pub readonly extension: Text,        // with its dot, or empty
+  pub readonly highest: Int,           // the last number that the camera gave a file
 }
   claim is_rising(@names.keys())
+  claim @has_file(@highest) and every frame: Int {
+    if @has_file(frame) { frame <= @highest }
+  }
+
+pub spec fn FrameFiles.has_file(self, frame: Int) -> Bool { @names.has(frame) }
 
 pub type Problem = no_frames | several_sequences(Text, Text) | same_number(Text, Text)
 
@@ -43,7 +49,8 @@ pub fn find(names: [Text], wanted_extension: Str?) -> FrameFiles {
     by_number[parts.frame] = parts.whole
   }
 
-  FrameFiles { names: by_number, extension: first.extension }
+  highest = frames[frames.size - 1].frame
+  FrameFiles { names: by_number, extension: first.extension, highest }
 }
 
 fn FrameName.has_extension(self, wanted: Str) -> Bool {

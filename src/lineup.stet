@@ -122,6 +122,9 @@ pub fn Lineup.unlogged_spans(self) -> List<sequence.Span> {
 pub fn Lineup.is_clean(self) -> Bool {
   claim result
     == ((every member in @members { is_flawless(member.sequence) })
+      and (every member in @members {
+        not any frame: Int { member.pass.is_past_files(frame) }
+      })
       and (every number: Int { not @is_unlogged(number) })
       and any number: Int { @is_complete_at(number) })
 
@@ -147,6 +150,7 @@ pub fn Lineup.is_clean(self) -> Bool {
   prove if @unlogged_spans().first() is some(span) { @is_unlogged(span.first) }
   prove if @complete_numbers().first() is some(number) { @is_complete_at(number) }
   @members.all(member => is_clean_sequence(member.sequence))
+    and @members.all(member => member.pass.frames_past_files().is_empty())
     and @unlogged_spans().is_empty()
     and not @complete_numbers().is_empty()
 }

@@ -34,6 +34,11 @@ fn summary(described: Sequence, is_reference: Bool) -> Text {
 fn details(member: Member, shared: Span?) -> List<Text> {
   Member { pass, sequence: described } = member
   var lines = List<Text>()
+  past_files = pass.frames_past_files()
+  if not past_files.is_empty() {
+    lines.push("its log outlasts its files, so a drop may be hidden: its {runs.text(past_files)}")
+  }
+
   if not described.gaps.is_empty() { lines.push("gaps: {runs.text(described.gaps)}") }
 
   for stray in described.strays {

@@ -11,6 +11,21 @@ import ./track { Track }
 
 pub data Pass { name: Text, track: Track, files: FrameFiles }
 
+// Returns the logged frames that are numbered above every file. They're the only sign of a camera
+// that closed up its numbers after a drop, so that file N is no longer the log's row N.
+pub fn Pass.frames_past_files(self) -> List<Int> {
+  claim every frame: Int { result.has(frame) == @is_past_files(frame) }
+  claim is_rising(result)
+
+  @track.samples.map(sample => Int(sample.frame)).filter(frame => frame > @files.highest)
+}
+
+pub spec fn Pass.is_past_files(self, frame: Int) -> Bool {
+  @track.logs(frame) and every other: Int {
+    if @files.has_file(other) { other < frame }
+  }
+}
+
 pub data Stray { pair: Pair, distance: F64 }
 
 // Why a frame has no number in the reference.
