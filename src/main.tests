@@ -196,6 +196,95 @@ test "the reference's log can outlast its files too" with scenarios {
   })
 }
 
+fn empty_out(name: Str, frames: [Int]) {
+  for frame in frames { write_file("{name}/f{frame}.exr", "") }
+}
+
+test "an empty file is a dropped frame, and is left where it is" with scenarios {
+  scenarios.run(main, autostart: false, () => {
+    shoot("key", 1, six_places)
+    shoot("fill", 1, six_places.reversed())
+    empty_out("fill", [2])
+
+    stdout = """
+      key: the reference, 6 frames as 1-6
+      fill: backward at speed 1, 5 frames as 1-6
+        gaps: 5
+        left out, empty: its 2
+      shared range: 1-6
+      in every sequence: 1-4, 6
+
+      """
+    before = contents_of("fill")
+    expect run_command("key fill -t 0.5 -o lined") == CommandResult { exit_code: 1, stdout }
+    expect contents_of("lined/fill") == [1, 2, 3, 4, 6].map(n => "fill.000{n}.exr: fill at {n}0")
+    expect contents_of("fill") == before
+  })
+}
+
+test "an empty file that had no number is no flaw, and the log doesn't outlast it" with scenarios {
+  scenarios.run(main, autostart: false, () => {
+    shoot("key", 1, six_places)
+    shoot("fill", 1, [10, 20, 30, 40, 50, 60, 70, 80])
+    empty_out("fill", [8])
+
+    stdout = """
+      key: the reference, 6 frames as 1-6
+      fill: forward at speed 1, 6 frames as 1-6
+        left out, empty: its 8
+        left out, outside the reference's move: its 7
+      shared range: 1-6
+      in every sequence: 1-6
+
+      """
+    expect run_command("key fill -t 0.5") == CommandResult { stdout }
+  })
+}
+
+test "an empty file is only listed as empty, in the reference too" with scenarios {
+  scenarios.run(main, autostart: false, () => {
+    for name in ["key", "fill"] { shoot(name, 1, six_places + [70, 80, 90, 100]) }
+    empty_out("key", [8])
+    empty_out("fill", [3, 6])
+
+    // With bytes, frame 3 would be a stray, and frame 6 would be missing from the log.
+    rows = [1, 2, 3, 4, 5, 7, 8, 9, 10].map(n => "{n},{n}0,{if n == 3 { 2 } else { 0 }},0\n")
+    write_file("fill/rig.csv", "frame,x,y,z\n{rows.join("")}")
+
+    stdout = """
+      key: the reference, 9 frames as 1-10
+        gaps: 8
+        left out, empty: its 8
+      fill: forward at speed 1, 8 frames as 1-10
+        gaps: 3, 6
+        left out, empty: its 3, 6
+      shared range: 1-10
+      in every sequence: 1-2, 4-5, 7, 9-10
+
+      """
+    expect run_command("key fill -t 0.5") == CommandResult { exit_code: 1, stdout }
+  })
+}
+
+test "a pass with only empty frames is refused" with scenarios {
+  name = each("key", "fill")
+  scenarios.run(main, autostart: false, () => {
+    shoot("key", 1, six_places)
+    shoot("fill", 1, six_places)
+    empty_out(name, [1, 2, 3, 4, 5, 6])
+    expect run_command("key fill -t 0.5") == failure(2, "{name}: all of its frames are empty")
+  })
+}
+
+test "an empty file's name can still put a pass's frames in doubt" with scenarios {
+  (name, doubt) = each(("f01.exr", "have the same number"), ("g5.exr", "different sequences"))
+  in_studio(() => {
+    write_file("fill/{name}", "")
+    refused = run_command("key fill -t 0.5")
+    expect refused.exit_code == 2 and refused.stderr.contains(doubt)
+  })
+}
+
 fn write_frames(name: Str, frames: [Frame]) {
   var log = "frame,x,y,z\n"
   for frame in frames {
