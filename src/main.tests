@@ -292,7 +292,9 @@ fn write_frames(name: Str, frames: [Frame]) {
       log.add("{frame.number},{frame.x},0,{Int(frame.is_bumped)}\n")
     }
 
-    if frame.has_file { write_file("{name}/f_{frame.number}.exr", "{frame.x}") }
+    if frame.has_file {
+      write_file("{name}/f_{frame.number}.exr", if frame.is_emptied { "" } else { "{frame.x}" })
+    }
   }
 
   write_file("{name}/rig.csv", log)
@@ -330,6 +332,7 @@ fn observed_fate(name: Str, details: [Str], reference: [Frame]) -> Fate {
     links: links.sorted(),
     gaps: listed(details, "  gaps: "),
     strays: after_label(details, "  stray: ").filter_map(line => line.words().last()?.to_int()),
+    empty: listed(details, "  left out, empty: its "),
     unlogged: listed(details, "  left out, not in its log: its "),
     outside: listed(details, "  left out, outside the reference's move: its "),
     skipped_by_reference: listed(details, "{between}its "),
@@ -341,13 +344,17 @@ fn observed_fate(name: Str, details: [Str], reference: [Frame]) -> Fate {
 test "the folders, the report and the exit code follow from how the passes were shot" (
   first_frame: i16,
   reference_flaws: Flaws,
+  reference_emptied: Spots,
   fill: Shot,
   rim: Shot,
 ) with scenarios {
   // Few drawn shoots would be clean, so each is also tried without its flaws.
   is_flawed = each(true, false)
-  passes = [shoots.reference_shot(first_frame, reference_flaws), fill, rim].map(shot => {
-    Shot { ..shot, flaws: if is_flawed { shot.flaws } else { [] } }.frames()
+  key = shoots.reference_shot(first_frame, reference_flaws, reference_emptied)
+  passes = [key, fill, rim].map(shot => if is_flawed {
+    shot.frames()
+  } else {
+    shot.without_flaws().frames()
   })
 
   (names, reference) = (["key", "fill", "rim"], passes[0])
@@ -387,7 +394,7 @@ test "wherever a camera closes up its file numbers, its pass is warned of and th
   missed: Spots,
 ) with scenarios {
   culprit = each("key", "fill")
-  passes = [("key", shoots.reference_shot(first_frame, [])), ("fill", Shot { ..fill, flaws: [] })]
+  passes = [("key", shoots.reference_shot(first_frame)), ("fill", fill.without_flaws())]
   scenarios.run(main, autostart: false, () => {
     var unused = List<Int>()
     for (name, shot) in passes {
@@ -395,7 +402,8 @@ test "wherever a camera closes up its file numbers, its pass is warned of and th
       write_frames(name, frames)
       if name != culprit { continue }
 
-      taken = frames.filter(frame => not missed.any(spot => frames[spot % frames.size] == frame))
+      lost = missed.map(spot => frames[spot.floor_mod(frames.size)])
+      taken = frames.filter(frame => not lost.has(frame))
       for index, frame in taken {
         write_file("{name}/f_{frames[index].number}.exr", "{frame.x}")
       }

@@ -7,6 +7,15 @@ import ./sequence { Pass }
 pub data BadInput { message: Text }
 
 pub fn read(folder: Path, log_name: Str, extension: Str?) -> Pass {
+  // Only a file that has bytes can be linked.
+  claim if succeeds {
+    any io.list(listed) returned entries {
+      listed.bytes == folder.bytes and every _, name in result.files.names {
+        any entry in entries { entry.name == name and entry.stat.size != 0 }
+      }
+    }
+  }
+
   read_pass(folder, log_name, extension) catch e {
     message = match e {
       BadInput(bad) => bad.message

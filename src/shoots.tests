@@ -6,13 +6,14 @@ const reference_frames = 40
 pub type Flaw = no_file | no_row | no_file_or_row | bumped
 
 type Spot = Int where 0 <= it <= 160
+type SpotFromEitherEnd = Int where -80 <= it <= 80
 type Term = Int where 1 <= it <= 4
 type Lead = Int where -4 <= it <= 4
 
 // Even the fastest pass has eight frames in the move, so two are left to show its timing.
 pub type Flaws = List<(Spot, Flaw)> where it.size <= 3
 
-pub type Spots = List<Spot> where it.size <= 3
+pub type Spots = List<SpotFromEitherEnd> where it.size <= 3
 
 pub data Shot {
   first_frame: i16,
@@ -20,15 +21,27 @@ pub data Shot {
   is_backward: Bool,
   leads: (Lead, Lead),  // how far it runs beyond each end of the reference
   flaws: Flaws,
+  emptied: Spots,  // a file here has no bytes, whatever else is wrong with its frame
 }
 
-pub data Frame { number: Int, x: Int, has_file: Bool, has_row: Bool, is_bumped: Bool }
+pub data Frame {
+  number: Int,
+  x: Int,
+  has_file: Bool,
+  is_emptied: Bool,
+  has_row: Bool,
+  is_bumped: Bool,
+}
 
-pub fn reference_shot(first_frame: i16, flaws: Flaws) -> Shot {
+fn Frame.has_picture(self) -> Bool { @has_file and not @is_emptied }
+
+pub fn reference_shot(first_frame: i16, flaws: Flaws = [], emptied: Spots = []) -> Shot {
   // A bump in the reference would be part of the move.
   drops = flaws.filter(((_, flaw)) => flaw is not :bumped)
-  Shot { first_frame, speed: (1, 1), is_backward: false, leads: (0, 0), flaws: drops }
+  Shot { first_frame, speed: (1, 1), is_backward: false, leads: (0, 0), flaws: drops, emptied }
 }
+
+pub fn Shot.without_flaws(self) -> Shot { Shot { ..self, flaws: [], emptied: [] } }
 
 pub fn Shot.frames(self) -> List<Frame> {
   step = 12 * @speed.0 / @speed.1
@@ -40,6 +53,7 @@ pub fn Shot.frames(self) -> List<Frame> {
       number: Int(@first_frame) + index,
       x: if @is_backward { high - index * step } else { low + index * step },
       has_file: flaw != :no_file and flaw != :no_file_or_row,
+      is_emptied: @emptied.any(spot => spot.floor_mod(count) == index),
       has_row: flaw != :no_row and flaw != :no_file_or_row,
       is_bumped: flaw == :bumped,
     }
@@ -52,6 +66,7 @@ pub data Fate {
   links: List<Int> = [],
   gaps: List<Int> = [],
   strays: List<Int> = [],
+  empty: List<Int> = [],
   unlogged: List<Int> = [],
   outside: List<Int> = [],
   skipped_by_reference: List<Int> = [],
@@ -70,17 +85,18 @@ pub fn fate_of(pass: [Frame], reference: [Frame]) -> Fate {
 
     is_inside = matched[0] <= frame.number <= matched[matched.size - 1]
     if numbers.get(frame.x) is some(number) and is_inside {
-      is_known = frame.has_file and frame.has_row
+      is_known = frame.has_picture() and frame.has_row
       if is_known and not frame.is_bumped {
         fate.links.push(number)
       } else {
         fate.gaps.push(number)
       }
 
-      if frame.is_bumped { fate.strays.push(number) }
+      if frame.is_bumped and frame.has_picture() { fate.strays.push(number) }
     }
 
-    if not frame.has_file or matched.has(frame.number) { continue }
+    if frame.has_file and frame.is_emptied { fate.empty.push(frame.number) }
+    if not frame.has_picture() or matched.has(frame.number) { continue }
     if not frame.has_row {
       fate.unlogged.push(frame.number)
     } else if not is_inside {
