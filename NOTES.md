@@ -11,7 +11,6 @@
   more drops in very slow moves, and would take more of the rig's drift for drops.
 - **Should a pass's direction and speed be given on the command line?** They're only inferred, and
   some logs can be read in two ways. See the rules below on out-and-back moves and regular drops.
-- **Is an empty file a dropped frame?** It's linked like any other, though a full card can leave one.
 - **What does a frame "stray from"?** It may be the shared range or the reference's position. The
   report lists both kinds.
 - **What fills the numbers that a double-speed pass never shot?** Nothing does. Repeating a frame
@@ -29,6 +28,7 @@
 7. A sequence's folder is whole or isn't there, even after a crash or a power cut.
 8. The exit code is never 0 if a log outlasts its files. Rules 1, 2 and 4 take file N for the log's
    row N, and that's the only sign of a camera that closed up its file numbers after a drop.
+9. No sequence holds an empty file, and an empty file changes no other frame's number.
 
 ## Other rules
 
@@ -59,7 +59,9 @@
   The report lists them, and the exit code is 1. If no pass has a frame due there, it goes unnoticed.
 - A frame's number is the last one in its name before the extension. A dash is a minus sign only at
   the start, or after a dot or an underscore. Hidden files, folders and names with no number aren't
-  frames, and an empty file is one.
+  frames.
+- An empty file still counts as a file when a log is compared with its folder's highest, and in the
+  refusals over file names below. An earlier run's sequence that holds one is refused, and kept.
 - A pass is refused if it has several sequences, two files with one number, a frame that's a symbolic
   link, a frame that's logged twice, a log that isn't UTF-8 or is a link out of the folder, or the
   same folder name as another pass.

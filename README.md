@@ -21,8 +21,8 @@ frame and is knocked at another:
 ```sh
 mkdir key fill
 echo frame,x,y,z | tee key/rig.csv > fill/rig.csv
-for n in $(seq 1 20); do touch key/k$n.exr; echo $n,$((n * 5)),0,0 >> key/rig.csv; done
-for n in $(seq 1 12); do touch fill/f$n.exr; echo $n,$((130 - n * 10)),0,$((n == 9)) >> fill/rig.csv; done
+for n in $(seq 1 20); do echo $n > key/k$n.exr; echo $n,$((n * 5)),0,0 >> key/rig.csv; done
+for n in $(seq 1 12); do echo $n > fill/f$n.exr; echo $n,$((130 - n * 10)),0,$((n == 9)) >> fill/rig.csv; done
 rm fill/f5.exr
 lineup key fill --tolerance 0.5 --out lined
 ```
@@ -41,6 +41,9 @@ in every sequence: 2-6x2, 10-14x2, 18, 20
 Now `lined/key/key.0002.exr` and `lined/fill/fill.0002.exr` show the same position. The report's
 numbers are the reference's, except that those after "its" are the pass's own. `2-6x2` is every
 second number from 2 to 6.
+
+A frame file with no bytes, as a full card can leave, is a dropped frame. It's listed as "left out,
+empty", and is never linked or removed. A pass with only empty frames is refused.
 
 If a log has frames numbered above its folder's highest frame file, the report says that the log
 outlasts its files, and lists them. The camera may have missed a frame and closed up its numbers, and
@@ -65,6 +68,8 @@ Proved about the sequences:
 - A frame is chosen for a sequence only if its logged position is within the tolerance of the
   reference's for that number. Every paired frame that has a file and is that close is chosen.
 - A sequence is wholly forward or wholly reversed, and uses no frame twice.
+- No file is chosen that was empty when its folder was listed. Elsewhere in this list, and for the
+  exit code, an empty file counts as missing, except that a log doesn't outlast it.
 - A missing file changes no other frame's number. At any speed, the gaps are exactly the reference's
   logged numbers where a frame was due and none was chosen. One is due at each paired frame, and
   then at each step of the pass's speed until the next.

@@ -4,21 +4,24 @@ import ./track { FrameNumber }
 
 pub type FrameFiles {
   pub readonly names: Map<Int, Text>,  // by frame number
+  pub readonly empty: List<Int>,       // the frames that were set aside for having no bytes
   pub readonly extension: Text,        // with its dot, or empty
   pub readonly highest: Int,           // the last number that the camera gave a file
 }
-  claim is_rising(@names.keys())
+  claim is_rising(@names.keys()) and is_rising(@empty)
   claim @has_file(@highest) and every frame: Int {
     if @has_file(frame) { frame <= @highest }
   }
 
-pub spec fn FrameFiles.has_file(self, frame: Int) -> Bool { @names.has(frame) }
+// An empty file is no picture, but the camera did count it.
+pub spec fn FrameFiles.has_file(self, frame: Int) -> Bool { @names.has(frame) or @empty.has(frame) }
 
-pub type Problem = no_frames | several_sequences(Text, Text) | same_number(Text, Text)
+pub type Problem = no_frames | all_empty | several_sequences(Text, Text) | same_number(Text, Text)
 
 pub fn Problem.message(self) -> Text {
   match self {
     :no_frames => "it has no numbered frames"
+    :all_empty => "all of its frames are empty"
     :several_sequences(first, second) =>
       "{first} and {second} are of different sequences (--extension chooses one kind of file)"
     :same_number(first, second) => "{first} and {second} have the same number"
@@ -30,6 +33,8 @@ data FrameName { whole: Str, prefix: Str, frame: FrameNumber, suffix: Str, exten
 
 // Names that are hidden, have no number or lack the wanted extension aren't frames.
 pub fn find(names: [Text], wanted_extension: Str?) -> FrameFiles {
+  claim if succeeds { result.empty.is_empty() }
+
   var frames = List<FrameName>()
   for name in names {
     parts = split_name(name) else continue
@@ -50,7 +55,28 @@ pub fn find(names: [Text], wanted_extension: Str?) -> FrameFiles {
   }
 
   highest = frames[frames.size - 1].frame
-  FrameFiles { names: by_number, extension: first.extension, highest }
+  FrameFiles { names: by_number, empty: [], extension: first.extension, highest }
+}
+
+// A frame whose file is empty was dropped, so from here on it has no name to be linked by.
+pub fn FrameFiles.set_aside_empty(edit self, with_bytes: Set<Text>) {
+  proved require @empty.is_empty()
+
+  // Just those frames are set aside, and every other file keeps its number.
+  claim every frame: Int {
+    if (old @names).get(frame) is some(name) and not with_bytes.has(name) {
+      @empty.has(frame) and not @names.has(frame)
+    } else {
+      @names.get(frame) == (old @names).get(frame) and not @empty.has(frame)
+    }
+  }
+
+  claim every _, name in @names { with_bytes.has(name) }
+  claim fails == @names.is_empty()
+
+  @empty = @names.keys().filter(frame => not with_bytes.has(@names[frame]))
+  @names.retain((_, name) => with_bytes.has(name))
+  if @names.is_empty() { fail Problem.all_empty }
 }
 
 fn FrameName.has_extension(self, wanted: Str) -> Bool {

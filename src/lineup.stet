@@ -142,7 +142,7 @@ pub fn Lineup.is_clean(self) -> Bool {
   claim if result {
     every member in @members {
       every sample in member.pass.track.samples {
-        any frame, _ in member.pass.files.names { frame >= sample.frame }
+        any frame: Int { member.pass.files.has_file(frame) and frame >= sample.frame }
       }
     }
   }

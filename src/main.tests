@@ -276,6 +276,20 @@ test "a pass with only empty frames is refused" with scenarios {
   })
 }
 
+test "an earlier run's sequence that holds an empty file is refused and kept" with scenarios {
+  in_studio(() => {
+    _ = run_command("key fill -t 0.5 -o out")
+    main_host()
+      .run_function(() => io.open_to_write("fill/f3.exr").resize(0) catch e { panic("{e}") })
+
+    before = contents_of("out")
+    expect before.has("fill/fill.0102.exr: ")
+    refused = run_command("key fill -t 0.5 -o out")
+    expect refused.exit_code == 2 and refused.stderr.contains("isn't what this run builds")
+    expect contents_of("out") == before
+  })
+}
+
 test "an empty file's name can still put a pass's frames in doubt" with scenarios {
   (name, doubt) = each(("f01.exr", "have the same number"), ("g5.exr", "different sequences"))
   in_studio(() => {

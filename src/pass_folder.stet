@@ -31,7 +31,7 @@ pub fn read(folder: Path, log_name: Str, extension: Str?) -> Pass {
 fn read_pass(folder: Path, log_name: Str, extension: Str?) -> Pass {
   entries =
     io.list(folder).filter(entry => entry.stat.kind is not :folder and entry.name != log_name)
-  files = frame_files.find(entries.map(entry => entry.name), extension)
+  var files = frame_files.find(entries.map(entry => entry.name), extension)
 
   // A hard link to a symbolic link would be another symbolic link, which may lead nowhere.
   special = Set.of(entries.filter(entry => entry.stat.kind is not :file).map(entry => entry.name))
@@ -41,7 +41,17 @@ fn read_pass(folder: Path, log_name: Str, extension: Str?) -> Pass {
     }
   }
 
-  Pass { name: name_of(folder), track: rig_log.parse(io.read_text("{folder}/{log_name}")), files }
+  track = rig_log.parse(io.read_text("{folder}/{log_name}"))
+  files.set_aside_empty(names_with_bytes(entries))
+  Pass { name: name_of(folder), track, files }
+}
+
+fn names_with_bytes(entries: [io.Entry]) -> Set<Text> {
+  claim every name: Text {
+    result.has(name) == any entry in entries { entry.name == name and entry.stat.size != 0 }
+  }
+
+  Set.of(entries.filter(entry => entry.stat.size != 0).map(entry => entry.name))
 }
 
 fn shown(folder: Path, name: Str) -> Text { "{folder.display().trim_suffix("/")}/{name}" }

@@ -54,6 +54,10 @@ fn details(member: Member, shared: Span?) -> List<Text> {
     }
   }
 
+  if not pass.files.empty.is_empty() {
+    lines.push("left out, empty: its {runs.text(pass.files.empty)}")
+  }
+
   lines + Omission.all.filter_map(why => left_out_line(described, why))
 }
 

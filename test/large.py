@@ -28,6 +28,7 @@ def shoot(name, moments):
         for frame, moment in enumerate(moments):
             print(frame, *position(moment), sep=",", file=log)
             with open(f"{name}/{frame}.exr", "w") as file:
+                print(moment, file=file)
                 inodes[moment] = os.fstat(file.fileno()).st_ino
     return inodes
 

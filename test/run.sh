@@ -48,5 +48,11 @@ expect_text printed 'fill: backward at speed 2, 3 frames as 1-5'
 (cd key && "$PROGRAM" . ../fill --tolerance 0.5) > printed
 expect_text printed 'key: the reference'
 
+# A named pipe has no bytes either, but it isn't an empty frame.
+shoot rim 0 10 20
+mkfifo rim/f4.exr
+expect_exit 2 "$PROGRAM" key rim --tolerance 0.5
+expect_text errors "rim/f4.exr: it isn't a regular file"
+
 expect_exit 2 "$PROGRAM" key missing --tolerance 0.5
 expect_text errors 'no such file or folder'
