@@ -299,6 +299,44 @@ test "an empty file's name can still put a pass's frames in doubt" with scenario
   })
 }
 
+// The rig travels just 0.5, and the pass runs backward.
+fn shoot_a_pan() {
+  for (name, tenths) in [("key", [0, 1, 2, 3, 4, 5]), ("fill", [5, 4, 3, 2, 1, 0])] {
+    shoot(name, 1, tenths)
+    var log = "frame,x,y,z\n"
+    for index, x in tenths { log.add("{index + 1},0.{x},0,0\n") }
+    write_file("{name}/rig.csv", log)
+  }
+}
+
+const stands_still = "key: the reference doesn't move by more than the tolerance"
+
+test "a reference that doesn't move is refused, and nothing is built" with scenarios {
+  (out, is_one_row) = (each("", " -o lined"), each(false, true))
+  scenarios.run(main, autostart: false, () => {
+    shoot_a_pan()
+    if is_one_row { write_file("key/rig.csv", "frame,x,y,z\n1,0,0,0\n") }
+
+    expect run_command("key fill -t 0.5{out}") == failure(2, stands_still)
+    expect main_host().run_function(() => io.exists("lined") catch e { panic("{e}") }) == false
+  })
+}
+
+test "a reference that moves by a hair more than the tolerance is lined up" with scenarios {
+  scenarios.run(main, autostart: false, () => {
+    shoot_a_pan()
+
+    stdout = """
+      key: the reference, 6 frames as 1-6
+      fill: backward at speed 1, 6 frames as 1-6
+      shared range: 1-6
+      in every sequence: 1-6
+
+      """
+    expect run_command("key fill -t 0.499999") == CommandResult { stdout }
+  })
+}
+
 fn write_frames(name: Str, frames: [Frame]) {
   var log = "frame,x,y,z\n"
   for frame in frames {
