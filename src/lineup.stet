@@ -13,6 +13,7 @@ pub data Member { pass: Pass, sequence: Sequence }
 // The first member is the reference.
 pub type Lineup { pub readonly reference: Reference, pub readonly members: List<Member> }
   claim @members.size > 0
+  claim @reference.track.moves_beyond(@reference.tolerance)  // Or there's nothing to line up by.
   claim every member in @members { is_sound(member, @reference) }
 
 spec fn is_sound(member: Member, reference: Reference) -> Bool {

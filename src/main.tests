@@ -337,6 +337,36 @@ test "a reference that moves by a hair more than the tolerance is lined up" with
   })
 }
 
+type Jitter = Int where -2 <= it <= 2
+type Wander = List<(Jitter, Jitter, Jitter)> where 1 <= it.size <= 8
+type Reach = Int where 0 <= it <= 6
+
+test "a run is refused just when the reference's log stays within reach of its lowest row" (
+  places: Wander,
+  reach: Reach,
+  is_log_reversed: Bool,
+) with scenarios {
+  (x0, y0, z0) = places[0]
+  is_still = places.all(((x, y, z)) => {
+    (x - x0).pow(2) + (y - y0).pow(2) + (z - z0).pow(2) <= reach.pow(2)
+  })
+
+  var rows = List<Text>()
+  for frame, (x, y, z) in places { rows.push("{frame},{x},{y},{z}\n") }
+  if is_log_reversed { rows.reverse() }
+
+  scenarios.run(main, autostart: false, () => {
+    // Neither the reference's files nor the other pass's move have any say.
+    shoot("key", places.size - 1, [0])
+    shoot("fill", 1, six_places)
+    write_file("key/rig.csv", "frame,x,y,z\n{rows.join("")}")
+
+    ran = run_command("key fill -t {reach} -o out")
+    if is_still { expect ran == failure(2, stands_still) } else { expect ran.exit_code <= 1 }
+    expect contents_of("out").is_empty() == is_still
+  })
+}
+
 fn write_frames(name: Str, frames: [Frame]) {
   var log = "frame,x,y,z\n"
   for frame in frames {

@@ -1,5 +1,5 @@
 // The path that the rig took in one pass, as its log recorded it.
-import ./geometry { Position }
+import ./geometry { Position, Tolerance, lies_within }
 
 // The bounds leave room to multiply a number by a speed.
 pub type FrameNumber = Int where -1_000_000_000_000_000 < it < 1_000_000_000_000_000
@@ -25,6 +25,13 @@ pub fn Track.new(take samples: List<Sample>) -> Track {
 
 pub spec fn Track.logs(self, frame: Int) -> Bool {
   any sample in @samples { sample.frame == frame }
+}
+
+// Says that some position is farther than the tolerance from that of the lowest-numbered row.
+pub spec fn Track.moves_beyond(self, tolerance: Tolerance) -> Bool {
+  any sample in @samples {
+    not lies_within(sample.position, @samples[0].position, tolerance)
+  }
 }
 
 // Returns none if the log has no row for the frame.
