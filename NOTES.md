@@ -2,10 +2,6 @@
 
 ## Open questions about the spec
 
-- **Is a position only a place?** The spec speaks of a distance, so a position is x, y and z. Pan,
-  tilt, roll and focus aren't compared. A move that only turns the camera is taken as forward at
-  speed 1, from a start that the logs' noise chooses, and exits with 0. It could be refused, or the
-  angles could have a tolerance of their own.
 - **How small a jump is a dropped frame?** An uncounted drop that moves the later frames by less than
   a twentieth of the tolerance shifts them unreported, with exit code 0. A lower limit would find
   more drops in very slow moves, and would take more of the rig's drift for drops.
@@ -29,6 +25,7 @@
 8. The exit code is never 0 if a log outlasts its files. Rules 1, 2 and 4 take file N for the log's
    row N, and that's the only sign of a camera that closed up its file numbers after a drop.
 9. No sequence holds an empty file, and an empty file changes no other frame's number.
+10. The exit code is never 0 if the reference doesn't move.
 
 ## Other rules
 

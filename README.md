@@ -49,11 +49,14 @@ If a log has frames numbered above its folder's highest frame file, the report s
 outlasts its files, and lists them. The camera may have missed a frame and closed up its numbers, and
 then the links after the drop show the wrong position. They're still built, so check that pass.
 
+The reference has to move. If no position in its log is farther than the tolerance from that of its
+lowest-numbered row, as in a pan on the spot, the run is refused, with or without `--out`.
+
 | Exit code | Meaning |
 |-|-|
 | 0 | The passes line up, with none of the flaws in the next row. |
 | 1 | The sequences are built, but the report has gaps, strays, frames that a log lacks, frames that the reference skipped or a log that outlasts its files, or no number is in every sequence. |
-| 2 | An argument or a pass can't be used, or the output folder holds something else. No sequence was built. |
+| 2 | An argument or a pass can't be used, the reference doesn't move, or the output folder holds something else. No sequence was built. |
 | 3 | Building or printing failed. Each sequence is whole or missing. Once the cause is mended, running it again finishes the job. |
 
 ## How sure it is
@@ -84,6 +87,10 @@ Proved about the report and the exit code:
   and the numbers "in every sequence" are exactly those at which each has a frame.
 - The frames by which a log outlasts its files are exactly those that it numbers above every file.
 - A list is cut into runs that name just its numbers. Printing those is only tested.
+- Passes are lined up exactly when the reference moves by more than the tolerance. If it doesn't,
+  nothing is built and the exit code is 2.
+- Once the command line is accepted, the exit code is never 0 if a log outlasts its files, or if the
+  reference doesn't move.
 - Of the exit codes 0 and 1, a lineup gets 0 exactly when there's no gap or stray, every file is in
   its log, no log outlasts its files, no frame that was due to get a number is left out between two
   paired ones, the reference's log skips no number, and some number is in every sequence.

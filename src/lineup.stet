@@ -26,15 +26,25 @@ spec fn is_sound(member: Member, reference: Reference) -> Bool {
     and if is_flawless(built) { skips_no_file(built, pass) }
 }
 
+pub data StillReference {}
+
 pub fn Lineup.new(first: Pass, others: [Pass], tolerance: Tolerance) -> Lineup {
-  claim result.reference.track == first.track and result.reference.tolerance == tolerance
-  claim result.members.map(member => member.pass) == [first] + others
+  claim succeeds == first.track.moves_beyond(tolerance)
+  claim if succeeds {
+    result.reference.track == first.track and result.reference.tolerance == tolerance
+  }
+
+  claim if succeeds {
+    result.members.map(member => member.pass) == [first] + others
+  }
 
   // The reference's frames keep their numbers.
-  claim identical(
-    result.members[0].sequence,
-    Sequence(first, Alignment.with_itself(first.track), result.reference),
-  )
+  claim if succeeds {
+    identical(
+      result.members[0].sequence,
+      Sequence(first, Alignment.with_itself(first.track), result.reference),
+    )
+  }
 
   // The others' come from the two whole logs, so no missing file can change them.
   claim before align.align(reference, _) { reference.track == first.track }
@@ -43,7 +53,12 @@ pub fn Lineup.new(first: Pass, others: [Pass], tolerance: Tolerance) -> Lineup {
       or (last align.align(_, log) returned found and log == pass.track and found == aligned)
   }
 
-  claim align.align.calls.size == others.size
+  claim if succeeds { align.align.calls.size == others.size }
+
+  samples = first.track.samples
+  if samples.all(sample => sample.position.is_within(samples[0].position, tolerance)) {
+    fail StillReference {}
+  }
 
   reference = Reference(first.track, tolerance)
   var members: List<Member> = [member_of(first, Alignment.with_itself(first.track), reference)]

@@ -83,10 +83,28 @@ fn main() -> u8 {
     after Lineup.new(_, _, _) returned _ { Lineup.is_clean called }
   }
 
+  // Only --help exits with 0 if the reference doesn't move, or if a log outlasts its files.
+  claim if result == 0 {
+    after cli.read<Options>(_, _, _, _, _) returned options {
+      any read_passes(_, _) returned passes {
+        passes.size > 0
+          and passes[0].track.moves_beyond(options.tolerance)
+          and every pass in passes {
+            not any frame: Int { pass.is_past_files(frame) }
+          }
+      }
+    }
+  }
+
+  claim if Lineup.new failed _ { result == 2 and output.build never called }
+
   options = cli.read<Options>("lineup") catch e { return cli.report(e) }
   folders = ([options.reference] + options.passes).map(folder => folder.path())
   passes = read_passes(folders, options) catch e { return complain(:bad_input, e.message) }
-  result = Lineup(passes[0], passes[1..], options.tolerance)
+  result = Lineup(passes[0], passes[1..], options.tolerance) catch lineup.StillReference(_) {
+    message = "{passes[0].name}: the reference doesn't move by more than the tolerance"
+    return complain(:bad_input, message)
+  }
 
   if options.out is some(out) {
     output.build(result, folders, out.path()) catch e {
