@@ -2,15 +2,7 @@
 
 ## Open questions about the spec
 
-- **How small a jump is a dropped frame?** An uncounted drop that moves the later frames by less than
-  a twentieth of the tolerance shifts them unreported, with exit code 0. A lower limit would find
-  more drops in very slow moves, and would take more of the rig's drift for drops.
-- **Should a pass's direction and speed be given on the command line?** They're only inferred, and
-  some logs can be read in two ways. See the rules below on out-and-back moves and regular drops.
-- **What does a frame "stray from"?** It may be the shared range or the reference's position. The
-  report lists both kinds.
-- **What fills the numbers that a double-speed pass never shot?** Nothing does. Repeating a frame
-  would show the wrong position, so that sequence has every second number.
+None.
 
 ## Rules that must always hold
 
@@ -18,7 +10,8 @@
    its number.
 2. A dropped frame leaves a gap that I'm told about, and the frames after it keep their numbers.
 3. A sequence keeps its pass's order, wholly forward or wholly reversed, and uses no frame twice.
-4. A pass that repeats the move gets the right numbers, whatever its start, speed and direction.
+4. A pass that repeats the move gets the right numbers, whatever its start, speed and direction,
+   within the limits that README.md gives.
 5. The shared range is just the part of the move that every sequence covers.
 6. My frames, and whatever is in the output folder already, are never changed or removed.
 7. A sequence's folder is whole or isn't there, even after a crash or a power cut.
@@ -29,14 +22,14 @@
 
 ## Other rules
 
-- Speeds are ratios of whole numbers up to 10, such as 2, 1/2 or 5/4. Only frames that land on one
-  of the reference's get a number, so half of a half-speed pass is left out.
-- The numbers that a faster pass skips aren't gaps, and don't make the exit code 1.
+- Only frames that land on one of the reference's get a number, so half of a half-speed pass is left
+  out.
+- The numbers that a faster pass skips aren't gaps, and don't make the exit code 1. No frame is
+  repeated to fill them.
 - A lost frame that would have had no number isn't a gap. Nor is one that's gone from both the folder
   and the log at either end of a pass, which then just covers less of the move.
-- A move that's the same in both directions is taken as forward, even if the pass ran backward. It
-  may be taken as backward if the logs start or end in mid-move and more of it matches that way, or
-  if it's short and the logs are coarse.
+- A move that's the same in both directions may be taken as backward if the logs start or end in
+  mid-move and more of it matches that way, or if it's short and the logs are coarse.
 - Where the rig's error is as large as a frame's travel, a frame may get a neighbor's number, and a
   lag may be reported as a gap. Rule 1 still holds.
 - A stray isn't linked, and nor is a frame that its log lacks. Either leaves a gap.

@@ -1,8 +1,17 @@
 # lineup
 
 Renumbers the frame folders of repeated camera moves, so that equal numbers show the same camera
-position, whatever each pass's start, speed and direction. The new sequences are hard links, so they
-take no space, and they have to be on the same disk as the passes.
+position. It works out each pass's start, speed and direction from the rig's logs. The new sequences
+are hard links, so they take no space, and they have to be on the same disk as the passes.
+
+It has these limits:
+
+- Speeds are ratios of whole numbers up to 10, such as 2, 1/2 or 5/4.
+- A move that's the same both ways is taken as forward, as a rule, even if the pass ran backward.
+- Angles aren't compared. A position is just x, y and z.
+- File N is taken for the log's row N, which is the row whose `frame` is N.
+- A drop that the log didn't count can be missed if it's very small, is near an end or near a drop in
+  the reference, or comes at a strict interval.
 
 Build it with `stet release -o out/lineup`.
 
@@ -61,10 +70,10 @@ lowest-numbered row, as in a pan on the spot, the run is refused, with or withou
 
 ## How sure it is
 
-The proofs start from the logs and file names as they were read, and trust that the file numbered N
-was shot at the log's row for frame N. They hold for any pairing of a pass's frames with the
-reference's that the search comes up with, and don't say that it's the right one. They don't rule
-out a panic.
+The proofs start from the logs and the files' names and sizes as they were read, and trust that the
+file numbered N was shot at the log's row for frame N. They hold for any pairing of a pass's frames
+with the reference's that the search comes up with, and don't say that it's the right one. They don't
+rule out a panic.
 
 Proved about the sequences:
 
@@ -107,6 +116,7 @@ Only tested:
 
 - Reading the command line, logs and file names, and that the command then runs each proved step on
   them, with your tolerance.
+- That no file with bytes is taken for an empty one, and that a pass with only empty frames is refused.
 - Which frames are paired. That includes finding the start, speed and direction, and drops that are
   missing from the log too.
 - The report's wording, and that each list is printed on the right line. Random shoots are run
