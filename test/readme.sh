@@ -1,0 +1,16 @@
+#!/bin/sh
+# Runs the example in README.md with the built program, $PROGRAM, and compares what it prints.
+set -eu
+
+# Prints the README's block of code in this language.
+block() {
+  sed -n "/^\`\`\`$1\$/,/^\`\`\`\$/p" "$(dirname "$0")/../README.md" | sed '1d;$d'
+}
+
+# The example has a gap, so it exits with 1.
+lineup() { "$PROGRAM" "$@" || [ $? = 1 ]; }
+
+eval "$(block sh)" > printed
+block text | diff - printed
+[ lined/key/key.0002.exr -ef key/k2.exr ]
+[ lined/fill/fill.0002.exr -ef fill/f12.exr ]
