@@ -166,6 +166,10 @@ pub fn Sequence.new(pass: Pass, aligned: Alignment, reference: Reference) -> Seq
   claim every number: Int {
     result.gaps.has(number)
       == (reference.track.logs(number) and is_due(number, aligned) and not result.has_link(number))
+  } by {
+    // The gaps are worked out from the pairs, and not from the links.
+    prove result.has_link(number)
+      == any pair in aligned.pairs { pair.number == number and can_link(pair, pass, reference) }
   }
 
   claim result.pace == aligned.pace
