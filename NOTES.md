@@ -2,23 +2,30 @@
 
 ## Open questions about the spec
 
-None.
+- Angles are to be "read as x is", yet whole turns may change nothing. These clash twice. A cell
+  beyond 10^12 is refused, as for x, even if it's only whole turns from a good one. But an angle is
+  rounded to six places from its exact digits, where x goes by way of a float, since a float would
+  round it differently after many turns. That only shows in a cell of over 15 digits.
 
 ## Rules that must always hold
 
 1. Every frame in a sequence was shot within the allowed distance of the reference's position for
-   its number.
+   its number. With `--angle-tolerance`, each compared angle was within the allowance too.
 2. A dropped frame leaves a gap that I'm told about, and the frames after it keep their numbers.
 3. A sequence keeps its pass's order, wholly forward or wholly reversed, and uses no frame twice.
 4. A pass that repeats the move gets the right numbers, whatever its start, speed and direction,
-   within the limits that README.md gives.
+   within the limits that README.md gives. Compared angles count as positions do, in any unit of
+   length.
 5. The shared range is just the part of the move that every sequence covers.
 6. My frames, and whatever is in the output folder already, are never changed or removed.
 7. A sequence's folder is whole or isn't there, even after a crash or a power cut.
 8. The exit code is never 0 if a log outlasts its files. Rules 1, 2 and 4 take file N for the log's
    row N, and that's the only sign of a camera that closed up its file numbers after a drop.
 9. No sequence holds an empty file, and an empty file changes no other frame's number.
-10. The exit code is never 0 if the reference doesn't move.
+10. The exit code is never 0 if the reference doesn't move. With `--angle-tolerance`, it moves if
+    any row fails to match its lowest-numbered row.
+11. Adding whole turns to a logged angle changes no link, report or exit code.
+12. Without `--angle-tolerance`, the angle columns change nothing, whatever they hold.
 
 ## Other rules
 
@@ -47,6 +54,9 @@ None.
 - Uncounted drops at a strict interval of up to 10 frames pass for a change of speed.
 - If the reference dropped a frame without counting it, the other passes' frames there are left out.
   The report lists them, and the exit code is 1. If no pass has a frame due there, it goes unnoticed.
+- In those rules, a turn by the allowance counts as much as a move by the tolerance. Noise or a steady
+  error in one angle, or in the position, can hide a small jump in another.
+- The search for a slipped head goes by the logs alone, so it may name a frame that has no file.
 - A frame's number is the last one in its name before the extension. A dash is a minus sign only at
   the start, or after a dot or an underscore. Hidden files, folders and names with no number aren't
   frames.
@@ -55,7 +65,8 @@ None.
 - A pass is refused if it has several sequences, two files with one number, a frame that's a symbolic
   link, a frame that's logged twice, a log that isn't UTF-8 or is a link out of the folder, or the
   same folder name as another pass.
-- Positions are rounded to six decimal places. The tolerance can't have more.
+- Positions and angles are rounded to six decimal places. The tolerance and the allowance can't have
+  more, unless those are zeros.
 - Links are named PASS.NUMBER.EXT. Numbers are padded to four digits, or to the reference's last.
 - The output folder may hold only hidden files, and sequences that are just what this run would
   build. So a run can be repeated, or add a pass, but never replaces an earlier result.
