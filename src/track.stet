@@ -1,12 +1,16 @@
 // The path that the rig took in one pass, as its log recorded it.
+import ./aim { Aim, Axis }
 import ./geometry { Position, Tolerance, lies_within }
 
 // The bounds leave room to multiply a number by a speed.
 pub type FrameNumber = Int where -1_000_000_000_000_000 < it < 1_000_000_000_000_000
 
-pub data Sample { frame: FrameNumber, position: Position }
+pub data Sample { frame: FrameNumber, position: Position, aim: Aim = Aim {} }
 
-pub type Track { pub readonly samples: List<Sample> }
+pub type Track {
+  pub readonly samples: List<Sample>,
+  pub readonly axes: List<Axis>,  // the angles that were read
+}
   claim every i in 0..@samples.size {
     every j in 0..i { @samples[j].frame < @samples[i].frame }
   }
@@ -14,13 +18,13 @@ pub type Track { pub readonly samples: List<Sample> }
 pub data RepeatedFrame { frame: FrameNumber }
 
 // The samples may come in any order.
-pub fn Track.new(take samples: List<Sample>) -> Track {
+pub fn Track.new(take samples: List<Sample>, take axes: List<Axis> = []) -> Track {
   samples.sort_by(sample => sample.frame)
   for i in 1..samples.size {
     if samples[i - 1].frame >= samples[i].frame { fail RepeatedFrame { frame: samples[i].frame } }
   }
 
-  Track { samples }
+  Track { samples, axes }
 }
 
 pub spec fn Track.logs(self, frame: Int) -> Bool {
