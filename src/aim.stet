@@ -78,6 +78,15 @@ pub fn Aim.is_within(self, other: Aim, allowance: Allowance) -> Bool {
   @widest_turn_to(other) <= allowance
 }
 
+pub data Turn { axis: Axis, size: Degrees }
+
+pub fn Aim.turns_beyond(self, other: Aim, allowance: Allowance) -> List<Turn> {
+  claim result.is_empty() == points_within(self, other, allowance)
+
+  turns = Axis.all.map(axis => Turn { axis, size: turn_between(@about(axis), other.about(axis)) })
+  turns.filter(turn => turn.size > allowance)
+}
+
 // Takes just what a coordinate may be. But that's rounded by way of a float, which would round an
 // angle differently once it had enough whole turns, so this goes by the digits.
 pub fn parse_angle(text: Str) -> Angle? {

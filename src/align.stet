@@ -199,7 +199,7 @@ fn Walk.is_flicker(self, ahead: [Sample], miss: F64, limit: F64) -> Bool {
   if miss > F64(@reference.tolerance) { return false }
 
   landings = next_landings(ahead, @timing, @reference, frames_to_confirm)
-  start = @reference.track.position_of(landings[0].number) else panic("a landing is logged")
+  start = @reference.track.sample_of(landings[0].number)?.position else panic("a landing is logged")
   for landing in landings {
     if landing.sample.position.distance_to(start) > 2.0 * miss { return false }
     if landing.distance <= limit { return true }
@@ -274,7 +274,7 @@ fn Walk.slip_to(edit self, slipped: Timing) {
 
 fn landing_of(sample: Sample, tried: Timing, reference: Reference) -> Landing? {
   number = try tried.number_of(sample.frame)
-  distance = sample.position.distance_to(try reference.track.position_of(number))
+  distance = sample.position.distance_to(try reference.track.sample_of(number)?.position)
   Landing { sample, number, distance }
 }
 

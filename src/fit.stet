@@ -113,8 +113,8 @@ fn is_missed(sample: Sample, tried: Timing, reference: Track, far: F64) -> Bool 
   (number, part) = tried.place_of(sample.frame)
   next = if part > 0.0 { number + 1 } else { number }
   (first, last) = (reference.samples[0].frame, reference.samples[reference.samples.size - 1].frame)
-  before = reference.position_of(number.clamp(first, last)) else return false
-  after = reference.position_of(next.clamp(first, last)) else return false
+  before = reference.sample_of(number.clamp(first, last))?.position else return false
+  after = reference.sample_of(next.clamp(first, last))?.position else return false
   (before.distance_to(sample.position) - part * before.distance_to(after)).abs() > far
 }
 

@@ -1,4 +1,5 @@
 // Lines up a set of passes against the first of them.
+import ./aim { Allowance }
 import ./align
 import ./alignment { Alignment }
 import ./geometry { Tolerance }
@@ -13,8 +14,10 @@ pub data Member { pass: Pass, sequence: Sequence }
 // The first member is the reference.
 pub type Lineup { pub readonly reference: Reference, pub readonly members: List<Member> }
   claim @members.size > 0
-  claim @reference.track.moves_beyond(@reference.tolerance)  // Or there's nothing to line up by.
   claim every member in @members { is_sound(member, @reference) }
+
+  // Otherwise there's nothing to line up by.
+  claim @reference.track.moves_beyond(@reference.tolerance, @reference.allowance)
 
 spec fn is_sound(member: Member, reference: Reference) -> Bool {
   Member { pass, sequence: built } = member
@@ -28,10 +31,17 @@ spec fn is_sound(member: Member, reference: Reference) -> Bool {
 
 pub data StillReference {}
 
-pub fn Lineup.new(first: Pass, others: [Pass], tolerance: Tolerance) -> Lineup {
-  claim succeeds == first.track.moves_beyond(tolerance)
+pub fn Lineup.new(
+  first: Pass,
+  others: [Pass],
+  tolerance: Tolerance,
+  allowance: Allowance? = none,
+) -> Lineup {
+  claim succeeds == first.track.moves_beyond(tolerance, allowance)
   claim if succeeds {
-    result.reference.track == first.track and result.reference.tolerance == tolerance
+    result.reference.track == first.track
+      and result.reference.tolerance == tolerance
+      and result.reference.allowance == allowance
   }
 
   claim if succeeds {
@@ -56,11 +66,11 @@ pub fn Lineup.new(first: Pass, others: [Pass], tolerance: Tolerance) -> Lineup {
   claim if succeeds { align.align.calls.size == others.size }
 
   samples = first.track.samples
-  if samples.all(sample => sample.position.is_within(samples[0].position, tolerance)) {
+  if samples.all(sample => sample.matches(samples[0], tolerance, allowance)) {
     fail StillReference {}
   }
 
-  reference = Reference(first.track, tolerance)
+  reference = Reference(first.track, tolerance, allowance)
   var members: List<Member> = [member_of(first, Alignment.with_itself(first.track), reference)]
   for pass in others {
     members.push(member_of(pass, align.align(reference, pass.track), reference))

@@ -3,11 +3,13 @@ import cli
 import file_details
 import io
 import system
+import ./aim { Allowance }
 import ./geometry { Tolerance }
 import ./lineup { Lineup }
 import ./output
 import ./pass_folder { BadInput }
 import ./report
+import ./rig_log { Angles }
 import ./sequence { Pass }
 
 // No file is written or replaced, and only `output.build` removes anything.
@@ -30,7 +32,9 @@ data Options {
   reference: cli.File,   // the folder of the pass whose numbers the others take
   passes: Folders,       // the folders of the other passes
   tolerance: Tolerance,  // how far from the reference a frame may be, in the logs' unit
-  out: cli.File?,        // build the sequences in this folder, and don't just report
+  // compare pan, tilt and roll too, and allow each to be off by this much
+  angle_tolerance: Allowance?,
+  out: cli.File?,  // build the sequences in this folder, and don't just report
   // the name of the log in each folder, with the columns frame, x, y and z
   log: LogName = "rig.csv",
   extension: Text?,  // take only files with this extension for frames
@@ -43,6 +47,7 @@ Options is cli.Cli {
   reference as "REFERENCE",
   passes as "PASS",
   tolerance as "-t --tolerance DISTANCE",
+  angle_tolerance as "--angle-tolerance DEGREES",
   out as "-o --out FOLDER",
   log as "--log NAME",
   extension as "--extension EXT"
@@ -58,7 +63,7 @@ table Outcome | exit_code: u8 {
 fn read_passes(folders: [Path], options: Options) -> List<Pass> {
   var passes = List<Pass>()
   for folder in folders {
-    pass = pass_folder.read(folder, options.log, options.extension)
+    pass = pass_folder.read(folder, options.log, options.extension, angles_to_read(passes, options))
     if passes.any(other => other.name == pass.name) {
       fail BadInput { message: "two passes are named {pass.name}" }
     }
@@ -67,6 +72,12 @@ fn read_passes(folders: [Path], options: Options) -> List<Pass> {
   }
 
   passes
+}
+
+// The reference is read first, and its log decides which angles are compared.
+fn angles_to_read(earlier: [Pass], options: Options) -> Angles {
+  if options.angle_tolerance is none { return :just([]) }
+  if earlier.first() is some(reference) { :just(reference.track.axes) } else { :all_logged }
 }
 
 fn complain(outcome: Outcome, message: Str) -> u8 {
@@ -80,7 +91,7 @@ fn main() -> u8 {
   }
 
   claim if result <= 1 {
-    after Lineup.new(_, _, _) returned _ { Lineup.is_clean called }
+    after Lineup.new(_, _, _, _) returned _ { Lineup.is_clean called }
   }
 
   // Only --help exits with 0 if the reference doesn't move, or if a log outlasts its files.
@@ -88,7 +99,7 @@ fn main() -> u8 {
     after cli.read<Options>(_, _, _, _, _) returned options {
       any read_passes(_, _) returned passes {
         passes.size > 0
-          and passes[0].track.moves_beyond(options.tolerance)
+          and passes[0].track.moves_beyond(options.tolerance, options.angle_tolerance)
           and every pass in passes {
             not any frame: Int { pass.is_past_files(frame) }
           }
@@ -101,7 +112,12 @@ fn main() -> u8 {
   options = cli.read<Options>("lineup") catch e { return cli.report(e) }
   folders = ([options.reference] + options.passes).map(folder => folder.path())
   passes = read_passes(folders, options) catch e { return complain(:bad_input, e.message) }
-  result = Lineup(passes[0], passes[1..], options.tolerance) catch lineup.StillReference(_) {
+  result = Lineup(
+    passes[0],
+    passes[1..],
+    options.tolerance,
+    options.angle_tolerance,
+  ) catch lineup.StillReference(_) {
     message = "{passes[0].name}: the reference doesn't move by more than the tolerance"
     return complain(:bad_input, message)
   }

@@ -601,3 +601,109 @@ test "two runs at once act as if one ran after the other" with scenarios {
   second = each("key fill", "fill key")
   in_studio(() => check_concurrent("key fill -t 1 -o out", "{second} -t 1 -o out"))
 }
+
+// Writes a pass whose frames count from 1. Each file holds its pass's name and its own number.
+fn shoot_rows(name: Str, columns: Str, rows: [Text]) {
+  var log = "frame,{columns}\n"
+  for index, row in rows {
+    log.add("{index + 1},{row}\n")
+    write_file("{name}/f{index + 1}.exr", "{name} {index + 1}")
+  }
+
+  write_file("{name}/rig.csv", log)
+}
+
+const with_angles = "--tolerance 0.5 --angle-tolerance 0.1"
+
+test "a frame that's off in angle is a stray, and its line gives those angles" with scenarios {
+  scenarios.run(main, autostart: false, () => {
+    var rows = List.filled_by(12, at => "{10 * at + 10},0,0,0,20,{(352 + 2 * at) % 360}")
+    shoot_rows("key", "x,y,z,roll,tilt,pan", rows)
+    rows[2] = "30,0.5,0,359.9,20.1,356.1"
+    rows[4] = "50,0,0,0,20,359.899999"
+    rows[6] = "70,2,0,190,17,4"
+    rows[8] = "90,0,1,0,20,8.05"
+    rows[10] = "110,0,0,-360,380,732"
+    shoot_rows("fill", "x,y,z,roll,tilt,pan", rows)
+
+    stdout = """
+      key: the reference, 12 frames as 1-12
+      fill: forward at speed 1, 9 frames as 1-12
+        gaps: 5-9x2
+        stray: f5.exr is 0 from the reference's 5, pan off by 0.100001
+        stray: f7.exr is 2 from the reference's 7, tilt off by 3, roll off by 170
+        stray: f9.exr is 1 from the reference's 9
+      angles compared: pan, tilt, roll
+      shared range: 1-12
+      in every sequence: 1-4, 6-10x2, 11-12
+
+      """
+    expect run_command("key fill {with_angles} -o lined") == CommandResult { exit_code: 1, stdout }
+    expect contents_of("lined/fill")
+      == [1, 2, 3, 4, 6, 8, 10, 11, 12].map(n => "fill.{n.zero_pad(4)}.exr: fill {n}")
+  })
+}
+
+test "a reference that turns by no more than the allowance doesn't move" with scenarios {
+  scenarios.run(main, autostart: false, () => {
+    rows = ["0", "359.95", "0.1", "360", "359.9", "-0.05"].map(pan => "0,0,0,{pan}")
+    for name in ["key", "fill"] { shoot_rows(name, "x,y,z,pan", rows) }
+
+    expect run_command("key fill {with_angles} -o lined") == failure(2, stands_still)
+    expect main_host().run_function(() => io.exists("lined") catch e { panic("{e}") }) == false
+    expect run_command("key fill -t 0.5 --angle-tolerance 0.099999").exit_code == 0
+  })
+}
+
+test "a log that lacks a compared angle, or has a bad one, is refused and named" with scenarios {
+  scenarios.run(main, autostart: false, () => {
+    rows = six_places.map(x => "{x},0,0,{x / 10},0")
+    shoot_rows("key", "x,y,z,pan,roll", rows)
+    shoot_rows("fill", "x,y,z,pan,tilt", rows)
+    shoot_rows("rim", "x,y,z,pan,roll", rows + ["70,0,0,n/a,0"])
+    shoot("glow", 1, six_places)
+
+    expect run_command("key fill {with_angles}")
+      == failure(2, "fill/rig.csv: the header has no column named roll")
+    expect run_command("{each("key rim", "rim key")} {with_angles}")
+      == failure(2, "rim/rig.csv: line 8: pan isn't a number from -10^12 to 10^12")
+    expect run_command("glow key {with_angles}")
+      == failure(2, "glow/rig.csv: the header has no column named pan, tilt or roll")
+  })
+}
+
+test "without the option, the angle columns are ignored" with scenarios {
+  scenarios.run(main, autostart: false, () => {
+    shoot_rows("key", "x,y,z,pan,roll", six_places.map(x => "{x},0,0,{x / 10},0"))
+    var rows = six_places.map(x => "{x},0,0,{x / 10 + 5}")
+    rows[2] = "30,0,0,n/a"
+    shoot_rows("fill", "x,y,z,pan", rows)
+
+    stdout = """
+      key: the reference, 6 frames as 1-6
+      fill: forward at speed 1, 6 frames as 1-6
+      shared range: 1-6
+      in every sequence: 1-6
+
+      """
+    expect run_command("key fill -t 0.5") == CommandResult { stdout }
+    expect run_command("fill key -t 0.5").exit_code == 0
+  })
+}
+
+test "the allowance is from 0 to 180, with up to six places" with scenarios {
+  scenarios.run(main, autostart: false, () => {
+    for name in ["key", "fill"] {
+      shoot_rows(name, "x,y,z,pan", six_places.map(x => "{x},0,0,7"))
+    }
+
+    for allowance in ["0", "0.000001", "180"] {
+      expect run_command("key fill -t 0.5 --angle-tolerance {allowance}").exit_code == 0
+    }
+
+    for allowance in ["-0.000001", "180.000001", "0.0000001", "wide", "nan", ""] {
+      expect run_command("key fill -t 0.5 --angle-tolerance={allowance}")
+        is CommandResult { exit_code: 2, stdout: "", .. }
+    }
+  })
+}

@@ -1,12 +1,12 @@
 // Reads a pass from its folder, which holds its frames and its rig's log.
 import io
 import ./frame_files
-import ./rig_log
+import ./rig_log { Angles }
 import ./sequence { Pass }
 
 pub data BadInput { message: Text }
 
-pub fn read(folder: Path, log_name: Str, extension: Str?) -> Pass {
+pub fn read(folder: Path, log_name: Str, extension: Str?, angles: Angles) -> Pass {
   // Only a file that has bytes can be linked.
   claim if succeeds {
     any io.list(listed) returned entries {
@@ -16,7 +16,7 @@ pub fn read(folder: Path, log_name: Str, extension: Str?) -> Pass {
     }
   }
 
-  read_pass(folder, log_name, extension) catch e {
+  read_pass(folder, log_name, extension, angles) catch e {
     message = match e {
       BadInput(bad) => bad.message
       io.Error(error) => error.unquoted()
@@ -28,7 +28,7 @@ pub fn read(folder: Path, log_name: Str, extension: Str?) -> Pass {
   }
 }
 
-fn read_pass(folder: Path, log_name: Str, extension: Str?) -> Pass {
+fn read_pass(folder: Path, log_name: Str, extension: Str?, angles: Angles) -> Pass {
   entries =
     io.list(folder).filter(entry => entry.stat.kind is not :folder and entry.name != log_name)
   var files = frame_files.find(entries.map(entry => entry.name), extension)
@@ -41,7 +41,7 @@ fn read_pass(folder: Path, log_name: Str, extension: Str?) -> Pass {
     }
   }
 
-  track = rig_log.parse(io.read_text("{folder}/{log_name}"))
+  track = rig_log.parse(io.read_text("{folder}/{log_name}"), angles)
   files.set_aside_empty(names_with_bytes(entries))
   Pass { name: name_of(folder), track, files }
 }

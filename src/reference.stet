@@ -1,4 +1,5 @@
 // The reference pass's track, indexed to find the frames that were shot near a position.
+import ./aim { Allowance, Turn }
 import ./geometry { Position, Tolerance }
 import ./track { Sample, Track }
 
@@ -9,18 +10,34 @@ type Cell = (Int, Int, Int)
 pub type Reference {
   pub readonly track: Track,
   pub readonly tolerance: Tolerance,
+  pub readonly allowance: Allowance?,  // none if angles aren't compared
   cells: Map<Cell, List<Sample>>,
 }
 
-pub fn Reference.new(take track: Track, tolerance: Tolerance) -> Reference {
-  claim result.track == old track and result.tolerance == tolerance
+pub fn Reference.new(
+  take track: Track,
+  tolerance: Tolerance,
+  allowance: Allowance? = none,
+) -> Reference {
+  claim result.track == old track
+    and result.tolerance == tolerance
+    and result.allowance == allowance
 
   var cells = Map<Cell, List<Sample>>()
   for sample in track.samples {
     cells.get_or_insert(cell_of(sample.position, tolerance), []).push(sample)
   }
 
-  Reference { track, tolerance, cells }
+  Reference { track, tolerance, allowance, cells }
+}
+
+pub fn Reference.is_matched(self, shot: Sample, wanted: Sample) -> Bool {
+  shot.matches(wanted, @tolerance, @allowance)
+}
+
+// Returns the angles in which the two fail to match.
+pub fn Reference.turns_between(self, shot: Sample, wanted: Sample) -> List<Turn> {
+  shot.aim.turns_beyond(wanted.aim, @allowance else return [])
 }
 
 // Returns the samples that are within the tolerance of the position, in no special order.

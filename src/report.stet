@@ -1,5 +1,6 @@
 // Words what became of each pass, and what they all share.
 import printf
+import ./aim { Turn }
 import ./lineup { Lineup, Member }
 import ./runs
 import ./sequence { Omission, Sequence, Span }
@@ -15,6 +16,11 @@ pub fn text(result: Lineup) -> Text {
   unlogged = result.unlogged_spans().map(span_text).join(", ")
   if unlogged != "" {
     lines.push("gaps in every sequence, not in the reference's log: {unlogged}")
+  }
+
+  axes = result.reference.track.axes
+  if not axes.is_empty() {
+    lines.push("angles compared: {axes.map(axis => axis.name).join(", ")}")
   }
 
   lines.push("shared range: {shared.map(span_text) else "none"}")
@@ -44,7 +50,8 @@ fn details(member: Member, shared: Span?) -> List<Text> {
   for stray in described.strays {
     name = pass.files.names.get(stray.pair.frame) else panic("a stray has a file")
     distance = stray.distance.to_fixed(6).without_trailing_zeros()
-    lines.push("stray: {name} is {distance} from the reference's {stray.pair.number}")
+    turns = turns_text(stray.turns)
+    lines.push("stray: {name} is {distance} from the reference's {stray.pair.number}{turns}")
   }
 
   if shared is some(span) {
@@ -59,6 +66,12 @@ fn details(member: Member, shared: Span?) -> List<Text> {
   }
 
   lines + Omission.all.filter_map(why => left_out_line(described, why))
+}
+
+fn turns_text(turns: [Turn]) -> Text {
+  turns
+    .map(turn => ", {turn.axis.name} off by {turn.size.text().without_trailing_zeros()}")
+    .join("")
 }
 
 fn left_out_line(described: Sequence, why: Omission) -> Text? {

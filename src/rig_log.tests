@@ -9,8 +9,8 @@ test "columns are found by name, and rows are put in order" {
     Sample { frame: -1, position: Position { x: 4, y: 5.5, z: 6 } },
     Sample { frame: 12, position: Position { x: 1, y: 2, z: 3 } },
   ]
-  expect log.position_of(12) == Position { x: 1, y: 2, z: 3 }
-  expect log.position_of(each(-2, 0, 13)) is none
+  expect log.sample_of(12)?.position == Position { x: 1, y: 2, z: 3 }
+  expect log.sample_of(each(-2, 0, 13)) is none
 }
 
 test "a log that can't be trusted is refused, with the reason" {

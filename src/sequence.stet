@@ -1,13 +1,13 @@
 // Decides which of a pass's frames go into its sequence, and accounts for the rest.
 part proofs/sequence
 
+import ./aim { Turn }
 import ./alignment { Alignment, Pair, is_in_order }
 import ./frame_files { FrameFiles }
-import ./geometry { lies_within }
 import ./reference { Reference }
 import ./runs { is_rising }
 import ./timing { Pace }
-import ./track { Track }
+import ./track { Track, is_match }
 
 pub data Pass { name: Text, track: Track, files: FrameFiles }
 
@@ -26,7 +26,7 @@ pub spec fn Pass.is_past_files(self, frame: Int) -> Bool {
   }
 }
 
-pub data Stray { pair: Pair, distance: F64 }
+pub data Stray { pair: Pair, distance: F64, turns: List<Turn> = [] }
 
 // Why a frame has no number in the reference.
 pub type Omission =
@@ -54,7 +54,7 @@ pub spec fn is_in_place(pair: Pair, pass: Pass, reference: Reference) -> Bool {
     any wanted in reference.track.samples {
       shot.frame == pair.frame
         and wanted.frame == pair.number
-        and lies_within(shot.position, wanted.position, reference.tolerance)
+        and is_match(shot, wanted, reference.tolerance, reference.allowance)
     }
   }
 }
@@ -140,7 +140,8 @@ spec fn is_step_between(frame: Int, a: Pair, b: Pair, pace: Pace) -> Bool {
 pub fn Sequence.new(pass: Pass, aligned: Alignment, reference: Reference) -> Sequence {
   proved require aligned.is_of(pass.track, reference.track)
 
-  // No frame is linked unless it was shot within the tolerance of the reference's position.
+  // No frame is linked unless it was shot within the tolerance of the reference's position,
+  // and within the allowance of its angles.
   claim every link in result.links { is_in_place(link, pass, reference) }
 
   // Whether a frame is linked, and as which number, doesn't depend on any other frame's file.
@@ -185,7 +186,7 @@ pub fn Sequence.new(pass: Pass, aligned: Alignment, reference: Reference) -> Seq
     }
   }
 
-  // The strays are the paired frames that have a file and are too far away.
+  // The strays are the paired frames that have a file and don't match.
   claim every pair: Pair {
     (any stray in result.strays { stray.pair == pair })
       == (aligned.pairs.has(pair)
@@ -215,9 +216,9 @@ pub fn Sequence.new(pass: Pass, aligned: Alignment, reference: Reference) -> Seq
 fn can_link(pair: Pair, pass: Pass, reference: Reference) -> Bool {
   claim result == (pass.files.names.has(pair.frame) and is_in_place(pair, pass, reference))
 
-  shot = pass.track.position_of(pair.frame) else return false
-  wanted = reference.track.position_of(pair.number) else return false
-  pass.files.names.has(pair.frame) and shot.is_within(wanted, reference.tolerance)
+  shot = pass.track.sample_of(pair.frame) else return false
+  wanted = reference.track.sample_of(pair.number) else return false
+  pass.files.names.has(pair.frame) and reference.is_matched(shot, wanted)
 }
 
 // The numbers that a faster pass skips aren't gaps.
@@ -235,8 +236,10 @@ fn is_gap(number: Int, pass: Pass, aligned: Alignment, reference: Reference) -> 
 fn stray_at(pair: Pair, pass: Pass, reference: Reference) -> Stray? {
   if not pass.files.names.has(pair.frame) or can_link(pair, pass, reference) { return none }
 
-  shot = try pass.track.position_of(pair.frame)
-  Stray { pair, distance: shot.distance_to(try reference.track.position_of(pair.number)) }
+  shot = try pass.track.sample_of(pair.frame)
+  wanted = try reference.track.sample_of(pair.number)
+  distance = shot.position.distance_to(wanted.position)
+  Stray { pair, distance, turns: reference.turns_between(shot, wanted) }
 }
 
 fn unpaired_frames(pass: Pass, aligned: Alignment) -> List<LeftOut> {
@@ -280,7 +283,7 @@ fn omission_of(frame: Int, pass: Pass, aligned: Alignment, paired: [Int]) -> Omi
 
   earlier = paired.partition_point(each => each < frame)
   if paired.get(earlier) == frame { return none }
-  if pass.track.position_of(frame) is none { return :unlogged }
+  if pass.track.sample_of(frame) is none { return :unlogged }
   if earlier == 0 or earlier == paired.size { return :outside }
   if (frame - paired[earlier - 1]) % aligned.pace.speed.frames == 0 { :between } else { :off_step }
 }

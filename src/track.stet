@@ -1,11 +1,24 @@
 // The path that the rig took in one pass, as its log recorded it.
-import ./aim { Aim, Axis }
+import ./aim { Aim, Allowance, Axis, points_within }
 import ./geometry { Position, Tolerance, lies_within }
 
 // The bounds leave room to multiply a number by a speed.
 pub type FrameNumber = Int where -1_000_000_000_000_000 < it < 1_000_000_000_000_000
 
 pub data Sample { frame: FrameNumber, position: Position, aim: Aim = Aim {} }
+
+// Angles are only compared if there's an allowance.
+pub spec fn is_match(a: Sample, b: Sample, tolerance: Tolerance, allowance: Allowance?) -> Bool {
+  lies_within(a.position, b.position, tolerance)
+    and if allowance is some(allowed) { points_within(a.aim, b.aim, allowed) }
+}
+
+pub fn Sample.matches(self, other: Sample, tolerance: Tolerance, allowance: Allowance?) -> Bool {
+  claim result == is_match(self, other, tolerance, allowance)
+
+  if allowance is some(allowed) and not @aim.is_within(other.aim, allowed) { return false }
+  @position.is_within(other.position, tolerance)
+}
 
 pub type Track {
   pub readonly samples: List<Sample>,
@@ -31,17 +44,15 @@ pub spec fn Track.logs(self, frame: Int) -> Bool {
   any sample in @samples { sample.frame == frame }
 }
 
-// Says that some position is farther than the tolerance from that of the lowest-numbered row.
-pub spec fn Track.moves_beyond(self, tolerance: Tolerance) -> Bool {
-  any sample in @samples {
-    not lies_within(sample.position, @samples[0].position, tolerance)
-  }
+// Says that some row fails to match the lowest-numbered row.
+pub spec fn Track.moves_beyond(self, tolerance: Tolerance, allowance: Allowance?) -> Bool {
+  any sample in @samples { not is_match(sample, @samples[0], tolerance, allowance) }
 }
 
 // Returns none if the log has no row for the frame.
-pub fn Track.position_of(self, frame: Int) -> Position? {
-  claim if result is some(position) {
-    any sample in @samples { sample.frame == frame and sample.position == position }
+pub fn Track.sample_of(self, frame: Int) -> Sample? {
+  claim if result is some(found) {
+    any sample in @samples { sample.frame == frame and sample == found }
   }
 
   claim if result is none {
@@ -49,5 +60,5 @@ pub fn Track.position_of(self, frame: Int) -> Position? {
   }
 
   sample = try @samples.get(@samples.partition_point(each => each.frame < frame))
-  if sample.frame == frame { sample.position } else { none }
+  if sample.frame == frame { sample } else { none }
 }
