@@ -30,7 +30,7 @@ pub fn align(reference: Reference, pass: Track) -> Alignment {
   Alignment(found.timing.pace, lower.reversed() + higher[1..])
 }
 
-// The number that a timing gives a frame, and how far the frame is from that number's position.
+// The number that a timing gives a frame, and how far the frame is from that number's sample.
 data Landing { sample: Sample, number: Int, distance: F64 }
 
 type Walk {
@@ -152,7 +152,7 @@ fn Walk.is_beyond(self, number: Int, other: Int) -> Bool {
 // tolerance, so a distance that's far above the recent ones counts too, unless it's tiny.
 fn miss_limit(history: [F64], reference: Reference) -> F64 {
   recent = history.last_items(frames_of_history).sorted_by(distance => distance)
-  tolerance = F64(reference.tolerance)
+  tolerance = reference.reach()
   (4.0 * recent[recent.size * 3 / 4]).clamp(tolerance / 20.0, tolerance)
 }
 
@@ -161,15 +161,19 @@ fn miss_limit(history: [F64], reference: Reference) -> F64 {
 fn Walk.next_limit(edit self, ahead: [Sample]) -> F64 {
   recent = miss_limit(@history, @reference)
   @clean_limit = min(@clean_limit, recent)
-  if least_travel(ahead) > 2.0 * @clean_limit { replace(edit @clean_limit, recent) } else { recent }
+  if least_travel(ahead, @reference) > 2.0 * @clean_limit {
+    replace(edit @clean_limit, recent)
+  } else {
+    recent
+  }
 }
 
 // Returns how far the rig goes in a frame. It takes the least of a few, which a bump can't raise.
-fn least_travel(ahead: [Sample]) -> F64 {
+fn least_travel(ahead: [Sample], reference: Reference) -> F64 {
   next = ahead.first_items(frames_to_suspect + 1)
   travels = List.filled_by(next.size - 1, at => {
     (from, to) = (next[at], next[at + 1])
-    from.position.distance_to(to.position) / F64((to.frame - from.frame).abs())
+    reference.capped_distance(from, to) / F64((to.frame - from.frame).abs())
   })
 
   travels.min() else 0.0
@@ -184,7 +188,7 @@ fn Walk.find_slip(self, ahead: [Sample], limit: F64) -> Timing? {
   least_miss = try @suspect_distances(ahead, @timing)?.min()
   if least_miss <= limit or @is_flicker(ahead, least_miss, limit) { return none }
 
-  candidates = @candidates(ahead, min(least_miss / 2.0, F64(@reference.tolerance)))
+  candidates = @candidates(ahead, min(least_miss / 2.0, @reference.reach()))
   best = try candidates.map(candidate => candidate.worst_distance).min()
 
   // Where the rig stands still, many fit about as well, and the smallest slip is the likeliest.
@@ -196,17 +200,18 @@ fn Walk.find_slip(self, ahead: [Sample], limit: F64) -> Timing? {
 // Where the rig stands still, its log may flicker by a count, and some other part of the stop will
 // match that by chance. Such a miss is within the tolerance, and ends before the rig has moved on.
 fn Walk.is_flicker(self, ahead: [Sample], miss: F64, limit: F64) -> Bool {
-  if miss > F64(@reference.tolerance) { return false }
+  if miss > @reference.reach() { return false }
 
   landings = next_landings(ahead, @timing, @reference, frames_to_confirm)
-  start = @reference.track.sample_of(landings[0].number)?.position else panic("a landing is logged")
+  start = @reference.track.sample_of(landings[0].number) else panic("a landing is logged")
   for landing in landings {
-    if landing.sample.position.distance_to(start) > 2.0 * miss { return false }
+    if @reference.capped_distance(landing.sample, start) > 2.0 * miss { return false }
     if landing.distance <= limit { return true }
   }
 
   // The pass may end before the flicker does, but then it has got no further away.
-  landings[landings.size - 1].sample.position.distance_to(start) <= landings[0].distance + limit
+  last = landings[landings.size - 1].sample
+  @reference.capped_distance(last, start) <= landings[0].distance + limit
 }
 
 // Returns the timings under which the next few frames are all within the distance.
@@ -218,9 +223,9 @@ fn Walk.candidates(self, ahead: [Sample], max_distance: F64) -> List<Candidate> 
 
   // One of these frames lands, whatever the offset.
   for sample in ahead.first_items(pace.speed.frames) {
-    for neighbor in @reference.near(sample.position) {
+    for neighbor in @reference.near(sample) {
       if not @is_beyond(neighbor.frame, @settled) { continue }
-      if neighbor.position.distance_to(sample.position) > max_distance { continue }
+      if @reference.capped_distance(neighbor, sample) > max_distance { continue }
 
       slipped = Timing { pace, offset: pace.offset_between(sample.frame, neighbor.frame) }
       worst_distance = @suspect_distances(ahead, slipped)?.max() else continue
@@ -274,7 +279,7 @@ fn Walk.slip_to(edit self, slipped: Timing) {
 
 fn landing_of(sample: Sample, tried: Timing, reference: Reference) -> Landing? {
   number = try tried.number_of(sample.frame)
-  distance = sample.position.distance_to(try reference.track.sample_of(number)?.position)
+  distance = reference.capped_distance(sample, try reference.track.sample_of(number))
   Landing { sample, number, distance }
 }
 

@@ -1,7 +1,7 @@
 // Finds the one timing that best explains a pass's log.
 //
-// Each pair of a pass's frame and a reference frame that were shot near each other is a vote. At
-// any pace it's a vote for exactly one offset, and the true timing collects one from every frame.
+// Each pair of a pass's frame and a reference frame that match is a vote. At any pace it's a vote
+// for exactly one offset, and the true timing collects one from every frame.
 import cores
 import random
 import ./reference { Reference }
@@ -102,20 +102,21 @@ fn Tally.covers_more_than(self, other: Tally, votes: [Vote], reference: Referenc
 
 // Returns the share of the votes whose frames a rival timing misses by more than the rig's noise.
 fn share_missed(votes: [Vote], rival: Timing, reference: Reference) -> F64 {
-  far = F64(reference.tolerance) + 4.0 * mean_distance(votes)
-  votes.filter(vote => is_missed(vote.sample, rival, reference.track, far)).sum(vote => vote.share)
+  far = reference.reach() + 4.0 * mean_distance(votes)
+  votes.filter(vote => is_missed(vote.sample, rival, reference, far)).sum(vote => vote.share)
 }
 
 // A frame that falls between two numbers should be part of the way from one position to the next,
 // and one by a number that the log skips may be anywhere. Beyond the log's ends the rig is taken to
 // stand still, so a longer stop isn't a miss.
-fn is_missed(sample: Sample, tried: Timing, reference: Track, far: F64) -> Bool {
+fn is_missed(sample: Sample, tried: Timing, reference: Reference, far: F64) -> Bool {
   (number, part) = tried.place_of(sample.frame)
   next = if part > 0.0 { number + 1 } else { number }
-  (first, last) = (reference.samples[0].frame, reference.samples[reference.samples.size - 1].frame)
-  before = reference.sample_of(number.clamp(first, last))?.position else return false
-  after = reference.sample_of(next.clamp(first, last))?.position else return false
-  (before.distance_to(sample.position) - part * before.distance_to(after)).abs() > far
+  log = reference.track
+  (first, last) = (log.samples[0].frame, log.samples[log.samples.size - 1].frame)
+  before = log.sample_of(number.clamp(first, last)) else return false
+  after = log.sample_of(next.clamp(first, last)) else return false
+  (reference.distance(before, sample) - part * reference.distance(before, after)).abs() > far
 }
 
 // Returns a tally for each offset that has a vote.
@@ -141,14 +142,14 @@ fn collect_votes(reference: Reference, pass: Track) -> List<Vote> {
   budget = max(votes_per_pass / max(pass.samples.size, 1), min_votes_per_frame)
   var votes = List<Vote>(), rng = random.new(0)
   for sample in pass.samples {
-    stands_for = max(F64(reference.search_cost(sample.position)) / F64(budget), 1.0)
+    stands_for = max(F64(reference.search_cost(sample)) / F64(budget), 1.0)
     if not rng.chance(1.0 / stands_for) { continue }
 
-    neighbors = reference.near(sample.position)
+    neighbors = reference.near(sample)
     for neighbor in neighbors {
       share = stands_for / F64(neighbors.size)
-      distance = sample.position.distance_to(neighbor.position)
-      score = share * closeness(distance, F64(reference.tolerance))
+      distance = reference.distance(sample, neighbor)
+      score = share * closeness(distance, reference.reach())
       votes.push(Vote { sample, number: neighbor.frame, distance, share, score })
     }
   }

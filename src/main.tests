@@ -707,3 +707,75 @@ test "the allowance is from 0 to 180, with up to six places" with scenarios {
     }
   })
 }
+
+test "a pan on the spot is lined up, whatever whole turns its logs have" with scenarios {
+  scenarios.run(main, autostart: false, () => {
+    for (name, tilt, pans) in [
+      ("key", -10, [340, 342, 345, 349, 354, 0, 7, 15, 24, 34][..]),
+      ("fill", 350, [34, 24, 15, 7, 0, -6, -11, -15, -18, -20, -21, -22][..]),
+      ("glow", -10, [698, 700, 705, 714, 727, 744][..]),
+    ] {
+      shoot_rows(name, "x,y,z,pan,tilt", pans.map(pan => "100,200,1500,{pan},{tilt}"))
+    }
+
+    stdout = """
+      key: the reference, 10 frames as 1-10
+        outside the shared range: 10
+      fill: backward at speed 1, 10 frames as 1-10
+        outside the shared range: 10
+        left out, outside the reference's move: its 11-12
+      glow: forward at speed 2, 5 frames as 1-9
+        left out, outside the reference's move: its 1
+      angles compared: pan, tilt
+      shared range: 1-9
+      in every sequence: 1-9x2
+
+      """
+    expect run_command("key fill glow {with_angles} -o lined") == CommandResult { stdout }
+    expect contents_of("lined/fill")
+      == List.filled_by(10, at => "fill.{(at + 1).zero_pad(4)}.exr: fill {10 - at}")
+    expect contents_of("lined/glow")
+      == [2, 3, 4, 5, 6].map(n => "glow.000{2 * n - 3}.exr: glow {n}")
+  })
+}
+
+test "a pan shows the direction of a move that goes out and back, in meters" with scenarios {
+  scenarios.run(main, autostart: false, () => {
+    places = ["0", "0.1", "0.25", "0.45", "0.7", "0.45", "0.25", "0.1", "0"]
+    shoot_rows("key", "x,y,z,Pan", List.filled_by(9, at => "{places[at]},0,1.5,{5 + 5 * at}"))
+    rows = List.filled_by(9, at => "n/a,{45 - 5 * at},{places[at]},0,1.5")
+    shoot_rows("fill", "roll,pan,x,y,z", rows)
+
+    stdout = """
+      key: the reference, 9 frames as 1-9
+      fill: backward at speed 1, 9 frames as 1-9
+      angles compared: pan
+      shared range: 1-9
+      in every sequence: 1-9
+
+      """
+    expect run_command("key fill -t 0.0005 --angle-tolerance 0.1") == CommandResult { stdout }
+  })
+}
+
+test "an uncounted drop is found where only the head is moving" with scenarios {
+  scenarios.run(main, autostart: false, () => {
+    var rows = [10, 20, 30, 40].map(x => "{x},0,0,340")
+      + List.filled_by(11, at => "40,0,0,{(343 + 3 * at) % 360}")
+      + [50, 60, 70].map(x => "{x},0,0,13")
+    shoot_rows("key", "x,y,z,pan", rows)
+    _ = rows.remove(8)
+    shoot_rows("fill", "x,y,z,pan", rows)
+
+    stdout = """
+      key: the reference, 18 frames as 1-18
+      fill: forward at speed 1, 17 frames as 1-18
+        gaps: 9
+      angles compared: pan
+      shared range: 1-18
+      in every sequence: 1-8, 10-18
+
+      """
+    expect run_command("key fill {with_angles}") == CommandResult { exit_code: 1, stdout }
+  })
+}

@@ -1,17 +1,22 @@
-// The reference pass's track, indexed to find the frames that were shot near a position.
-import ./aim { Allowance, Turn }
+// The reference pass's track, indexed to find the frames that match another pass's.
+import ./aim { Aim, Allowance, Angle, Axis, Turn }
 import ./geometry { Position, Tolerance }
 import ./track { Sample, Track }
 
-type Cell = (Int, Int, Int)
-
 // Space is cut into cubes as wide as the tolerance, so whatever is within the tolerance of a
 // position is in its cell or in one that touches it.
+type Cell = (Int, Int, Int)
+type Cells = Map<Cell, List<Sample>>
+
+// In the same way each angle's circle is cut into arcs, at least as wide as the allowance, and a
+// sector is one arc of each. If angles aren't compared, there's just one.
+type Sector = (Int, Int, Int)
+
 pub type Reference {
   pub readonly track: Track,
   pub readonly tolerance: Tolerance,
   pub readonly allowance: Allowance?,  // none if angles aren't compared
-  cells: Map<Cell, List<Sample>>,
+  sectors: Map<Sector, Cells>,
 }
 
 pub fn Reference.new(
@@ -23,12 +28,13 @@ pub fn Reference.new(
     and result.tolerance == tolerance
     and result.allowance == allowance
 
-  var cells = Map<Cell, List<Sample>>()
+  var sectors = Map<Sector, Cells>()
   for sample in track.samples {
+    edit cells = sectors.get_or_insert(sector_of(sample.aim, arc_count(allowance)), Map())
     cells.get_or_insert(cell_of(sample.position, tolerance), []).push(sample)
   }
 
-  Reference { track, tolerance, allowance, cells }
+  Reference { track, tolerance, allowance, sectors }
 }
 
 pub fn Reference.is_matched(self, shot: Sample, wanted: Sample) -> Bool {
@@ -40,13 +46,43 @@ pub fn Reference.turns_between(self, shot: Sample, wanted: Sample) -> List<Turn>
   shot.aim.turns_beyond(wanted.aim, @allowance else return [])
 }
 
-// Returns the samples that are within the tolerance of the position, in no special order.
-pub fn Reference.near(self, position: Position) -> List<Sample> {
+// Says how well two samples fit. With angles there's no common unit, so it counts in tolerances,
+// and each angle is one more axis, along which the allowance is as long as the tolerance.
+pub fn Reference.distance(self, a: Sample, b: Sample) -> F64 {
+  moved = a.position.distance_to(b.position)
+  allowance = @allowance else return moved
+
+  var squares = in_multiples(moved, of: F64(@tolerance)).powi(2)
+  for axis in Axis.all {
+    turned = aim.turn_between(a.aim.about(axis), b.aim.about(axis))
+    squares += in_multiples(F64(turned), of: F64(allowance)).powi(2)
+  }
+
+  squares.sqrt()
+}
+
+// Even if nothing is allowed, the least difference that can be logged comes to more than 1.
+fn in_multiples(difference: F64, of: F64) -> F64 { difference / max(of, geometry.resolution / 2.0) }
+
+// Returns the tolerance in the unit of `distance`.
+pub fn Reference.reach(self) -> F64 {
+  if @allowance is none { F64(@tolerance) } else { 1.0 }
+}
+
+// Two samples that match in each respect may be beyond reach when those are added up. This is
+// `distance`, except that such a pair is just within reach.
+pub fn Reference.capped_distance(self, a: Sample, b: Sample) -> F64 {
+  distance = @distance(a, b)
+  if @allowance is not none and @is_matched(a, b) { min(distance, @reach()) } else { distance }
+}
+
+// Returns the samples that match this one, in no special order.
+pub fn Reference.near(self, shot: Sample) -> List<Sample> {
   var found = List<Sample>()
   @each_cell_around(
-    position,
+    shot,
     samples => for sample in samples {
-      if sample.position.is_within(position, @tolerance) { found.push(sample) }
+      if @is_matched(shot, sample) { found.push(sample) }
     },
   )
 
@@ -54,22 +90,55 @@ pub fn Reference.near(self, position: Position) -> List<Sample> {
 }
 
 // Returns how many samples `near` would have to look at, which is large where the rig stood still.
-pub fn Reference.search_cost(self, position: Position) -> Int {
+pub fn Reference.search_cost(self, shot: Sample) -> Int {
   var count = 0
-  @each_cell_around(position, samples => { count += samples.size })
+  @each_cell_around(shot, samples => { count += samples.size })
   count
 }
 
-fn Reference.each_cell_around(self, position: Position, visit: fn([Sample])) {
-  (center_x, center_y, center_z) = cell_of(position, @tolerance)
-  for x in center_x - 1..=center_x + 1 {
-    for y in center_y - 1..=center_y + 1 {
-      for z in center_z - 1..=center_z + 1 {
-        if @cells.get((x, y, z)) is some(samples) { visit(samples) }
+fn Reference.each_cell_around(self, shot: Sample, visit: fn([Sample])) {
+  (center_x, center_y, center_z) = cell_of(shot.position, @tolerance)
+  @each_sector_around(shot.aim, cells => {
+    for x in center_x - 1..=center_x + 1 {
+      for y in center_y - 1..=center_y + 1 {
+        for z in center_z - 1..=center_z + 1 {
+          if cells.get((x, y, z)) is some(samples) { visit(samples) }
+        }
+      }
+    }
+  })
+}
+
+fn Reference.each_sector_around(self, aimed: Aim, visit: fn(Cells)) {
+  arcs = arc_count(@allowance)
+  (center_pan, center_tilt, center_roll) = sector_of(aimed, arcs)
+
+  // A circle of fewer than three arcs would come round to the same one again.
+  last_step = min(arcs, 3) - 2
+  for pan in -1..=last_step {
+    for tilt in -1..=last_step {
+      for roll in -1..=last_step {
+        sector = (
+          (center_pan + pan).floor_mod(arcs),
+          (center_tilt + tilt).floor_mod(arcs),
+          (center_roll + roll).floor_mod(arcs),
+        )
+
+        if @sectors.get(sector) is some(cells) { visit(cells) }
       }
     }
   }
 }
+
+fn arc_count(allowance: Allowance?) -> Int {
+  if allowance is some(allowed) { aim.full_turn.units / max(allowed.units, 1) } else { 1 }
+}
+
+fn sector_of(aimed: Aim, arcs: Int) -> Sector {
+  (arc_of(aimed.pan, arcs), arc_of(aimed.tilt, arcs), arc_of(aimed.roll, arcs))
+}
+
+fn arc_of(angle: Angle, arcs: Int) -> Int { angle.units * arcs / aim.full_turn.units }
 
 fn cell_of(position: Position, tolerance: Tolerance) -> Cell {
   width = max(tolerance.units, 1)
