@@ -1,4 +1,5 @@
 import random
+import ./aim { Aim, Angle, Degrees }
 import ./geometry
 import ./moves { Move, Take }
 import ./routes { Filming, Handle, Leg, Step }
@@ -416,4 +417,92 @@ test "backlash of a frame's travel doesn't put a pass a frame out" {
   reference = Filming { legs: out_and_back(63, 189), backlash: 0.15 }
   pass = Filming { ..reference, step: :half_back }
   expect pairs_of(pass, reference) == pass.true_pairs(reference)
+}
+
+// Five units of length are a degree, so an allowance of 0.1 is like a tolerance of 0.5.
+fn angle_for(length: geometry.Length, start: Angle) -> Angle {
+  aim.angle_of(start + Degrees.units(length.units / 5))
+}
+
+// Turns a move along x, y and z into one of pan, tilt and roll.
+fn on_the_spot(samples: [Sample], start: Aim) -> Track {
+  Track(samples.map(sample => Sample {
+    frame: sample.frame,
+    position: geometry.Position { x: 100, y: 200, z: 1500 },
+    aim: Aim {
+      pan: angle_for(sample.position.x, start.pan),
+      tilt: angle_for(sample.position.y, start.tilt),
+      roll: angle_for(sample.position.z, start.roll),
+    },
+  }))
+}
+
+const tolerances: List<geometry.Tolerance> = [0, 0.0005, 0.5, 500]
+
+test "a move on the spot is lined up and its drops are found, whatever the tolerance" (
+  run: Run,
+  start: Aim,
+  at: Percent,
+  size: DropSize,
+  choice: u8,
+  seed: u64,
+) {
+  pass = run.of(each(Move.dolly, Move.crane, Move.orbit), noise: 0.05, seed)
+  var kept = pass.samples()
+  kept.remove_range(run.count * at / 100, run.count * at / 100 + size)
+
+  tolerance = tolerances[Int(choice) % tolerances.size]
+  reference = Reference(on_the_spot(Take { move: pass.move }.samples(), start), tolerance, 0.1)
+  found = align(reference, on_the_spot(closed_up(kept), start)).pairs
+  expect found.map(pair => Pair { ..pair, frame: kept[pair.frame].frame }) == true_pairs(pass, kept)
+}
+
+test "a drop in a slow pan is found even if its successors would be within the allowance" {
+  (whole, start) = (Take { move: :creep }.samples(), Aim { pan: 359.7, tilt: 359.9 })
+  kept = whole.filter(sample => not [30, 31, 80].has(sample.frame))
+  reference = Reference(on_the_spot(whole, start), each(tolerances), 0.1)
+  expect align(reference, on_the_spot(closed_up(kept), start)).pairs.map(pair => pair.number)
+    == kept.map(sample => sample.frame)
+}
+
+test "a steady error that's just allowed in every respect hides no start and no drop" {
+  (move, dropped) = each((Move.creep, -1), (Move.dolly, 60))
+  pass = Take { move, start: 20.0, count: 80 }
+  var kept = pass.samples().filter(sample => sample.frame != dropped)
+  for edit sample in kept {
+    sample.position.z = 0.4
+    sample.aim = Aim { pan: 0.1, tilt: 359.9, roll: 0.1 }
+  }
+
+  found = align(Reference(Take { move }.track(), 0.5, 0.1), Track(closed_up(kept))).pairs
+  expect found.map(pair => Pair { ..pair, frame: kept[pair.frame].frame }) == true_pairs(pass, kept)
+}
+
+// Adds a pan of 0.06 degrees a frame. The take is in millimeters, and is logged to a thousandth of
+// one, which is `micron` in the log's unit.
+fn panning(pass: Take, samples: [Sample], micron: geometry.Length) -> List<Sample> {
+  samples.map(sample => Sample {
+    frame: sample.frame,
+    position: geometry.Position {
+      x: micron * (sample.position.x.units / 1000),
+      y: micron * (sample.position.y.units / 1000),
+      z: micron * (sample.position.z.units / 1000),
+    },
+    aim: Aim { pan: angle_for(moves.coordinate(0.3 * pass.time_of(sample.frame)), 358) },
+  })
+}
+
+test "a slow pan shows which way a move out and back ran, in millimeters or meters" (
+  run: Run,
+  at: Percent,
+  seed: u64,
+) {
+  micron = geometry.Length.units(each(1, 1000))
+  (key, pass) = (Take { move: :out_and_back }, run.of(:out_and_back, noise: 0.02, seed))
+  var kept = pass.samples()
+  _ = kept.remove(run.count * at / 100)
+
+  reference = Reference(Track(panning(key, key.samples(), micron)), micron * 500, 0.1)
+  found = align(reference, Track(closed_up(panning(pass, kept, micron)))).pairs
+  expect found.map(pair => Pair { ..pair, frame: kept[pair.frame].frame }) == true_pairs(pass, kept)
 }

@@ -367,12 +367,22 @@ test "a run is refused just when the reference's log stays within reach of its l
   })
 }
 
-fn write_frames(name: Str, frames: [Frame]) {
-  var log = "frame,x,y,z\n"
+// The whole turns that a log adds to its angles, one after another.
+type Turns = List<i32> where it.size > 0
+
+// A rig that pans turns half a degree for each unit of x, and a bump tilts it.
+type Rig = travels | pans(Turns)
+
+fn Rig.row(self, frame: Frame) -> Text {
+  :pans(turns) = self else return "{frame.x},0,{Int(frame.is_bumped)}"
+  extra = List.filled_by(2, at => 360 * Int(turns[(frame.number + at).floor_mod(turns.size)]))
+  "7,8,9,{F64(frame.x) / 2.0 + F64(extra[0])},{Int(frame.is_bumped) + extra[1]}"
+}
+
+fn write_frames(name: Str, frames: [Frame], rig: Rig = :travels) {
+  var log = if rig is :travels { "frame,x,y,z\n" } else { "frame,x,y,z,pan,tilt\n" }
   for frame in frames {
-    if frame.has_row {
-      log.add("{frame.number},{frame.x},0,{Int(frame.is_bumped)}\n")
-    }
+    if frame.has_row { log.add("{frame.number},{rig.row(frame)}\n") }
 
     if frame.has_file {
       write_file("{name}/f_{frame.number}.exr", if frame.is_emptied { "" } else { "{frame.x}" })
@@ -413,7 +423,8 @@ fn observed_fate(name: Str, details: [Str], reference: [Frame]) -> Fate {
     past_files: listed(details.first_items(1), outlasts),
     links: links.sorted(),
     gaps: listed(details, "  gaps: "),
-    strays: after_label(details, "  stray: ").filter_map(line => line.words().last()?.to_int()),
+    strays: after_label(details, "  stray: ")
+      .filter_map(line => line.cut(',').0.words().last()?.to_int()),
     empty: listed(details, "  left out, empty: its "),
     unlogged: listed(details, "  left out, not in its log: its "),
     outside: listed(details, "  left out, outside the reference's move: its "),
@@ -430,14 +441,26 @@ test "the folders, the report and the exit code follow from how the passes were 
   fill: Shot,
   rim: Shot,
 ) with scenarios {
+  key = shoots.reference_shot(first_frame, reference_flaws, reference_emptied)
+  expect_fates([key, fill, rim], :travels)
+}
+
+test "so do those of a pan on the spot, whatever whole turns its logs add" (
+  first_frame: i16,
+  reference_flaws: Flaws,
+  reference_emptied: Spots,
+  fill: Shot,
+  rim: Shot,
+  turns: Turns,
+) with scenarios {
+  key = shoots.reference_shot(first_frame, reference_flaws, reference_emptied)
+  expect_fates([key, fill, rim], :pans(turns))
+}
+
+fn expect_fates(shots: [Shot], rig: Rig) {
   // Few drawn shoots would be clean, so each is also tried without its flaws.
   is_flawed = each(true, false)
-  key = shoots.reference_shot(first_frame, reference_flaws, reference_emptied)
-  passes = [key, fill, rim].map(shot => if is_flawed {
-    shot.frames()
-  } else {
-    shot.without_flaws().frames()
-  })
+  passes = shots.map(shot => if is_flawed { shot.frames() } else { shot.without_flaws().frames() })
 
   (names, reference) = (["key", "fill", "rim"], passes[0])
   fates = passes.map(frames => shoots.fate_of(frames, reference))
@@ -449,8 +472,8 @@ test "the folders, the report and the exit code follow from how the passes were 
   is_clean = fates.all(fate => fate.is_flawless()) and unlogged.is_empty() and complete.size > 0
 
   scenarios.run(main, autostart: false, () => {
-    for index, name in names { write_frames(name, passes[index]) }
-    ran = run_command("key fill rim -t 0.5 -o out")
+    for index, name in names { write_frames(name, passes[index], rig) }
+    ran = run_command("key fill rim {if rig is :travels { "-t 0.5" } else { with_angles }} -o out")
     expect (ran.exit_code, ran.stderr) == (if is_clean { 0 } else { 1 }, "")
 
     lines = ran.stdout.lines()
