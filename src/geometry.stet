@@ -32,7 +32,7 @@ fn Position.squared_units_to(self, other: Position) -> i128 {
   square((@x - other.x).units) + square((@y - other.y).units) + square((@z - other.z).units)
 }
 
-fn square(units: Int) -> i128 { i128(units) * i128(units) }
+pub fn square(units: Int) -> i128 { i128(units) * i128(units) }
 
 // Digits beyond the sixth decimal place are rounded, since rigs often print whole floats.
 pub fn parse_coordinate(text: Str) -> Coordinate? {

@@ -3,6 +3,7 @@ import ./aim { Allowance }
 import ./align
 import ./alignment { Alignment }
 import ./geometry { Tolerance }
+import ./near_miss { NearMiss }
 import ./reference { Reference }
 import ./runs { is_rising }
 import ./sequence {
@@ -84,6 +85,16 @@ fn member_of(pass: Pass, aligned: Alignment, reference: Reference) -> Member {
   claim is_sound(result, reference)
 
   Member { pass, sequence: Sequence(pass, aligned, reference) }
+}
+
+// Returns none unless the member's log reaches the reference's positions, and never its angles.
+pub fn Lineup.near_miss_of(self, member: Member) -> NearMiss? {
+  // A link is a pair that matches, so most passes need no search.
+  if member.sequence.links.is_empty() {
+    near_miss.find(@reference, member.pass.track)
+  } else {
+    none
+  }
 }
 
 pub fn Lineup.shared_span(self) -> sequence.Span? {

@@ -802,3 +802,45 @@ test "an uncounted drop is found where only the head is moving" with scenarios {
     expect run_command("key fill {with_angles}") == CommandResult { exit_code: 1, stdout }
   })
 }
+
+test "a pass whose head had slipped is told how close it came" with scenarios {
+  scenarios.run(main, autostart: false, () => {
+    shoot_rows("key", "x,y,z,pan,tilt", six_places.map(x => "{x},0,0,30,0"))
+    angles = ["35,0", "31,6", "34.9,0.05", "35,0", "25.1,0", "35,0"]
+    shoot_rows(
+      "fill",
+      "x,y,z,pan,tilt",
+      List.filled_by(6, at => "{six_places[at]},0,0,{angles[at]}"),
+    )
+    empty_out("fill", [6])
+
+    stdout = """
+      key: the reference, 6 frames as 1-6
+      fill: no frame matches the reference
+        never at the reference's angles: its 3 is closest, to the reference's 3, pan off by 4.9
+        left out, empty: its 6
+        left out, outside the reference's move: its 1-5
+      angles compared: pan, tilt
+      shared range: none
+      in every sequence: none
+
+      """
+    expect run_command("key fill {with_angles}") == CommandResult { exit_code: 1, stdout }
+  })
+}
+
+test "a slipped head goes by the logs, and not by which rows have files" with scenarios {
+  (last_row, told) =
+    each(("60,0,0,31", "its 2 is closest, to the reference's 6, pan off by 1"), ("60,0,0,30", ""))
+
+  scenarios.run(main, autostart: false, () => {
+    shoot_rows("key", "x,y,z,pan", six_places.map(x => "{x},0,0,30"))
+    shoot_rows("fill", "x,y,z,pan", ["10,0,0,35", last_row])
+    shoot_rows("far", "x,y,z,pan", six_places.map(x => "{x},0.500001,0,35"))
+    remove_file("fill/f2.exr")
+
+    ran = run_command("key fill far {with_angles}")
+    expect ran.exit_code == 1 and ran.stdout.count("no frame matches the reference") == 2
+    expect after_label(ran.stdout.lines(), "  never at the reference's angles: ").join("") == told
+  })
+}

@@ -2,6 +2,7 @@
 import printf
 import ./aim { Turn }
 import ./lineup { Lineup, Member }
+import ./near_miss { NearMiss }
 import ./runs
 import ./sequence { Omission, Sequence, Span }
 
@@ -10,7 +11,7 @@ pub fn text(result: Lineup) -> Text {
   var lines = List<Text>()
   for index, member in result.members {
     lines.push("{member.pass.name}: {summary(member.sequence, is_reference: index == 0)}")
-    lines += details(member, shared).map(line => "  {line}")
+    lines += details(member, shared, result.near_miss_of(member)).map(line => "  {line}")
   }
 
   unlogged = result.unlogged_spans().map(span_text).join(", ")
@@ -37,7 +38,7 @@ fn summary(described: Sequence, is_reference: Bool) -> Text {
   "{if is_reference { "the reference" } else { pace }}, {count} as {span_text(span)}"
 }
 
-fn details(member: Member, shared: Span?) -> List<Text> {
+fn details(member: Member, shared: Span?, closest: NearMiss?) -> List<Text> {
   Member { pass, sequence: described } = member
   var lines = List<Text>()
   past_files = pass.frames_past_files()
@@ -59,6 +60,11 @@ fn details(member: Member, shared: Span?) -> List<Text> {
     if not unshared.is_empty() {
       lines.push("outside the shared range: {runs.text(unshared)}")
     }
+  }
+
+  if closest is some(NearMiss { pair, turns }) {
+    which = "its {pair.frame} is closest, to the reference's {pair.number}"
+    lines.push("never at the reference's angles: {which}{turns_text(turns)}")
   }
 
   if not pass.files.empty.is_empty() {
