@@ -8,7 +8,10 @@ It has these limits:
 
 - Speeds are ratios of whole numbers up to 10, such as 2, 1/2 or 5/4.
 - A move that's the same both ways is taken as forward, as a rule, even if the pass ran backward.
-- Angles aren't compared. A position is just x, y and z.
+- A move that repeats itself exactly, such as a steady pan or orbit through several turns, may be
+  lined up a whole turn out if a pass covers only part of it, or has a drop that its log didn't count.
+- Angles are only compared with `--angle-tolerance`. They're compared one by one, so two different
+  sets of them that aim the camera alike don't match.
 - File N is taken for the log's row N, which is the row whose `frame` is N.
 - A drop that the log didn't count can be missed if it's very small, is near an end or near a drop in
   the reference, or comes at a strict interval.
@@ -17,12 +20,13 @@ Build it with `stet release -o out/lineup`.
 
 ## Running it
 
-    lineup REFERENCE PASS... --tolerance DISTANCE [--out FOLDER]
+    lineup REFERENCE PASS... --tolerance DISTANCE [--angle-tolerance DEGREES] [--out FOLDER]
 
 Each pass is a folder of numbered frames, such as `take.0041.exr`, with the rig's log in `rig.csv`.
-The log has the columns `frame`, `x`, `y` and `z`, and any others are ignored. The tolerance is the
-allowed distance, in the log's unit. Without `--out`, it only reports. `--log NAME` chooses another
-name for the logs, and `--extension EXT` picks the frames in folders that have several kinds.
+The log has the columns `frame`, `x`, `y` and `z`, and any others are ignored, except for angles that
+are compared. The tolerance is the allowed distance, in the log's unit. Without `--out`, it only
+reports. `--log NAME` chooses another name for the logs, and `--extension EXT` picks the frames in
+folders that have several kinds.
 
 This shoots a reference, and a pass that starts early, runs backward at double speed, loses one
 frame and is knocked at another:
@@ -58,8 +62,8 @@ If a log has frames numbered above its folder's highest frame file, the report s
 outlasts its files, and lists them. The camera may have missed a frame and closed up its numbers, and
 then the links after the drop show the wrong position. They're still built, so check that pass.
 
-The reference has to move. If no position in its log is farther than the tolerance from that of its
-lowest-numbered row, as in a pan on the spot, the run is refused, with or without `--out`.
+The reference has to move. If every row of its log matches its lowest-numbered row, the run is
+refused, with or without `--out`. So a pan on the spot needs `--angle-tolerance`.
 
 | Exit code | Meaning |
 |-|-|
@@ -67,6 +71,46 @@ lowest-numbered row, as in a pan on the spot, the run is refused, with or withou
 | 1 | The sequences are built, but the report has gaps, strays, frames that a log lacks, frames that the reference skipped or a log that outlasts its files, or no number is in every sequence. |
 | 2 | An argument or a pass can't be used, the reference doesn't move, or the output folder holds something else. No sequence was built. |
 | 3 | Building or printing failed. Each sequence is whole or missing. Once the cause is mended, running it again finishes the job. |
+
+## Comparing where the camera points
+
+`--angle-tolerance` gives the allowance for angles, from 0 to 180 degrees. It compares those of `pan`,
+`tilt` and `roll` that the reference's log has. There has to be one, and every pass's log needs them
+all. A frame then matches only if its position is within the tolerance and each angle is within the
+allowance, the short way round: 359.9 and 0.1 are 0.2 apart. Angles count as positions do in finding
+a pass's start, speed, direction and drops.
+
+This shoots a pan on the spot, a pass that runs backward and is tipped at one frame, and a pass whose
+head had slipped in tilt:
+
+```sh
+mkdir sun sky haze
+echo frame,x,y,z,pan,tilt | tee sun/rig.csv sky/rig.csv > haze/rig.csv
+for n in $(seq 1 10); do
+  echo $n | tee sun/$n.exr sky/$n.exr > haze/$n.exr
+  echo $n,0,0,1500,$((340 + n * 4)),0 >> sun/rig.csv
+  echo $n,0,0,1500,$((24 - n * 4)),$((n == 3)) >> sky/rig.csv
+  echo $n,0,0,1500,$((340 + n * 4)),5 >> haze/rig.csv
+done
+lineup sun sky haze --tolerance 0.5 --angle-tolerance 0.1
+```
+
+```text
+sun: the reference, 10 frames as 1-10
+sky: backward at speed 1, 9 frames as 1-10
+  gaps: 8
+  stray: 3.exr is 0 from the reference's 8, tilt off by 1
+haze: no frame matches the reference
+  never at the reference's angles: its 1 is closest, to the reference's 1, tilt off by 5
+  left out, outside the reference's move: its 1-10
+angles compared: pan, tilt
+shared range: none
+in every sequence: none
+```
+
+"Never at the reference's angles" is for a pass whose log reaches the reference's positions and never
+matches there. Of the pairs of rows that are within the tolerance, it gives the one whose largest angle
+difference is least, so you can tell whether to loosen the allowance or shoot again.
 
 ## How sure it is
 
@@ -78,7 +122,10 @@ rule out a panic.
 Proved about the sequences:
 
 - A frame is chosen for a sequence only if its logged position is within the tolerance of the
-  reference's for that number. Every paired frame that has a file and is that close is chosen.
+  reference's for that number, and each compared angle is within the allowance. Every paired frame
+  that has a file and is that close is chosen.
+- Two angles are within the allowance exactly when some number of whole turns brings them that
+  close, and two that differ only by whole turns are kept as the same angle.
 - A sequence is wholly forward or wholly reversed, and uses no frame twice.
 - No file is chosen that was empty when its folder was listed. Elsewhere in this list, and for the
   exit code, an empty file counts as missing, except that a log doesn't outlast it.
@@ -88,7 +135,7 @@ Proved about the sequences:
 - Wherever a sequence jumps by more than its speed, there's a gap inside the jump, or a number that
   the reference didn't log.
 - Every frame's file is chosen, a stray or left out. The strays are exactly the paired frames that
-  have a file and are too far away.
+  have a file and don't match.
 
 Proved about the report and the exit code:
 
@@ -96,8 +143,8 @@ Proved about the report and the exit code:
   and the numbers "in every sequence" are exactly those at which each has a frame.
 - The frames by which a log outlasts its files are exactly those that it numbers above every file.
 - A list is cut into runs that name just its numbers. Printing those is only tested.
-- Passes are lined up exactly when the reference moves by more than the tolerance. If it doesn't,
-  nothing is built and the exit code is 2.
+- Passes are lined up exactly when the reference moves by more than the tolerance, or turns by more
+  than the allowance. If it doesn't, nothing is built and the exit code is 2.
 - Once the command line is accepted, the exit code is never 0 if a log outlasts its files, or if the
   reference doesn't move.
 - Of the exit codes 0 and 1, a lineup gets 0 exactly when there's no gap or stray, every file is in
@@ -115,13 +162,17 @@ Proved about the files, provided that the system does what it's asked:
 Only tested:
 
 - Reading the command line, logs and file names, and that the command then runs each proved step on
-  them, with your tolerance.
+  them, with your tolerance and allowance. That includes which angles are compared, that none is without
+  the option, and that whole turns don't change how an angle is rounded.
 - That no file with bytes is taken for an empty one, and that a pass with only empty frames is refused.
 - Which frames are paired. That includes finding the start, speed and direction, and drops that are
   missing from the log too.
+- Which angles a stray's line gives, and the closest pair of a pass whose head had slipped. That
+  search is compared with trying every pair.
 - The report's wording, and that each list is printed on the right line. Random shoots are run
   through the whole program, and its folders, lists and exit code are compared with how they were shot.
 - Telling whether the output folder already holds what this run would build.
 - Surviving a crash, a power cut or a second run at the same time.
 
 Three passes of a 20,000-frame move take about 2 seconds, and of a 200,000-frame move about 20.
+A pan on the spot takes about as long.

@@ -1,13 +1,13 @@
 #!/bin/sh
-# Runs the example in README.md with the built program, $PROGRAM, and compares what it prints.
+# Runs the examples in README.md with the built program, $PROGRAM, and compares what they print.
 set -eu
 
-# Prints the README's block of code in this language.
+# Prints the README's blocks of code in this language.
 block() {
-  sed -n "/^\`\`\`$1\$/,/^\`\`\`\$/p" "$(dirname "$0")/../README.md" | sed '1d;$d'
+  sed -n "/^\`\`\`$1\$/,/^\`\`\`\$/p" "$(dirname "$0")/../README.md" | sed '/^```/d'
 }
 
-# The example has a gap, so it exits with 1.
+# Each example has a gap, so it exits with 1.
 lineup() { "$PROGRAM" "$@" || [ $? = 1 ]; }
 
 eval "$(block sh)" > printed
