@@ -109,8 +109,8 @@ in every sequence: none
 ```
 
 "Never at the reference's angles" is for a pass whose log reaches the reference's positions and never
-matches there. Of the pairs of rows that are within the tolerance, it gives the one whose largest angle
-difference is least, so you can tell whether to loosen the allowance or shoot again.
+matches there. Of the pairs of rows that are within the tolerance, it gives the one whose largest
+angle difference is least, so you can tell whether to loosen the allowance or shoot again.
 
 ## How sure it is
 
@@ -162,8 +162,8 @@ Proved about the files, provided that the system does what it's asked:
 Only tested:
 
 - Reading the command line, logs and file names, and that the command then runs each proved step on
-  them, with your tolerance and allowance. That includes which angles are compared, that none is without
-  the option, and that whole turns don't change how an angle is rounded.
+  them, with your tolerance and allowance. That includes which angles are compared, that none is
+  without the option, and that whole turns don't change how an angle is rounded.
 - That no file with bytes is taken for an empty one, and that a pass with only empty frames is refused.
 - Which frames are paired. That includes finding the start, speed and direction, and drops that are
   missing from the log too.
