@@ -2,10 +2,10 @@
 
 ## Open questions about the spec
 
-- Angles are to be "read as x is", yet whole turns may change nothing. These clash twice. A cell
-  beyond 10^12 is refused, as for x, even if it's only whole turns from a good one. But an angle is
-  rounded to six places from its exact digits, where x goes by way of a float, since a float would
-  round it differently after many turns. That only shows in a cell of over 15 digits.
+- Should `--need` exit with 0 when a log outlasts its files? Its ticket says that trouble elsewhere
+  no longer fails the run, but doesn't name rule 8. The hidden drop could be anywhere, so the needed
+  frames may show the wrong position. So rule 8 is kept: the last line says "all there", and the exit
+  code is 1.
 
 ## Rules that must always hold
 
@@ -19,20 +19,24 @@
 5. The shared range is just the part of the move that every sequence covers.
 6. My frames, and whatever is in the output folder already, are never changed or removed.
 7. A sequence's folder is whole or isn't there, even after a crash or a power cut.
-8. The exit code is never 0 if a log outlasts its files. Rules 1, 2 and 4 take file N for the log's
-   row N, and that's the only sign of a camera that closed up its file numbers after a drop.
+8. The exit code is never 0 if a log outlasts its files, even with `--need`. Rules 1, 2 and 4 take
+   file N for the log's row N, and that's the only sign of a camera that closed up its file numbers
+   after a drop.
 9. No sequence holds an empty file, and an empty file changes no other frame's number.
 10. The exit code is never 0 if the reference doesn't move. With `--angle-tolerance`, it moves if
     any row fails to match its lowest-numbered row.
-11. Adding whole turns to a logged angle changes no link, report or exit code.
+11. Adding whole turns to a logged angle changes no link, report or exit code, as long as the cell
+    stays within 10^12. One beyond that is refused.
 12. Without `--angle-tolerance`, the angle columns change nothing, whatever they hold.
+13. With `--need`, the exit code is never 0 if a sequence lacks a needed number.
+14. `--need` changes no link, and no line of the report but the last one, which it adds.
 
 ## Other rules
 
 - Only frames that land on one of the reference's get a number, so half of a half-speed pass is left
   out.
-- The numbers that a faster pass skips aren't gaps, and don't make the exit code 1. No frame is
-  repeated to fill them.
+- The numbers that a faster pass skips aren't gaps, and don't make the exit code 1 unless they're
+  needed. No frame is repeated to fill them.
 - A lost frame that would have had no number isn't a gap. Nor is one that's gone from both the folder
   and the log at either end of a pass, which then just covers less of the move.
 - A move that's the same in both directions may be taken as backward if the logs start or end in
@@ -53,7 +57,8 @@
   pass each drop an uncounted frame that close together, those in between are taken at their numbers.
 - Uncounted drops at a strict interval of up to 10 frames pass for a change of speed.
 - If the reference dropped a frame without counting it, the other passes' frames there are left out.
-  The report lists them, and the exit code is 1. If no pass has a frame due there, it goes unnoticed.
+  The report lists them, and without `--need` the exit code is 1. If no pass has a frame due there,
+  it goes unnoticed.
 - In those rules, a turn by the allowance counts as much as a move by the tolerance. Noise or a steady
   error in one angle, or in the position, can hide a small jump in another.
 - The search for a slipped head goes by the logs alone, so it may name a frame that has no file.
@@ -66,7 +71,10 @@
   link, a frame that's logged twice, a log that isn't UTF-8 or is a link out of the folder, or the
   same folder name as another pass.
 - Positions and angles are rounded to six decimal places. The tolerance and the allowance can't have
-  more, unless those are zeros.
+  more, unless those are zeros. An angle is rounded from its exact digits, and a position by way of
+  a float.
+- A number in `--need` may be padded with zeros, as a link's is, and they count toward its 15 digits.
+  `3-3` and `1-9x1` are accepted. A plus sign, a space and a step after one number (`7x2`) aren't.
 - Links are named PASS.NUMBER.EXT. Numbers are padded to four digits, or to the reference's last.
 - The output folder may hold only hidden files, and sequences that are just what this run would
   build. So a run can be repeated, or add a pass, but never replaces an earlier result.
