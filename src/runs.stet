@@ -1,4 +1,6 @@
-// Writes lists of frame numbers as compositors do, as in 1-10, 14, 20-30x2.
+// Writes lists of frame numbers as compositors do, as in 1-10, 14, 20-30x2, and reads one run.
+
+const max_digits = 15
 
 pub spec fn is_rising(numbers: [Int]) -> Bool {
   every i in 0..numbers.size {
@@ -6,11 +8,12 @@ pub spec fn is_rising(numbers: [Int]) -> Bool {
   }
 }
 
-data Run { first: Int, last: Int, step: Int }
+// Its steps may pass over `last`, as those of 1-10x2 do.
+pub data Run { first: Int, last: Int, step: Int } where first <= last and step > 0
 
 // What a reader takes the run to stand for.
-spec fn Run.names(self, number: Int) -> Bool {
-  @step > 0 and @first <= number <= @last and (number - @first) % @step == 0
+pub spec fn Run.names(self, number: Int) -> Bool {
+  @first <= number <= @last and (number - @first) % @step == 0
 }
 
 pub fn text(numbers: [Int]) -> Text {
@@ -59,8 +62,32 @@ proof fn run_names_its_numbers(run: Run, numbers: [Int]) {
   prove every i in 0..numbers.size { numbers[i] == run.first + i * run.step }
 }
 
-fn Run.text(self) -> Text {
-  range_text(@first, @last) + if @step == 1 { "" } else { "x{@step}" }
+pub Run is Shown {
+  fn text(self) -> Text {
+    range_text(@first, @last) + if @step == 1 { "" } else { "x{@step}" }
+  }
+}
+
+pub Run is FromText {
+  misfit = "has to be one rising run of numbers of up to 15 digits, such as 7, 3-8 or 1-9x2"
+
+  fn read(written: Str) -> Run? {
+    if read_number(written) is some(only) { return Run { first: only, last: only, step: 1 } }
+
+    (range, step_text) = written.cut('x')
+    unsigned = range.trim_prefix("-")
+    dash = range.size - unsigned.size + (try unsigned.find('-'))
+    first = try read_number(range[..dash])
+    last = try read_number(range[dash + 1..])
+    step = try read_number(step_text else "1")
+    if first <= last and step > 0 { Run { first, last, step } } else { none }
+  }
+}
+
+fn read_number(written: Str) -> Int? {
+  digits = written.trim_prefix("-")
+  if digits.size > max_digits or not digits.bytes.all(byte => byte.is_digit()) { return none }
+  written.to_int()
 }
 
 pub fn range_text(first: Int, last: Int) -> Text {
