@@ -5,7 +5,7 @@ import ./alignment { Alignment }
 import ./geometry { Tolerance }
 import ./near_miss { NearMiss }
 import ./reference { Reference }
-import ./runs { is_rising }
+import ./runs { Run, is_rising }
 import ./sequence {
   Pass, Sequence, hides_no_jump, is_flawless, is_in_place, loses_no_file, skips_no_file,
 }
@@ -106,7 +106,7 @@ pub fn Lineup.shared_span(self) -> sequence.Span? {
   sequence.shared_span(@members.map(member => member.sequence))
 }
 
-spec fn Lineup.is_complete_at(self, number: Int) -> Bool {
+pub spec fn Lineup.is_complete_at(self, number: Int) -> Bool {
   every member in @members { member.sequence.has_link(number) }
 }
 
@@ -128,6 +128,35 @@ pub fn Lineup.complete_numbers(self) -> List<Int> {
   }
 
   numbers
+}
+
+// A needed number, and the index of a member whose sequence has no frame there.
+pub data Lack { number: Int, member: Size }
+
+// Returns the lowest needed number that some sequence lacks, and the first member that lacks it.
+pub fn Lineup.first_lack(self, needed: Run) -> Lack? {
+  claim (result is none) == @has_all(needed)
+  claim if result is some(lack) {
+    needed.names(lack.number) and every lower: Int {
+      if lower < lack.number and needed.names(lower) { @is_complete_at(lower) }
+    }
+  }
+
+  claim if result is some(lack) {
+    lack.member < @members.size
+      and not @members[lack.member].sequence.has_link(lack.number)
+      and every earlier in @members[..lack.member] { earlier.sequence.has_link(lack.number) }
+  }
+
+  number = try needed.first_not_in(Set.of(@complete_numbers()))
+  member = @members.find_where(each => each.sequence.links.all(link => link.number != number))
+  Lack { number, member: member else panic("some sequence lacks a number that isn't complete") }
+}
+
+spec fn Lineup.has_all(self, needed: Run) -> Bool {
+  every number: Int {
+    if needed.names(number) { @is_complete_at(number) }
+  }
 }
 
 spec fn Lineup.is_unlogged(self, number: Int) -> Bool {

@@ -3,7 +3,7 @@ import printf
 import ./aim { Turn }
 import ./lineup { Lineup, Member }
 import ./near_miss { NearMiss }
-import ./runs
+import ./runs { Run }
 import ./sequence { Omission, Sequence, Span }
 
 pub fn text(result: Lineup) -> Text {
@@ -29,6 +29,13 @@ pub fn text(result: Lineup) -> Text {
   complete = result.complete_numbers()
   lines.push("in every sequence: {if complete.is_empty() { "none" } else { runs.text(complete) }}")
   lines.map(line => "{printf.replace_control_chars(line)}\n").join("")
+}
+
+// Returns the line that `--need` adds to the end of the report.
+pub fn needed_line(result: Lineup, needed: Run) -> Text {
+  lack = result.first_lack(needed) else return "needed frames: all there\n"
+  name = printf.replace_control_chars(result.members[lack.member].pass.name)
+  "needed frames: {name} has no {lack.number}\n"
 }
 
 fn summary(described: Sequence, is_reference: Bool) -> Text {

@@ -111,4 +111,34 @@ test "a pass of another move shares nothing, and its name can't reach the termin
     in every sequence: none
 
     """
+  expect needed_line(result, Run { first: 1001, last: 1001, step: 1 })
+    == "needed frames: a\u{fffd} has no 1001\n"
+}
+
+test "the lowest needed number that's lacking is given, with the first pass that lacks it" {
+  result = Lineup(
+    pass_of("key", key, no_file: 1003, no_row: 1018),
+    [
+      pass_of("rim", other, no_file: 11, bumped: 7),
+      pass_of("glow", Take { ..other, step: 2.0, count: 10 }, no_file: 6),
+    ],
+    0.5,
+  )
+
+  for (range, told) in [
+    ("1013-1016x2", "all there"),
+    ("1001-1020x4", "all there"),
+    ("1019", "all there"),
+    ("1003", "key has no 1003"),         // its file is missing
+    ("1018", "key has no 1018"),         // its row is missing
+    ("1005-1009x2", "rim has no 1007"),  // it's a stray
+    ("1005-1009", "glow has no 1006"),   // a faster pass skips it
+    ("1009-1011x2", "rim has no 1011"),  // two passes lack it
+    ("1019-1020", "glow has no 1020"),   // a pass ends before it
+    ("1013-999999999999999x4", "key has no 1021"),
+    ("-999999999999999-1001", "key has no -999999999999999"),
+  ] {
+    needed = Run.read(range) else panic("{range} isn't a run")
+    expect needed_line(result, needed) == "needed frames: {told}\n"
+  }
 }

@@ -16,6 +16,20 @@ pub spec fn Run.names(self, number: Int) -> Bool {
   @first <= number <= @last and (number - @first) % @step == 0
 }
 
+// It takes at most a step for each of the set's numbers, however long the run is.
+pub fn Run.first_not_in(self, numbers: Set<Int>) -> Int? {
+  claim if result is some(found) { @names(found) and not numbers.has(found) }
+  claim every number: Int {
+    if @names(number) and not numbers.has(number) { result is some(found) and found <= number }
+  }
+
+  for number in @first..=@last by @step {
+    if not numbers.has(number) { return number }
+  }
+
+  none
+}
+
 pub fn text(numbers: [Int]) -> Text {
   proved require is_rising(numbers)
 
