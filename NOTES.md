@@ -75,6 +75,7 @@
   a float.
 - A number in `--need` may be padded with zeros, as a link's is, and they count toward its 15 digits.
   `3-3` and `1-9x1` are accepted. A plus sign, a space and a step after one number (`7x2`) aren't.
+- A second `--need` is refused, though any other option that's repeated takes its last value.
 - Links are named PASS.NUMBER.EXT. Numbers are padded to four digits, or to the reference's last.
 - The output folder may hold only hidden files, and sequences that are just what this run would
   build. So a run can be repeated, or add a pass, but never replaces an earlier result.

@@ -106,7 +106,7 @@ pub fn Lineup.shared_span(self) -> sequence.Span? {
   sequence.shared_span(@members.map(member => member.sequence))
 }
 
-pub spec fn Lineup.is_complete_at(self, number: Int) -> Bool {
+spec fn Lineup.is_complete_at(self, number: Int) -> Bool {
   every member in @members { member.sequence.has_link(number) }
 }
 
@@ -153,7 +153,7 @@ pub fn Lineup.first_lack(self, needed: Run) -> Lack? {
   Lack { number, member: member else panic("some sequence lacks a number that isn't complete") }
 }
 
-spec fn Lineup.has_all(self, needed: Run) -> Bool {
+pub spec fn Lineup.has_all(self, needed: Run) -> Bool {
   every number: Int {
     if needed.names(number) { @is_complete_at(number) }
   }
@@ -216,9 +216,24 @@ pub fn Lineup.is_clean(self) -> Bool {
   prove if @unlogged_spans().first() is some(span) { @is_unlogged(span.first) }
   prove if @complete_numbers().first() is some(number) { @is_complete_at(number) }
   @members.all(member => is_clean_sequence(member.sequence))
-    and @members.all(member => member.pass.frames_past_files().is_empty())
+    and not @may_hide_a_drop()
     and @unlogged_spans().is_empty()
     and not @complete_numbers().is_empty()
+}
+
+// Returns true if a cut can use the needed numbers, whatever became of the others. A hidden drop
+// could be anywhere, so it puts the needed frames in doubt too.
+pub fn Lineup.is_fit_for(self, needed: Run) -> Bool {
+  claim result
+    == (@has_all(needed) and every member in @members {
+      not any frame: Int { member.pass.is_past_files(frame) }
+    })
+
+  @first_lack(needed) is none and not @may_hide_a_drop()
+}
+
+fn Lineup.may_hide_a_drop(self) -> Bool {
+  @members.any(member => not member.pass.frames_past_files().is_empty())
 }
 
 // A stray leaves a gap, so it needs no test of its own.

@@ -10,6 +10,7 @@ import ./output
 import ./pass_folder { BadInput }
 import ./report
 import ./rig_log { Angles }
+import ./runs { Run }
 import ./sequence { Pass }
 
 // No file is written or replaced, and only `output.build` removes anything.
@@ -34,6 +35,7 @@ data Options {
   tolerance: Tolerance,  // how far from the reference a frame may be, in the logs' unit
   // compare pan, tilt and roll too, and allow each to be off by this much
   angle_tolerance: Allowance?,
+  need: Run?,      // check just for these numbers of the reference's, such as 3-8 or 1-9x2
   out: cli.File?,  // build the sequences in this folder, and don't just report
   // the name of the log in each folder, with the columns frame, x, y and z
   log: LogName = "rig.csv",
@@ -48,6 +50,7 @@ Options is cli.Cli {
   passes as "PASS",
   tolerance as "-t --tolerance DISTANCE",
   angle_tolerance as "--angle-tolerance DEGREES",
+  need as "--need RANGE",
   out as "-o --out FOLDER",
   log as "--log NAME",
   extension as "--extension EXT"
@@ -80,6 +83,11 @@ fn angles_to_read(earlier: [Pass], options: Options) -> Angles {
   if earlier.first() is some(reference) { :just(reference.track.axes) } else { :all_logged }
 }
 
+// A repeated option takes its last value, so the first range's frames would go unchecked.
+fn repeats_need(options: Options) -> Bool {
+  options.need is not none and Env.args().count(arg => arg.cut('=').0 == "--need") > 1
+}
+
 fn complain(outcome: Outcome, message: Str) -> u8 {
   io.report(outcome.exit_code, "lineup: {system.unquoted_line(message)}")
 }
@@ -90,8 +98,28 @@ fn main() -> u8 {
     result == if is_clean { 0 } else { 1 }
   }
 
+  claim every Lineup.is_fit_for(_, _) returned is_fit {
+    result == if is_fit { 0 } else { 1 }
+  }
+
+  // With --need, the verdict is on the needed numbers, and without it on the whole move.
   claim if result <= 1 {
-    after Lineup.new(_, _, _, _) returned _ { Lineup.is_clean called }
+    after cli.read<Options>(_, _, _, _, _) returned options {
+      if options.need is some(needed) {
+        any Lineup.is_fit_for(_, judged) returned _ { judged == needed }
+      } else {
+        Lineup.is_clean called
+      }
+    }
+  }
+
+  // The exit code is never 0 if a sequence lacks a needed number.
+  claim if result == 0 {
+    every cli.read<Options>(_, _, _, _, _) returned options {
+      every Lineup.new(_, _, _, _) returned built {
+        if options.need is some(needed) { built.has_all(needed) }
+      }
+    }
   }
 
   // Only --help exits with 0 if the reference doesn't move, or if a log outlasts its files.
@@ -110,6 +138,8 @@ fn main() -> u8 {
   claim if Lineup.new failed _ { result == 2 and output.build never called }
 
   options = cli.read<Options>("lineup") catch e { return cli.report(e) }
+  if repeats_need(options) { return complain(:bad_input, "--need was given twice") }
+
   folders = ([options.reference] + options.passes).map(folder => folder.path())
   passes = read_passes(folders, options) catch e { return complain(:bad_input, e.message) }
   result = Lineup(
@@ -132,9 +162,11 @@ fn main() -> u8 {
     }
   }
 
-  io.with_stdout(print => print(report.text(result))) catch e {
+  last_line = options.need.map(needed => report.needed_line(result, needed)) else ""
+  io.with_stdout(print => print(report.text(result) + last_line)) catch e {
     return complain(:not_written, "the report is incomplete: {e.unquoted()}")
   }
 
-  if result.is_clean() { Outcome.clean.exit_code } else { Outcome.flawed.exit_code }
+  is_good = if options.need is some(needed) { result.is_fit_for(needed) } else { result.is_clean() }
+  if is_good { Outcome.clean.exit_code } else { Outcome.flawed.exit_code }
 }

@@ -844,3 +844,170 @@ test "a slipped head goes by the logs, and not by which rows have files" with sc
     expect after_label(ran.stdout.lines(), "  never at the reference's angles: ").join("") == told
   })
 }
+
+const ten_places = [6, 14, 24, 36, 50, 66, 84, 104, 126, 150]
+
+// Each pass is shot with every frame, and `glow` at double speed.
+fn on_set(scene: fn()) {
+  scenarios.run(main, autostart: false, () => {
+    for name in ["key", "fill", "rim"] { shoot(name, 1, ten_places) }
+    shoot("glow", 1, [6, 24, 50, 84, 126])
+    scene()
+  })
+}
+
+test "a gap or a stray is still listed, but only fails the run if it's needed" with scenarios {
+  on_set(() => {
+    shoot_rows("fill", "x,y,z", ten_places.map(x => "{x},{if x == 126 { 2 } else { 0 }},0"))
+    remove_file("fill/f2.exr")
+
+    usual = """
+      key: the reference, 10 frames as 1-10
+      fill: forward at speed 1, 8 frames as 1-10
+        gaps: 2, 9
+        stray: f9.exr is 2 from the reference's 9
+      shared range: 1-10
+      in every sequence: 1, 3-8, 10
+
+      """
+    expect run_command("key fill --tolerance 0.5 --need 3-8 --out lined")
+      == CommandResult { stdout: "{usual}needed frames: all there\n" }
+    expect contents_of("lined/fill")
+      == [1, 3, 4, 5, 6, 7, 8, 10].map(n => "fill.{n.zero_pad(4)}.exr: fill {n}")
+    expect run_command("key fill --tolerance 0.5 --need 3-9")
+      == CommandResult { exit_code: 1, stdout: "{usual}needed frames: fill has no 9\n" }
+  })
+}
+
+test "a pass that began too late for the cut fails the run" with scenarios {
+  scenarios.run(main, autostart: false, () => {
+    shoot("key", 1, ten_places)
+    shoot("fill", 1, ten_places[3..])
+
+    stdout = """
+      key: the reference, 10 frames as 1-10
+        outside the shared range: 1-3
+      fill: forward at speed 1, 7 frames as 4-10
+      shared range: 4-10
+      in every sequence: 4-10
+      needed frames: fill has no 2
+
+      """
+    expect run_command("key fill -t 0.5 --need 2-8") == CommandResult { exit_code: 1, stdout }
+  })
+}
+
+test "a cut of every second number can use a pass at double speed" with scenarios {
+  on_set(() => {
+    remove_file("fill/f4.exr")
+
+    stdout = """
+      key: the reference, 10 frames as 1-10
+        outside the shared range: 10
+      fill: forward at speed 1, 9 frames as 1-10
+        gaps: 4
+        outside the shared range: 10
+      glow: forward at speed 2, 5 frames as 1-9
+      shared range: 1-9
+      in every sequence: 1-9x2
+      needed frames: all there
+
+      """
+    expect run_command("key fill glow -t 0.5 --need {each("1-10x2", "1-9x2")}")
+      == CommandResult { stdout }
+  })
+}
+
+test "the lowest lacking number is told, with the first pass that lacks it" with scenarios {
+  on_set(() => {
+    remove_file("rim/f6.exr")
+    remove_file("fill/f4.exr")
+
+    stdout = """
+      key: the reference, 10 frames as 1-10
+        outside the shared range: 10
+      rim: forward at speed 1, 9 frames as 1-10
+        gaps: 6
+        outside the shared range: 10
+      glow: forward at speed 2, 5 frames as 1-9
+      fill: forward at speed 1, 9 frames as 1-10
+        gaps: 4
+        outside the shared range: 10
+      shared range: 1-9
+      in every sequence: 1-9x2
+      needed frames: glow has no 4
+
+      """
+    expect run_command("key rim glow fill -t 0.5 --need 3-7")
+      == CommandResult { exit_code: 1, stdout }
+  })
+}
+
+test "the needed numbers can be negative" with scenarios {
+  scenarios.run(main, autostart: false, () => {
+    shoot("key", -3, ten_places, prefix: "key.")
+    shoot("fill", 1, ten_places.reversed())
+    remove_file("fill/f2.exr")
+
+    stdout = """
+      key: the reference, 10 frames as -3-6
+      fill: backward at speed 1, 9 frames as -3-6
+        gaps: 5
+      shared range: -3-6
+      in every sequence: -3-4, 6
+      needed frames: all there
+
+      """
+    expect run_command("key fill -t 0.5 --need {each("-2-3", "-3--1", "-3")}")
+      == CommandResult { stdout }
+  })
+}
+
+test "the reference lacks the numbers beyond its end" with scenarios {
+  on_set(() => {
+    stdout = """
+      key: the reference, 10 frames as 1-10
+      fill: forward at speed 1, 10 frames as 1-10
+      shared range: 1-10
+      in every sequence: 1-10
+      needed frames: key has no 11
+
+      """
+    expect run_command("key fill -t 0.5 --need 8-999999999999999")
+      == CommandResult { exit_code: 1, stdout }
+  })
+}
+
+test "a range that isn't one rising run is refused, and nothing is built" with scenarios {
+  on_set(() => {
+    for range in ["8-3", "1-9x0", "1,3", "1-1000000000000000", "''", "3 --need 4", "3 --need=4"] {
+      refused = run_command("key fill -t 0.5 -o lined --need {range}")
+      expect refused.exit_code == 2 and refused.stdout == "" and refused.stderr.contains("--need")
+    }
+
+    expect contents_of("lined").is_empty()
+  })
+}
+
+test "a log that outlasts its files fails the run, though no needed number lacks" with scenarios {
+  culprit = each("key", "fill")
+  on_set(() => {
+    // The camera missed its second frame and closed up its numbers, so 3-8 show the wrong places.
+    for index, x in ten_places[2..] { write_file("{culprit}/f{index + 2}.exr", "{culprit} at {x}") }
+    remove_file("{culprit}/f10.exr")
+
+    ran = run_command("key fill -t 0.5 --need 3-8")
+    expect ran.exit_code == 1 and ran.stdout.ends_with("\nneeded frames: all there\n")
+    expect listed(details_of(culprit, ran.stdout.lines()), outlasts) == [10]
+  })
+}
+
+test "exit codes 2 and 3 don't depend on the needed numbers" with scenarios {
+  need = each("--need 1-3", "--need 99")
+  on_set(() => {
+    shoot("/tmp/far", 1, ten_places)
+    expect run_command("key fill -t 200 {need}") == failure(2, stands_still)
+    expect run_command("key /tmp/far -t 1 -o out {need}")
+      == failure(3, "can't link /tmp/far/f1.exr: the two are on different disks")
+  })
+}
