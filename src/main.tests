@@ -1011,3 +1011,42 @@ test "exit codes 2 and 3 don't depend on the needed numbers" with scenarios {
       == failure(3, "can't link /tmp/far/f1.exr: the two are on different disks")
   })
 }
+
+type CutStart = Int where -2 <= it <= 42
+type CutLength = Int where 0 <= it <= 12
+type CutStep = Int where 1 <= it <= 4
+
+test "--need goes by how the passes were shot, and changes no link and no other line" (
+  first_frame: i16,
+  reference_flaws: Flaws,
+  reference_emptied: Spots,
+  fill: Shot,
+  rim: Shot,
+  cut: (CutStart, CutLength, CutStep),
+) with scenarios {
+  key = shoots.reference_shot(first_frame, reference_flaws, reference_emptied)
+  (names, passes) = (["key", "fill", "rim"], [key, fill, rim].map(shot => shot.frames()))
+  fates = passes.map(frames => shoots.fate_of(frames, passes[0]))
+
+  // Few drawn cuts would be all there, so each is also tried as a single frame.
+  (first, length, step) = (first_frame + cut.0, each(cut.1, 0), cut.2)
+  var lacks = List<Text>()
+  for number in first..=first + length by step {
+    for index, name in names {
+      if not fates[index].links.has(number) { lacks.push("{name} has no {number}") }
+    }
+  }
+
+  is_good = lacks.is_empty() and fates.all(fate => fate.past_files.is_empty())
+  scenarios.run(main, autostart: false, () => {
+    for index, name in names { write_frames(name, passes[index]) }
+    usual = run_command("key fill rim -t 0.5 -o usual")
+    expect run_command("key fill rim -t 0.5 -o cut --need {first}-{first + length}x{step}")
+      == CommandResult {
+        exit_code: if is_good { 0 } else { 1 },
+        stdout: "{usual.stdout}needed frames: {lacks.first() else "all there"}\n",
+      }
+
+    expect contents_of("cut") == contents_of("usual")
+  })
+}

@@ -53,3 +53,14 @@ assert f"  gaps: {uncounted[0]}, {uncounted[1]}\n" in run.stdout, run.stdout
 for name, inodes in passes.items():
     linked = {int(link.name.split(".")[1]): link.inode() for link in os.scandir(f"lined/{name}")}
     assert linked == {at: inode for at, inode in inodes.items() if 0 <= at < FRAMES}, name
+
+# Every pass has rim's numbers, apart from fill's drops. A range far past the end is no slower.
+resumed = [min(at for at in passes["rim"] if at > drop) for drop in uncounted]
+for need, code, told in [
+    (f"{resumed[0]}-{uncounted[1] - 1}x2", 0, "all there"),
+    (f"{resumed[1]}-999999999999999x2", 1, f"key has no {FRAMES}"),
+]:
+    started = time.monotonic()
+    cut = subprocess.run([*run.args, "--need", need], capture_output=True, text=True)
+    print(f"--need {need} took {time.monotonic() - started:.1f} s")
+    assert (cut.returncode, cut.stdout) == (code, f"{run.stdout}needed frames: {told}\n"), cut
