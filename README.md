@@ -20,7 +20,8 @@ Build it with `stet release -o out/lineup`.
 
 ## Running it
 
-    lineup REFERENCE PASS... --tolerance DISTANCE [--angle-tolerance DEGREES] [--out FOLDER]
+    lineup REFERENCE PASS... --tolerance DISTANCE [--angle-tolerance DEGREES] [--need RANGE]
+           [--out FOLDER]
 
 Each pass is a folder of numbered frames, such as `take.0041.exr`, with the rig's log in `rig.csv`.
 The log has the columns `frame`, `x`, `y` and `z`, and any others are ignored, except for angles that
@@ -71,6 +72,32 @@ refused, with or without `--out`. So a pan on the spot needs `--angle-tolerance`
 | 1 | The sequences are built, but the report has gaps, strays, frames that a log lacks, frames that the reference skipped or a log that outlasts its files, or no number is in every sequence. |
 | 2 | An argument or a pass can't be used, the reference doesn't move, or the output folder holds something else. No sequence was built. |
 | 3 | Building or printing failed. Each sequence is whole or missing. Once the cause is mended, running it again finishes the job. |
+
+With `--need`, 0 and 1 go by the needed frames, as the next section says.
+
+## Checking the frames that a cut needs
+
+`--need` gives the reference's numbers that the cut uses, as one run: `7`, `3-8`, `-2-3`, or `1-9x2`
+for every second number. `1-10x2` means the same as `1-9x2`. Each number has up to 15 digits. The
+sequences are still built in full, and the report gains a last line. With the passes above:
+
+```sh
+lineup key fill --tolerance 0.5 --need 10-14x2 | tail -n 1
+lineup key fill --tolerance 0.5 --need 10-20x2 | tail -n 1
+```
+
+```text
+needed frames: all there
+needed frames: fill has no 16
+```
+
+The second gives the lowest needed number that some sequence lacks, and the first pass on the command
+line that lacks it, counting the reference. It may be a gap, a number that a faster pass skips, or
+one beyond an end of the pass.
+
+The exit code is 1 if a needed number is lacking. If they're all there it's 0, and trouble elsewhere
+is only listed. The exception is a log that outlasts its files, which still makes it 1, since the
+hidden drop may have put the wrong pictures at the needed numbers.
 
 ## Comparing where the camera points
 
@@ -147,9 +174,13 @@ Proved about the report and the exit code:
   than the allowance. If it doesn't, nothing is built and the exit code is 2.
 - Once the command line is accepted, the exit code is never 0 if a log outlasts its files, or if the
   reference doesn't move.
-- Of the exit codes 0 and 1, a lineup gets 0 exactly when there's no gap or stray, every file is in
-  its log, no log outlasts its files, no frame that was due to get a number is left out between two
-  paired ones, the reference's log skips no number, and some number is in every sequence.
+- Of the exit codes 0 and 1, a lineup without `--need` gets 0 exactly when there's no gap or stray,
+  every file is in its log, no log outlasts its files, no frame that was due to get a number is left
+  out between two paired ones, the reference's log skips no number, and some number is in every
+  sequence.
+- With `--need`, it gets 0 exactly when every sequence has every needed number and no log outlasts its
+  files. If one is lacking, the lowest is found, with the first pass that lacks it. Reading the range
+  and printing that line are only tested.
 
 Proved about the files, provided that the system does what it's asked:
 
@@ -171,6 +202,7 @@ Only tested:
   search is compared with trying every pair.
 - The report's wording, and that each list is printed on the right line. Random shoots are run
   through the whole program, and its folders, lists and exit code are compared with how they were shot.
+- That `--need` changes no link and no other line. Random shoots are run with it and without.
 - Telling whether the output folder already holds what this run would build.
 - Surviving a crash, a power cut or a second run at the same time.
 

@@ -7,7 +7,7 @@ block() {
   sed -n "/^\`\`\`$1\$/,/^\`\`\`\$/p" "$(dirname "$0")/../README.md" | sed '/^```/d'
 }
 
-# Each example has a gap, so it exits with 1.
+# Each example has a gap, so most exit with 1.
 lineup() { "$PROGRAM" "$@" || [ $? = 1 ]; }
 
 eval "$(block sh)" > printed
