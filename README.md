@@ -141,10 +141,15 @@ angle difference is least, so you can tell whether to loosen the allowance or sh
 
 ## How sure it is
 
+The program first searches the logs to *pair* each pass's frames with the reference's numbers. Then
+it *chooses* the paired frames that will be linked.
+
+The search is only tested. So it's proved that a chosen frame is within the tolerance, but not that it
+has the right number, or that a drop which the log didn't count leaves a gap. Where neighboring frames
+are within the tolerance of each other, a wrong number can get exit code 0 and "all there".
+
 The proofs start from the logs and the files' names and sizes as they were read, and trust that the
-file numbered N was shot at the log's row for frame N. They hold for any pairing of a pass's frames
-with the reference's that the search comes up with, and don't say that it's the right one. They don't
-rule out a panic.
+file numbered N was shot at the log's row for frame N. They don't rule out a panic.
 
 Proved about the sequences:
 
@@ -156,9 +161,10 @@ Proved about the sequences:
 - A sequence is wholly forward or wholly reversed, and uses no frame twice.
 - No file is chosen that was empty when its folder was listed. Elsewhere in this list, and for the
   exit code, an empty file counts as missing, except that a log doesn't outlast it.
-- A missing file changes no other frame's number. At any speed, the gaps are exactly the reference's
-  logged numbers where a frame was due and none was chosen. One is due at each paired frame, and
-  then at each step of the pass's speed until the next.
+- Losing a frame's file changes no other frame's number, as long as the log is unchanged.
+- The gaps are exactly the reference's logged numbers where a frame was due and none was chosen. A
+  frame is due at each paired number, and in between at each step of the pass's speed, such as every
+  second number at speed 2.
 - Wherever a sequence jumps by more than its speed, there's a gap inside the jump, or a number that
   the reference didn't log.
 - Every frame's file is chosen, a stray or left out. The strays are exactly the paired frames that
@@ -174,21 +180,22 @@ Proved about the report and the exit code:
   than the allowance. If it doesn't, nothing is built and the exit code is 2.
 - Once the command line is accepted, the exit code is never 0 if a log outlasts its files, or if the
   reference doesn't move.
-- Of the exit codes 0 and 1, a lineup without `--need` gets 0 exactly when there's no gap or stray,
-  every file is in its log, no log outlasts its files, no frame that was due to get a number is left
-  out between two paired ones, the reference's log skips no number, and some number is in every
-  sequence.
-- With `--need`, it gets 0 exactly when every sequence has every needed number and no log outlasts its
-  files. If one is lacking, the lowest is found, with the first pass that lacks it. Reading the range
-  and printing that line are only tested.
+- Without `--need`, a run that finishes exits with 0 if all of these hold, and otherwise with 1:
+  - There's no gap or stray, and some number is in every sequence.
+  - Every frame's file is in its log, and no log outlasts its files.
+  - The reference's log skips no number.
+  - No frame that was due to get a number is left out between two paired ones.
+- With `--need`, a run that finishes exits with 0 if every sequence has a chosen frame at every needed
+  number and no log outlasts its files, and otherwise with 1. The lowest number that's lacking is
+  found, with the first pass that lacks it. Reading the range and printing that line are only tested.
 
 Proved about the files, provided that the system does what it's asked:
 
 - Each link is made from a chosen frame's file, and named for that frame's number, with its sign and
   padding. The number can be read back from the name.
 - A sequence is given its name only after all of its links are made and synced.
-- The program writes no file's contents and replaces no name. All that it removes is its own hidden
-  working folder.
+- The program writes no file's contents and replaces no name. All that it removes is its working
+  folder, `.lineup-unfinished` in the output folder, with whatever that holds.
 
 Only tested:
 
@@ -203,7 +210,8 @@ Only tested:
 - The report's wording, and that each list is printed on the right line. Random shoots are run
   through the whole program, and its folders, lists and exit code are compared with how they were shot.
 - That `--need` changes no link and no other line. Random shoots are run with it and without.
-- Telling whether the output folder already holds what this run would build.
+- That with `--out`, exit code 0 or 1 means that every sequence's folder is there. That includes
+  telling whether the output folder already holds what this run would build.
 - Surviving a crash, a power cut or a second run at the same time.
 
 Three passes of a 20,000-frame move take about 2 seconds, and of a 200,000-frame move about 20.
