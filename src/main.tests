@@ -1050,3 +1050,72 @@ test "--need goes by how the passes were shot, and changes no link and no other 
     expect contents_of("cut") == contents_of("usual")
   })
 }
+
+const tens = [10, 20, 30, 40, 50, 60, 70, 80, 90, 100]
+
+test "a log that counts from 0 beside files that count from 1 fails the run" with scenarios {
+  scenarios.run(main, autostart: false, () => {
+    shoot("key", 1, tens)
+    shoot("fill", 0, tens)
+    remove_file("fill/f0.exr")
+    for index, x in tens { write_file("fill/f{index + 1}.exr", "fill at {x}") }
+
+    stdout = """
+      key: the reference, 10 frames as 1-10
+        outside the shared range: 1
+      fill: forward at speed 1, 9 frames as 2-10
+        its files outlast its log, so they may be out of step: its 10
+        gaps: 1
+        left out, not in its log: its 10
+      shared range: 2-10
+      in every sequence: 2-10
+      needed frames: all there
+
+      """
+    expect run_command("key fill -t 0.5 --need 3-8") == CommandResult { exit_code: 1, stdout }
+  })
+}
+
+test "an empty file outlasts a log too, and a file past the log leaves no gap" with scenarios {
+  scenarios.run(main, autostart: false, () => {
+    shoot("key", 1, six_places)
+    empty_out("key", [7])
+    shoot("fill", 1, six_places[..5])
+    write_file("fill/f6.exr", "fill at 60")
+
+    stdout = """
+      key: the reference, 6 frames as 1-6
+        its files outlast its log, so they may be out of step: its 7
+        outside the shared range: 6
+        left out, empty: its 7
+      fill: forward at speed 1, 5 frames as 1-5
+        its files outlast its log, so they may be out of step: its 6
+        left out, not in its log: its 6
+      shared range: 1-5
+      in every sequence: 1-5
+
+      """
+    expect run_command("key fill -t 0.5") == CommandResult { exit_code: 1, stdout }
+  })
+}
+
+test "files below a log's lowest row, or amid its rows, don't outlast it" with scenarios {
+  scenarios.run(main, autostart: false, () => {
+    for name in ["key", "fill"] { shoot(name, 1, tens) }
+    rows = [2, 3, 4, 5, 6, 7, 8, 10].map(n => "{n},{n}0,0,0\n")
+    write_file("fill/rig.csv", "frame,x,y,z\n{rows.join("")}")
+
+    stdout = """
+      key: the reference, 10 frames as 1-10
+        outside the shared range: 1
+      fill: forward at speed 1, 8 frames as 2-10
+        gaps: 9
+        left out, not in its log: its 1, 9
+      shared range: 2-10
+      in every sequence: 2-8, 10
+      needed frames: all there
+
+      """
+    expect run_command("key fill -t 0.5 --need 3-8") == CommandResult { stdout }
+  })
+}
