@@ -122,15 +122,14 @@ fn main() -> u8 {
     }
   }
 
-  // Only --help exits with 0 if the reference doesn't move, or if a log outlasts its files.
+  // Only --help exits with 0 if the reference doesn't move, or if a pass's log and files end at
+  // different numbers.
   claim if result == 0 {
     after cli.read<Options>(_, _, _, _, _) returned options {
       any read_passes(_, _) returned passes {
         passes.size > 0
           and passes[0].track.moves_beyond(options.tolerance, options.angle_tolerance)
-          and every pass in passes {
-            not any frame: Int { pass.is_past_files(frame) }
-          }
+          and every pass in passes { pass.ends_in_step() }
       }
     }
   }

@@ -409,6 +409,7 @@ fn details_of(name: Str, lines: [Str]) -> [Str] {
 }
 
 const outlasts = "  its log outlasts its files, so a drop may be hidden: its "
+const files_outlast = "  its files outlast its log, so they may be out of step: its "
 
 // Reads a pass's fate from its folder and the report. Each link has to show its number's place.
 fn observed_fate(name: Str, details: [Str], reference: [Frame]) -> Fate {
@@ -421,6 +422,7 @@ fn observed_fate(name: Str, details: [Str], reference: [Frame]) -> Fate {
   between = "  left out, between the reference's frames: "
   Fate {
     past_files: listed(details.first_items(1), outlasts),
+    past_log: listed(details.first_items(1), files_outlast),
     links: links.sorted(),
     gaps: listed(details, "  gaps: "),
     strays: after_label(details, "  stray: ")
@@ -520,6 +522,43 @@ test "wherever a camera closes up its file numbers, its pass is warned of and th
     ran = run_command("key fill -t 0.5")
     expect ran.exit_code == if missed.is_empty() { 0 } else { 1 }
     expect listed(details_of(culprit, ran.stdout.lines()).first_items(1), outlasts) == unused
+  })
+}
+
+test "wherever a log closes up its numbers, its pass is warned of and no cut is passed" (
+  first_frame: i16,
+  fill: Shot,
+  missed: Spots,
+  is_card_full: Bool,
+) with scenarios {
+  culprit = each("key", "fill")
+  passes = [("key", shoots.reference_shot(first_frame)), ("fill", fill.without_flaws())]
+  scenarios.run(main, autostart: false, () => {
+    var unlogged = List<Int>()
+    for (name, shot) in passes {
+      var frames = shot.frames()
+      if name == culprit {
+        lost = missed.map(spot => frames[spot.floor_mod(frames.size)])
+        taken = frames.filter(frame => not lost.has(frame))
+        for index, frame in taken { frames[index].x = frame.x }
+        for edit frame in frames[taken.size..] {
+          frame.has_row = false
+          frame.is_emptied = is_card_full
+          unlogged.push(frame.number)
+        }
+      }
+
+      write_frames(name, frames)
+    }
+
+    usual = run_command("key fill -t 0.5")
+    expect listed(details_of(culprit, usual.stdout.lines()).first_items(1), files_outlast)
+      == unlogged
+
+    needed = listed(usual.stdout.lines(), "in every sequence: ").first() else return
+    exit_code = if missed.is_empty() { 0 } else { 1 }
+    expect usual.exit_code == exit_code
+    expect run_command("key fill -t 0.5 --need {needed}").exit_code == exit_code
   })
 }
 
@@ -1037,7 +1076,7 @@ test "--need goes by how the passes were shot, and changes no link and no other 
     }
   }
 
-  is_good = lacks.is_empty() and fates.all(fate => fate.past_files.is_empty())
+  is_good = lacks.is_empty() and fates.all(fate => (fate.past_files + fate.past_log).is_empty())
   scenarios.run(main, autostart: false, () => {
     for index, name in names { write_frames(name, passes[index]) }
     usual = run_command("key fill rim -t 0.5 -o usual")

@@ -26,6 +26,15 @@ pub spec fn Pass.is_past_files(self, frame: Int) -> Bool {
   }
 }
 
+pub spec fn Pass.is_past_log(self, frame: Int) -> Bool {
+  @files.has_file(frame) and every sample in @track.samples { sample.frame < frame }
+}
+
+// Says that neither the log nor the files outlast the other.
+pub spec fn Pass.ends_in_step(self) -> Bool {
+  every frame: Int { not @is_past_files(frame) and not @is_past_log(frame) }
+}
+
 pub data Stray { pair: Pair, distance: F64, turns: List<Turn> = [] }
 
 // Why a frame has no number in the reference.

@@ -60,9 +60,10 @@ pub fn Shot.frames(self) -> List<Frame> {
   })
 }
 
-// The numbers are the reference's, except those of the frames that are left out or past the files.
+// The numbers are the reference's, except those of the frames that are left out or past an end.
 pub data Fate {
   past_files: List<Int> = [],
+  past_log: List<Int> = [],
   links: List<Int> = [],
   gaps: List<Int> = [],
   strays: List<Int> = [],
@@ -81,6 +82,10 @@ pub fn fate_of(pass: [Frame], reference: [Frame]) -> Fate {
   for index, frame in pass {
     if frame.has_row and not pass[index..].any(later => later.has_file) {
       fate.past_files.push(frame.number)
+    }
+
+    if frame.has_file and not pass[index..].any(later => later.has_row) {
+      fate.past_log.push(frame.number)
     }
 
     is_inside = matched[0] <= frame.number <= matched[matched.size - 1]
@@ -117,5 +122,5 @@ pub fn fate_of(pass: [Frame], reference: [Frame]) -> Fate {
 }
 
 pub fn Fate.is_flawless(self) -> Bool {
-  (@past_files + @gaps + @strays + @unlogged + @skipped_by_reference).is_empty()
+  (@past_files + @past_log + @gaps + @strays + @unlogged + @skipped_by_reference).is_empty()
 }
