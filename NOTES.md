@@ -2,10 +2,7 @@
 
 ## Open questions about the spec
 
-- Should `--need` exit with 0 when a log outlasts its files? Its ticket says that trouble elsewhere
-  no longer fails the run, but doesn't name rule 8. The hidden drop could be anywhere, so the needed
-  frames may show the wrong position. So rule 8 is kept: the last line says "all there", and the exit
-  code is 1.
+None.
 
 ## Rules that must always hold
 
@@ -19,10 +16,11 @@
 5. The shared range is just the part of the move that every sequence covers.
 6. My frames, and whatever is in the output folder already, are never changed or removed.
 7. A sequence's folder is whole or isn't there, even after a crash or a power cut.
-8. The exit code is never 0 if a log outlasts its files, even with `--need`. Rules 1, 2 and 4 take
-   file N for the log's row N, and that's the only sign of a camera that closed up its file numbers
-   after a drop.
-9. No sequence holds an empty file, and an empty file changes no other frame's number.
+8. The exit code is never 0 if a log outlasts its files, or a pass's files outlast its log, even with
+   `--need`. Rules 1, 2 and 4 take file N for the log's row N, and those are the only signs that the
+   two are out of step.
+9. No sequence holds a file that was empty when its folder was listed, and an empty file changes no
+   other frame's number.
 10. The exit code is never 0 if the reference doesn't move. With `--angle-tolerance`, it moves if
     any row fails to match its lowest-numbered row.
 11. Adding whole turns to a logged angle changes no link, report or exit code, as long as the cell
@@ -43,7 +41,8 @@
   mid-move and more of it matches that way, or if it's short and the logs are coarse.
 - Where the rig's error is as large as a frame's travel, a frame may get a neighbor's number, and a
   lag may be reported as a gap. Rule 1 still holds.
-- A stray isn't linked, and nor is a frame that its log lacks. Either leaves a gap.
+- A stray isn't linked, and nor is a frame that its log lacks. Either leaves a gap, except that
+  beyond either end of its log, a frame leaves none.
 - A number that the reference's log lacks is a gap in every sequence. If only the reference's file
   is missing, the other passes keep that number.
 - Frames outside the shared range are linked as long as the reference has their position.

@@ -63,13 +63,17 @@ If a log has frames numbered above its folder's highest frame file, the report s
 outlasts its files, and lists them. The camera may have missed a frame and closed up its numbers, and
 then the links after the drop show the wrong position. They're still built, so check that pass.
 
+If a pass has frame files numbered above its log's highest row, even empty ones, the report says that
+its files outlast its log, and lists them. The log may count from 0 beside files that count from 1, or
+have missed a row and counted on, so check that pass too. Files below the lowest row get no such line.
+
 The reference has to move. If every row of its log matches its lowest-numbered row, the run is
 refused, with or without `--out`. So a pan on the spot needs `--angle-tolerance`.
 
 | Exit code | Meaning |
 |-|-|
 | 0 | The passes line up, with none of the flaws in the next row. |
-| 1 | The sequences are built, but the report has gaps, strays, frames that a log lacks, frames that the reference skipped or a log that outlasts its files, or no number is in every sequence. |
+| 1 | The sequences are built, but the report has gaps, strays, frames that a log lacks, frames that the reference skipped, a log that outlasts its files or files that outlast their log, or no number is in every sequence. |
 | 2 | An argument or a pass can't be used, the reference doesn't move, or the output folder holds something else. No sequence was built. |
 | 3 | Building or printing failed. Each sequence is whole or missing. Once the cause is mended, running it again finishes the job. |
 
@@ -96,8 +100,8 @@ line that lacks it, counting the reference. It may be a gap, a number that a fas
 one beyond an end of the pass.
 
 The exit code is 1 if a needed number is lacking. If they're all there it's 0, and trouble elsewhere
-is only listed. The exception is a log that outlasts its files, which still makes it 1, since the
-hidden drop may have put the wrong pictures at the needed numbers.
+is only listed. But a log that outlasts its files, or files that outlast their log, still make it 1,
+since the wrong pictures may be at the needed numbers.
 
 ## Comparing where the camera points
 
@@ -160,7 +164,7 @@ Proved about the sequences:
   close, and two that differ only by whole turns are kept as the same angle.
 - A sequence is wholly forward or wholly reversed, and uses no frame twice.
 - No file is chosen that was empty when its folder was listed. Elsewhere in this list, and for the
-  exit code, an empty file counts as missing, except that a log doesn't outlast it.
+  exit code, an empty file counts as missing, except where a log's end is compared with its files'.
 - Losing a frame's file changes no other frame's number, as long as the log is unchanged.
 - The gaps are exactly the reference's logged numbers where a frame was due and none was chosen. A
   frame is due at each paired number, and in between at each step of the pass's speed, such as every
@@ -174,20 +178,22 @@ Proved about the report and the exit code:
 
 - The shared range is exactly the numbers that lie between every sequence's first and last frames,
   and the numbers "in every sequence" are exactly those at which each has a frame.
-- The frames by which a log outlasts its files are exactly those that it numbers above every file.
+- The frames by which a log outlasts its files are exactly those that it numbers above every file,
+  and the files that outlast a log are exactly those numbered above every row.
 - A list is cut into runs that name just its numbers. Printing those is only tested.
 - Passes are lined up exactly when the reference moves by more than the tolerance, or turns by more
   than the allowance. If it doesn't, nothing is built and the exit code is 2.
-- Once the command line is accepted, the exit code is never 0 if a log outlasts its files, or if the
-  reference doesn't move.
+- Once the command line is accepted, the exit code is never 0 if a log or its files outlast the
+  other, or if the reference doesn't move.
 - Without `--need`, a run that finishes exits with 0 if all of these hold, and otherwise with 1:
   - There's no gap or stray, and some number is in every sequence.
-  - Every frame's file is in its log, and no log outlasts its files.
+  - Every frame's file is in its log, and neither a log nor its files outlast the other.
   - The reference's log skips no number.
   - No frame that was due to get a number is left out between two paired ones.
 - With `--need`, a run that finishes exits with 0 if every sequence has a chosen frame at every needed
-  number and no log outlasts its files, and otherwise with 1. The lowest number that's lacking is
-  found, with the first pass that lacks it. Reading the range and printing that line are only tested.
+  number and neither a log nor its files outlast the other, and otherwise with 1. The lowest number
+  that's lacking is found, with the first pass that lacks it. Reading the range and printing that line
+  are only tested.
 
 Proved about the files, provided that the system does what it's asked:
 

@@ -16,6 +16,13 @@ pub type FrameFiles {
 // An empty file is no picture, but the camera did count it.
 pub spec fn FrameFiles.has_file(self, frame: Int) -> Bool { @names.has(frame) or @empty.has(frame) }
 
+pub fn FrameFiles.frames(self) -> List<Int> {
+  claim every frame: Int { result.has(frame) == @has_file(frame) }
+  claim is_rising(result)
+
+  Set.of(@names.keys() + @empty).keys().sorted()
+}
+
 pub type Problem = no_frames | all_empty | several_sequences(Text, Text) | same_number(Text, Text)
 
 pub fn Problem.message(self) -> Text {

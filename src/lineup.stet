@@ -188,9 +188,7 @@ pub fn Lineup.unlogged_spans(self) -> List<sequence.Span> {
 pub fn Lineup.is_clean(self) -> Bool {
   claim result
     == ((every member in @members { is_flawless(member.sequence) })
-      and (every member in @members {
-        not any frame: Int { member.pass.is_past_files(frame) }
-      })
+      and (every member in @members { member.pass.ends_in_step() })
       and (every number: Int { not @is_unlogged(number) })
       and any number: Int { @is_complete_at(number) })
 
@@ -211,29 +209,32 @@ pub fn Lineup.is_clean(self) -> Bool {
         any frame: Int { member.pass.files.has_file(frame) and frame >= sample.frame }
       }
     }
+  } by {
+    prove every member in @members {
+      every sample in member.pass.track.samples { not member.pass.is_past_files(sample.frame) }
+    }
   }
 
   prove if @unlogged_spans().first() is some(span) { @is_unlogged(span.first) }
   prove if @complete_numbers().first() is some(number) { @is_complete_at(number) }
   @members.all(member => is_clean_sequence(member.sequence))
-    and not @may_hide_a_drop()
+    and not @may_be_out_of_step()
     and @unlogged_spans().is_empty()
     and not @complete_numbers().is_empty()
 }
 
-// Returns true if a cut can use the needed numbers, whatever became of the others. A hidden drop
-// could be anywhere, so it puts the needed frames in doubt too.
+// Returns true if a cut can use the needed numbers, whatever became of the others. A log and its
+// files could have fallen out of step anywhere, so that puts the needed frames in doubt too.
 pub fn Lineup.is_fit_for(self, needed: Run) -> Bool {
-  claim result
-    == (@has_all(needed) and every member in @members {
-      not any frame: Int { member.pass.is_past_files(frame) }
-    })
+  claim result == (@has_all(needed) and every member in @members { member.pass.ends_in_step() })
 
-  @first_lack(needed) is none and not @may_hide_a_drop()
+  @first_lack(needed) is none and not @may_be_out_of_step()
 }
 
-fn Lineup.may_hide_a_drop(self) -> Bool {
-  @members.any(member => not member.pass.frames_past_files().is_empty())
+fn Lineup.may_be_out_of_step(self) -> Bool {
+  @members.any(member => {
+    not member.pass.frames_past_files().is_empty() or not member.pass.frames_past_log().is_empty()
+  })
 }
 
 // A stray leaves a gap, so it needs no test of its own.

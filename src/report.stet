@@ -53,6 +53,11 @@ fn details(member: Member, shared: Span?, closest: NearMiss?) -> List<Text> {
     lines.push("its log outlasts its files, so a drop may be hidden: its {runs.text(past_files)}")
   }
 
+  past_log = pass.frames_past_log()
+  if not past_log.is_empty() {
+    lines.push("its files outlast its log, so they may be out of step: its {runs.text(past_log)}")
+  }
+
   if not described.gaps.is_empty() { lines.push("gaps: {runs.text(described.gaps)}") }
 
   for stray in described.strays {

@@ -26,6 +26,15 @@ pub spec fn Pass.is_past_files(self, frame: Int) -> Bool {
   }
 }
 
+// Returns the files that are numbered above every row, empty or not. They're the only sign of a log
+// that closed up its numbers, or that counts from lower than the camera does.
+pub fn Pass.frames_past_log(self) -> List<Int> {
+  claim every frame: Int { result.has(frame) == @is_past_log(frame) }
+  claim is_rising(result)
+
+  @files.frames().filter(frame => @track.samples.last_items(1).all(row => row.frame < frame))
+}
+
 pub spec fn Pass.is_past_log(self, frame: Int) -> Bool {
   @files.has_file(frame) and every sample in @track.samples { sample.frame < frame }
 }
