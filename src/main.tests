@@ -1158,3 +1158,38 @@ test "files below a log's lowest row, or amid its rows, don't outlast it" with s
     expect run_command("key fill -t 0.5 --need 3-8") == CommandResult { stdout }
   })
 }
+
+// Returns the whole numbers from `first` to `last`, but for the dropped ones.
+fn span_of(first: Int, last: Int, dropped: [Int] = []) -> List<Int> {
+  List.filled_by(last - first + 1, at => first + at).filter(x => not dropped.has(x))
+}
+
+test "the reference's uncounted drop doesn't reverse a move that comes back faster" with scenarios {
+  way_back = span_of(0, 29).reversed().map(x => 2 * x)
+  scenarios.run(main, autostart: false, () => {
+    shoot("key", 1, span_of(0, 60, dropped: [44]) + way_back)
+    shoot("fill", 1, span_of(0, 60) + way_back)
+
+    stdout = """
+      key: the reference, 90 frames as 1-90
+      fill: forward at speed 1, 90 frames as 1-90
+        left out, between the reference's frames: its 45
+      shared range: 1-90
+      in every sequence: 1-90
+      needed frames: all there
+
+      """
+    expect run_command("key fill -t 0.1 --need 65-85") == CommandResult { stdout }
+  })
+}
+
+test "a pass's uncounted drop doesn't reverse a move that comes back slower" with scenarios {
+  crawl = span_of(0, 120).map(x => 2 * x) + span_of(0, 239).reversed()
+  scenarios.run(main, autostart: false, () => {
+    shoot("key", 1, List.filled_by(181, at => crawl[2 * at]))
+    shoot("fill", 1, crawl[..146] + crawl[147..])
+
+    expect run_command("key fill -t 0.4").stdout
+      .contains("fill: forward at speed 1/2, 180 frames as 1-181\n  gaps: 74\n")
+  })
+}
