@@ -398,6 +398,29 @@ test "a move that retraces its path at another speed is found either way, despit
   expect pairs_of(pass, reference) == pass.true_pairs(reference)
 }
 
+test "wherever an uncounted drop falls in a move that retraces its path, the pass isn't turned" (
+  frames: Length,
+  lengths: (Term, Term),
+  is_steady: Bool,
+  step: Step,
+  at: Percent,
+) {
+  // A move that's the same in both directions is taken as forward.
+  if lengths.0 == lengths.1 and step.time < 0.0 { return }
+
+  var reference = Filming { legs: out_and_back(frames * lengths.0, frames * lengths.1), is_steady }
+  var pass = Filming { ..reference, step }
+  edit culprit = if each(true, false) { reference } else { pass }
+  times = culprit.times()
+  dropped = times[times.size * at / 100]
+  culprit.dropped = [dropped]
+
+  // Where the rig is slow, the gap may be put a few frames from the drop.
+  (found, wanted) = (pairs_of(pass, reference), pass.true_pairs(reference))
+  expect found.filter(pair => (F64(pair.number) - dropped).abs() > 8.0)
+    == wanted.filter(pair => (F64(pair.number) - dropped).abs() > 8.0)
+}
+
 test "a few frames that differ between the way out and the way back show the direction" (
   at: Percent,
   size: DropSize,

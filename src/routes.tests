@@ -1,4 +1,4 @@
-// Moves along x for tests, made of legs that each ease in and out. Time is counted in the
+// Moves along x for tests, made of legs that each ease in and out as a rule. Time is counted in the
 // reference's frames from the start of the first leg, and the rig stands still outside the legs.
 import math { pi }
 import random
@@ -26,6 +26,7 @@ pub data Filming {
   legs: List<Leg>,
   handles: (Handle, Handle) = (0, 0),  // how long it films the rig before and after the legs
   step: Step = :same,
+  is_steady: Bool = false,  // the legs don't ease
   dropped: List<F64> = [],  // the times at which no frame was shot
   noise: F64 = 0.0,         // the standard deviation on each axis
   backlash: F64 = 0.0,      // how far the camera trails the drive, whichever way that goes
@@ -38,7 +39,7 @@ fn Filming.place_at(self, time: F64) -> F64 {
   var place = 0.0, start = 0.0
   for leg in @legs {
     done = ((time - start) / F64(leg.frames)).clamp(0.0, 1.0)
-    place += (leg.to - place) * (1.0 - (pi * done).cos()) / 2.0
+    place += (leg.to - place) * if @is_steady { done } else { (1.0 - (pi * done).cos()) / 2.0 }
     start += F64(leg.frames)
   }
 
