@@ -4,7 +4,7 @@
 // and then the timing slips: every later frame is further along than its number says. So this walks
 // outward from a frame where the timing is known to hold, and changes its offset where it has to.
 import ./alignment { Alignment, Pair, is_in_order }
-import ./fit
+import ./fit { Fit }
 import ./reference { Reference }
 import ./timing { Direction, Timing }
 import ./track { Sample, Track }
@@ -17,6 +17,12 @@ pub fn align(reference: Reference, pass: Track) -> Alignment {
   claim result.is_of(pass, reference.track)
 
   found = fit.best_fit(reference, pass) else return Alignment(timing.same_pace, [])
+  follow_both_ways(reference, pass, found)
+}
+
+pub fn follow_both_ways(reference: Reference, pass: Track, found: Fit) -> Alignment {
+  claim result.is_of(pass, reference.track)
+
   at = pass.samples.partition_point(sample => sample.frame < found.anchor)
   (onward, back) = (pass.samples[at..], pass.samples[..at + 1].reversed())
   (rising, falling) = match found.timing.pace.direction {

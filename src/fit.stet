@@ -1,9 +1,14 @@
 // Finds the one timing that best explains a pass's log.
 //
 // Each pair of a pass's frame and a reference frame that match is a vote. At any pace it's a vote
-// for exactly one offset, and the true timing collects one from every frame.
+// for exactly one offset, and the true timing collects one from every frame. But an uncounted drop
+// splits those between two offsets, so the leaders are judged again with their slips followed.
+part readings
+
 import cores
 import random
+import ./align
+import ./alignment { Pair }
 import ./reference { Reference }
 import ./timing { Direction, Pace, Timing }
 import ./track { FrameNumber, Sample, Track }
@@ -28,19 +33,57 @@ pub fn best_fit(reference: Reference, pass: Track) -> Fit? {
 
   // A rig repeats itself best in the same direction. So where a move retraces its path, a backward
   // pass may match a part of it closely forward, and the whole of it only roughly backward.
-  opposed = tallies.filter(tally => tally.timing.pace.direction != closest.timing.pace.direction)
+  opposed = tallies.filter(tally => tally.timing.pace.direction != closest.start.pace.direction)
   closest_opposed = opposed.max_by(tally => tally.score) else panic("every pace has the same votes")
   rival = widened(closest_opposed, votes, reference)
-  best = if rival.covers_more_than(closest, votes, reference) { rival } else { closest }
+  best = if rival.covers_more_than(closest, reference) { rival } else { closest }
 
   // A move that goes out and back fits both directions, and noise mustn't choose between them.
-  forward = Pace { ..best.timing.pace, direction: :forward }
-  mirror = tallies.first_where(tally => {
-    tally.timing.pace == forward and tally.is_as_good_as(best, votes, reference)
-  })
+  mirror = mirror_of(best, tallies, votes)
+  favorite = if mirror.is_as_good_as(best, reference) { mirror } else { best }
 
-  chosen = (mirror else best).timing
+  chosen = judged_with_slips(favorite, [closest, rival], tallies, votes, reference, pass).start
   Fit { timing: chosen, anchor: anchor_of(chosen, votes) }
+}
+
+// The favorite stands unless it's clearly beaten, since with enough slips a false timing fits too.
+fn judged_with_slips(
+  favorite: Reading,
+  leaders: [Reading],
+  tallies: [Tally],
+  votes: [Vote],
+  reference: Reference,
+  pass: Track,
+) -> Reading {
+  // Following a timing takes a while, so those with next to no support are left out.
+  least_score = favorite.score() / 16.0
+  starts = leaders.filter(leader => leader.score() >= least_score).map(leader => leader.start)
+
+  var best = followed(favorite.start, votes, reference, pass)
+  for start in starts.filter(each => each != favorite.start) {
+    rival = followed(start, votes, reference, pass)
+    if rival.is_better_than(best, reference) { best = rival }
+  }
+
+  if best.start.pace.direction is :forward { return best }
+
+  forward = mirror_of(best, tallies, votes)
+  if forward.score() < least_score { return best }
+
+  mirror = followed(forward.start, votes, reference, pass)
+  if mirror.slips() <= best.slips() and mirror.is_as_good_as(best, reference) {
+    mirror
+  } else {
+    best
+  }
+}
+
+// Returns the best forward timing at the same speed.
+fn mirror_of(best: Reading, tallies: [Tally], votes: [Vote]) -> Reading {
+  forward = Pace { ..best.start.pace, direction: :forward }
+  mirror = tallies.first_where(tally => tally.timing.pace == forward)
+    else panic("every pace has the same votes")
+  unslipped(mirror.timing, votes)
 }
 
 fn votes_for(chosen: Timing, votes: [Vote]) -> List<Vote> {
@@ -75,48 +118,11 @@ fn paces() -> List<Pace> {
 
 // Where the rig trails by a frame's travel, the next offset matches closely, and may outscore the
 // one that matches all along.
-fn widened(closest: Tally, votes: [Vote], reference: Reference) -> Tally {
-  widest = tallies_at(closest.timing.pace, votes).max_by(tally => tally.share)
-    else panic("the closest is among them")
-  if widest.covers_more_than(closest, votes, reference) { widest } else { closest }
-}
-
-fn Tally.is_as_good_as(self, best: Tally, votes: [Vote], reference: Reference) -> Bool {
-  // In a coarse log a few exact matches can swing the score, but not the mean distance.
-  is_as_near =
-    mean_distance(votes_for(@timing, votes)) <= 1.5 * mean_distance(votes_for(best.timing, votes))
-  least_part = if is_as_near { 0.6 } else { 0.8 }
-  @score >= least_part * best.score and not best.covers_more_than(self, votes, reference)
-}
-
-fn mean_distance(votes: [Vote]) -> F64 {
-  votes.sum(vote => vote.share * vote.distance) / votes.sum(vote => vote.share)
-}
-
-// Returns true if the frames that tell the two timings apart are mostly on this one's side.
-fn Tally.covers_more_than(self, other: Tally, votes: [Vote], reference: Reference) -> Bool {
-  wins = share_missed(votes_for(@timing, votes), other.timing, reference)
-  losses = share_missed(votes_for(other.timing, votes), @timing, reference)
-  wins >= 2.0 * losses + 1.0
-}
-
-// Returns the share of the votes whose frames a rival timing misses by more than the rig's noise.
-fn share_missed(votes: [Vote], rival: Timing, reference: Reference) -> F64 {
-  far = reference.reach() + 4.0 * mean_distance(votes)
-  votes.filter(vote => is_missed(vote.sample, rival, reference, far)).sum(vote => vote.share)
-}
-
-// A frame that falls between two numbers should be part of the way from one position to the next,
-// and one by a number that the log skips may be anywhere. Beyond the log's ends the rig is taken to
-// stand still, so a longer stop isn't a miss.
-fn is_missed(sample: Sample, tried: Timing, reference: Reference, far: F64) -> Bool {
-  (number, part) = tried.place_of(sample.frame)
-  next = if part > 0.0 { number + 1 } else { number }
-  log = reference.track
-  (first, last) = (log.samples[0].frame, log.samples[log.samples.size - 1].frame)
-  before = log.sample_of(number.clamp(first, last)) else return false
-  after = log.sample_of(next.clamp(first, last)) else return false
-  (reference.distance(before, sample) - part * reference.distance(before, after)).abs() > far
+fn widened(leader: Tally, votes: [Vote], reference: Reference) -> Reading {
+  most = tallies_at(leader.timing.pace, votes).max_by(tally => tally.share)
+    else panic("the leader is among them")
+  (closest, widest) = (unslipped(leader.timing, votes), unslipped(most.timing, votes))
+  if widest.covers_more_than(closest, reference) { widest } else { closest }
 }
 
 // Returns a tally for each offset that has a vote.

@@ -1,6 +1,7 @@
 // The reference pass's track, indexed to find the frames that match another pass's.
 import ./aim { Aim, Allowance, Angle, Axis, Turn }
 import ./geometry { Position, Tolerance }
+import ./timing { Timing }
 import ./track { Sample, Track }
 
 // Space is cut into cubes as wide as the tolerance, so whatever is within the tolerance of a
@@ -74,6 +75,17 @@ pub fn Reference.reach(self) -> F64 {
 pub fn Reference.capped_distance(self, a: Sample, b: Sample) -> F64 {
   distance = @distance(a, b)
   if @allowance is not none and @is_matched(a, b) { min(distance, @reach()) } else { distance }
+}
+
+// Returns how far a frame is from where a timing puts it. One that falls between two numbers should
+// be part of the way from one position to the next, and one by a number that the log skips may be
+// anywhere. Beyond the log's ends the rig is taken to stand still, so a longer stop isn't a miss.
+pub fn Reference.miss_of(self, shot: Sample, tried: Timing) -> F64? {
+  (number, part) = tried.place_of(shot.frame)
+  next = if part > 0.0 { number + 1 } else { number }
+  before = try @track.sample_of(@track.nearest_in_range(number))
+  after = try @track.sample_of(@track.nearest_in_range(next))
+  (@distance(before, shot) - part * @distance(before, after)).abs()
 }
 
 // Returns the samples that match this one, in no special order.

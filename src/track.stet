@@ -49,6 +49,11 @@ pub spec fn Track.moves_beyond(self, tolerance: Tolerance, allowance: Allowance?
   any sample in @samples { not is_match(sample, @samples[0], tolerance, allowance) }
 }
 
+// The log has to have a row.
+pub fn Track.nearest_in_range(self, frame: Int) -> Int {
+  frame.clamp(@samples[0].frame, @samples[@samples.size - 1].frame)
+}
+
 // Returns none if the log has no row for the frame.
 pub fn Track.sample_of(self, frame: Int) -> Sample? {
   claim if result is some(found) {
