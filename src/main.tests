@@ -1193,3 +1193,26 @@ test "a pass's uncounted drop doesn't reverse a move that comes back slower" wit
       .contains("fill: forward at speed 1/2, 180 frames as 1-181\n  gaps: 74\n")
   })
 }
+
+// The rig rests for 100 frames, and sways in z as it settles.
+fn swaying_rows(size: F64) -> List<Text> {
+  rest = span_of(1, 100).map(n => "50,0,{(size * 0.95.powi(n) * F64(n).sin()).to_fixed(3)}")
+  span_of(1, 50).map(x => "{x},0,0") + rest + span_of(51, 70).map(x => "{x},0,0")
+}
+
+test "a rig that sways in a rest keeps every frame's number" with scenarios {
+  scenarios.run(main, autostart: false, () => {
+    shoot_rows("key", "x,y,z", swaying_rows(0.2))
+    shoot_rows("fill", "x,y,z", swaying_rows(0.05))
+
+    stdout = """
+      key: the reference, 170 frames as 1-170
+      fill: forward at speed 1, 170 frames as 1-170
+      shared range: 1-170
+      in every sequence: 1-170
+
+      """
+    expect run_command("key fill -t 0.5 -o out") == CommandResult { stdout }
+    expect contents_of("out/fill") == span_of(1, 170).map(n => "fill.{n.zero_pad(4)}.exr: fill {n}")
+  })
+}
