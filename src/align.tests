@@ -340,6 +340,69 @@ test "two flickers that end a pass open no gap" {
   expect found.pairs == pass.true_pairs(reference)
 }
 
+type SwaySize = Int where 0 <= it <= 24  // in hundredths, so any two rows of a rest match
+type Tenths = Int where 1 <= it <= 20
+type Damping = Int where 0 <= it <= 10  // in hundredths for each frame
+type RestLength = Int where 10 <= it <= 120
+
+// The two logs sway at one rate, but each by its own amount and from its own phase.
+data Sway { rate: Tenths, damping: Damping, is_along_path: Bool, logs: [(SwaySize, Tenths); 2] }
+
+type RestPlace = first | amid | at_the_turn | last
+
+fn legs_with_rest(place: RestPlace, rest: Int) -> List<Leg> {
+  (out, stay) = (Leg { to: 40.0, frames: 40 }, Leg { to: 40.0, frames: rest })
+  match place {
+    :first => [Leg { to: 0.0, frames: rest }, out]
+    :amid => [out, stay, Leg { to: 60.0, frames: 20 }]
+    :at_the_turn => [out, stay, Leg { to: 25.0, frames: 20 }]
+    :last => [out, stay]
+  }
+}
+
+fn swaying(shot: Filming, rest: (Int, Int), sway: Sway, log: Size) -> Track {
+  (size, phase) = sway.logs[log]
+  var samples = shot.samples()
+  for at, time in shot.times() {
+    since = time - F64(rest.0)
+    if not (0.0 < since <= F64(rest.1)) { continue }
+
+    swing = ((F64(sway.rate) * since + 3.0 * F64(phase - 1)) / 10.0).sin()
+    off = moves.coordinate(F64(size) / 100.0 * (F64(-sway.damping) / 100.0 * since).exp() * swing)
+    if sway.is_along_path { samples[at].position.x += off } else { samples[at].position.z += off }
+  }
+
+  Track(samples)
+}
+
+test "however the rig sways in a rest, every frame keeps its number" (
+  rest: RestLength,
+  sway: Sway,
+  is_steady: Bool,
+  step: Step,
+) {
+  place = each(RestPlace.all)
+  reference = Filming { legs: legs_with_rest(place, rest), is_steady }
+  pass = Filming { ..reference, step }
+  during = (if place is :first { 0 } else { 40 }, rest)
+  found = align(Reference(swaying(reference, during, sway, 0), 0.5), swaying(pass, during, sway, 1))
+  expect found.pairs == pass.true_pairs(reference)
+}
+
+test "a sway doesn't hide a drop in its rest from the move that follows" (
+  rest: RestLength,
+  sway: Sway,
+  at: Percent,
+) {
+  reference = Filming { legs: legs_with_rest(:amid, rest), is_steady: true }
+  pass = Filming { ..reference, dropped: [F64(40 + rest * at / 100)] }
+  logged = swaying(reference, (40, rest), sway, 0)
+  found = align(Reference(logged, 0.5), swaying(pass, (40, rest), sway, 1)).pairs
+  wanted = pass.true_pairs(reference)
+  expect found.first_items(40) == wanted.first_items(40)
+  expect found.last_items(20) == wanted.last_items(20)
+}
+
 fn out_and_back(out: Int, back: Int) -> List<Leg> {
   [Leg { to: 240.0, frames: out }, Leg { to: 0.0, frames: back }]
 }
