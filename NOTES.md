@@ -28,6 +28,7 @@ None.
 12. Without `--angle-tolerance`, the angle columns change nothing, whatever they hold.
 13. With `--need`, the exit code is never 0 if a sequence lacks a needed number.
 14. `--need` changes no link, and no line of the report but the last one, which it adds.
+15. A sway within the tolerance, while the rig rests, opens no gap.
 
 ## Other rules
 
@@ -52,6 +53,8 @@ None.
 - An uncounted drop in a pause or a slow stretch is found if the rig then moves by over a tenth of the
   tolerance in a frame, and well above its noise. The gap may be put anywhere in the pause. One just
   beside a pause may be reported twice, at the cost of a frame in the pause.
+- If a pass begins or ends less than twice the tolerance from a rest, an uncounted drop there may be
+  taken for a sway.
 - A jump that's undone within 50 frames is taken for a push and not a drop. So if the reference and a
   pass each drop an uncounted frame that close together, those in between are taken at their numbers.
 - Uncounted drops at a strict interval of up to 10 frames pass for a change of speed.

@@ -3,6 +3,8 @@
 // One timing usually holds for the whole pass. But a camera that drops a frame may not count it,
 // and then the timing slips: every later frame is further along than its number says. So this walks
 // outward from a frame where the timing is known to hold, and changes its offset where it has to.
+part sway
+
 import ./alignment { Alignment, Pair, is_in_order }
 import ./fit { Fit }
 import ./reference { Reference }
@@ -200,7 +202,11 @@ fn Walk.find_slip(self, ahead: [Sample], limit: F64) -> Timing? {
   // Where the rig stands still, many fit about as well, and the smallest slip is the likeliest.
   likely = candidates.filter(candidate => candidate.worst_distance <= 2.0 * best)
   slipped = (try likely.min_by(each => (each.timing.offset - @timing.offset).abs())).timing
-  if @comes_back(ahead, slipped, limit) { none } else { slipped }
+  if @comes_back(ahead, slipped, limit) or @is_sway(ahead, slipped, least_miss, limit) {
+    return none
+  }
+
+  slipped
 }
 
 // Where the rig stands still, its log may flicker by a count, and some other part of the stop will

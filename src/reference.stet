@@ -77,6 +77,9 @@ pub fn Reference.capped_distance(self, a: Sample, b: Sample) -> F64 {
   if @allowance is not none and @is_matched(a, b) { min(distance, @reach()) } else { distance }
 }
 
+// A sway may go as far as the tolerance to each side, so it takes twice that to have left a place.
+pub fn Reference.is_away(self, a: Sample, b: Sample) -> Bool { @distance(a, b) > 2.0 * @reach() }
+
 // Returns how far a frame is from where a timing puts it. One that falls between two numbers should
 // be part of the way from one position to the next, and one by a number that the log skips may be
 // anywhere. Beyond the log's ends the rig is taken to stand still, so a longer stop isn't a miss.
