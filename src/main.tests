@@ -1216,3 +1216,54 @@ test "a rig that sways in a rest keeps every frame's number" with scenarios {
     expect contents_of("out/fill") == span_of(1, 170).map(n => "fill.{n.zero_pad(4)}.exr: fill {n}")
   })
 }
+
+// Each frame of `fill` has to be linked at the number that it was shot at.
+fn expect_linked_in_place(shot_at: [Int], strays: [Int] = []) {
+  links = span_of(1, shot_at.size).filter(frame => not strays.has(shot_at[frame - 1]))
+  expect contents_of("out/fill")
+    == links.map(frame => "fill.{shot_at[frame - 1].zero_pad(4)}.exr: fill {frame}")
+}
+
+test "two uncounted drops in a short pass each leave a gap" with scenarios {
+  shot_at = span_of(1, 36, dropped: [12, 25])
+  scenarios.run(main, autostart: false, () => {
+    shoot("key", 1, span_of(1, 36))
+    shoot_rows("fill", "x,y,z", shot_at.map(x => "{x},0,0"))
+
+    stdout = """
+      key: the reference, 36 frames as 1-36
+      fill: forward at speed 1, 34 frames as 1-36
+        gaps: 12, 25
+      shared range: 1-36
+      in every sequence: 1-11, 13-24, 26-36
+
+      """
+    expect run_command("key fill -t 1.5 -o out") == CommandResult { exit_code: 1, stdout }
+    expect_linked_in_place(shot_at)
+  })
+}
+
+test "a knock doesn't hide an uncounted drop near it" with scenarios {
+  (shot_at, knocked) = (span_of(1, 100, dropped: [70]), span_of(60, 63))
+  scenarios.run(main, autostart: false, () => {
+    shoot("key", 1, span_of(1, 100))
+    shoot_rows("fill", "x,y,z", shot_at.map(x => "{x},0,{if knocked.has(x) { 5 } else { 0 }}"))
+
+    stdout = """
+      key: the reference, 100 frames as 1-100
+      fill: forward at speed 1, 95 frames as 1-100
+        gaps: 60-63, 70
+        stray: f60.exr is 5 from the reference's 60
+        stray: f61.exr is 5 from the reference's 61
+        stray: f62.exr is 5 from the reference's 62
+        stray: f63.exr is 5 from the reference's 63
+      shared range: 1-100
+      in every sequence: 1-59, 64-69, 71-100
+      needed frames: fill has no 70
+
+      """
+    expect run_command("key fill -t 1.5 --need 65-90 -o out")
+      == CommandResult { exit_code: 1, stdout }
+    expect_linked_in_place(shot_at, strays: knocked)
+  })
+}
