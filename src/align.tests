@@ -91,11 +91,9 @@ test "many uncounted drops are found" (run: Run) {
   )
 }
 
-test "uncounted drops at a strict, short interval pass for a speed, and still move no frame" {
-  pass = Take { move: :dolly }
-  kept = pass.samples().filter(sample => sample.frame % 7 != 3)
-  found = aligned(:dolly, closed_up(kept))
-  expect found.size >= 17 and found.all(pair => kept[pair.frame].frame == pair.number)
+test "uncounted drops at a strict, short interval don't pass for a speed" {
+  interval = each(4..=10)
+  expect_drops_found(Take { move: :dolly }, List.filled_by(114 / interval, i => 3 + i * interval))
 }
 
 test "an uncounted drop is found even if its successors would be within the tolerance" {
@@ -287,6 +285,62 @@ test "wherever an uncounted drop falls, the frames shot at speed keep their numb
 
 fn near_numbers(pairs: [Pair], numbers: [Int], reach: Int) -> List<Pair> {
   pairs.filter(pair => numbers.any(number => (pair.number - number).abs() <= reach))
+}
+
+type GoodFrames = Int where 3 <= it <= 12
+type KnockLength = Int where 1 <= it <= 16
+type Mishap = drop | knock(size: Tenths, length: KnockLength)
+
+// Each comes after some good frames.
+type Mishaps = List<(GoodFrames, Mishap)> where it.size <= 6
+
+// Films a steady move that's just long enough for the mishaps, and returns it without and with
+// them.
+fn with_mishaps(mishaps: Mishaps, step: Step, travel: F64) -> (Filming, Filming, Track) {
+  var dropped = List<Int>(), knocks = Map<Int, Tenths>(), at = 4
+  for (good, mishap) in mishaps {
+    at += good
+    match mishap {
+      :drop => {
+        dropped.push(at)
+        at += 1
+      }
+      :knock(size, length) => for _ in 0..length {
+        knocks[at - dropped.size] = size
+        at += 1
+      }
+    }
+  }
+
+  frames = (F64(at + 8) * step.time.abs()).to_int() else panic("it's small")
+  whole = Filming { legs: [Leg { to: travel * F64(frames), frames }], is_steady: true }
+  times = Filming { ..whole, step }.times()
+  flawed = Filming { ..whole, step, dropped: dropped.map(frame => times[frame]) }
+
+  var samples = flawed.samples()
+  for frame, size in knocks {
+    samples[frame].position.z = moves.coordinate(F64(size) / 10.0)
+  }
+
+  (whole, flawed, Track(samples))
+}
+
+test "three good frames on each side show a drop, whatever knocks and drops are near it" (
+  mishaps: Mishaps,
+  step: Step,
+) {
+  // A drop's jump is within the tolerance, and then far beyond it.
+  (reference, pass, logged) = with_mishaps(mishaps, step, travel: each(0.2, 5.0))
+  expect align(Reference(reference.track(), 0.5), logged).pairs == pass.true_pairs(reference)
+}
+
+test "three good frames on each side show the reference's drops too" (
+  mishaps: Mishaps,
+  is_backward: Bool,
+) {
+  (whole, reference, logged) = with_mishaps(mishaps, :same, travel: each(0.2, 5.0))
+  pass = Filming { ..whole, step: if is_backward { :back } else { :same } }
+  expect align(Reference(logged, 0.5), pass.track()).pairs == pass.true_pairs(reference)
 }
 
 // Where each one starts, and how many frames it lasts.
