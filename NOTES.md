@@ -29,6 +29,8 @@ None.
 13. With `--need`, the exit code is never 0 if a sequence lacks a needed number.
 14. `--need` changes no link, and no line of the report but the last one, which it adds.
 15. A sway within the tolerance, while the rig rests, opens no gap.
+16. An uncounted drop that would be found alone is still found near a knock or another drop in that
+    pass, given three good frames on each side.
 
 ## Other rules
 

@@ -133,7 +133,8 @@ fn Walk.step(edit self, ahead: [Sample]) {
     landing.sample == ahead[0] or any before in old @landings { before.sample == landing.sample }
   }
 
-  limit = @next_limit(ahead)
+  usual_limit = @next_limit(ahead)
+  limit = @limit_without_mishaps(ahead, usual_limit)
   if @find_slip(ahead, limit) is some(slipped) { @slip_to(slipped) }
 
   landing = landing_of(ahead[0], @timing, @reference) else return
@@ -174,6 +175,28 @@ fn Walk.next_limit(edit self, ahead: [Sample]) -> F64 {
   } else {
     recent
   }
+}
+
+// A knock or another drop drags the limit up too. But a few good frames show that it's over, and
+// then the distances that were far above theirs are left out.
+fn Walk.limit_without_mishaps(self, ahead: [Sample], usual: F64) -> F64 {
+  recent = @history.last_items(frames_of_history)
+  good = best_late_run(recent, size: max(frames_to_suspect / @timing.pace.speed.frames, 1))
+  limit = miss_limit(recent.filter(distance => distance <= 4.0 * good), @reference)
+  if limit >= usual { return usual }
+
+  // In a noisy rest a few frames are often that good by chance, and a search there is slow.
+  is_resting = ahead.size >= frames_to_confirm
+    and ahead[..frames_to_confirm].all(sample => @reference.distance(sample, ahead[0]) <= usual)
+  if is_resting { usual } else { limit }
+}
+
+// Returns the worst distance in the best of the last few runs. The very last won't do, since the
+// frames that the reference dropped have to miss before a slip can be found.
+fn best_late_run(distances: [F64], size: Size) -> F64 {
+  late = distances.last_items(size + frames_to_suspect)
+  runs = List.filled_by(max(late.size - size, 0) + 1, at => late[at..].first_items(size).max())
+  runs.filter_map(worst => worst).min() else panic("the anchor has a distance")
 }
 
 // Returns how far the rig goes in a frame. It takes the least of a few, which a bump can't raise.

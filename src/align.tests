@@ -343,6 +343,11 @@ test "three good frames on each side show the reference's drops too" (
   expect align(Reference(logged, 0.5), pass.track()).pairs == pass.true_pairs(reference)
 }
 
+test "a knock in the reference doesn't make its drop near the end pass for a sway" {
+  (whole, reference, logged) = with_mishaps([(3, :knock(20, 1)), (3, :drop)], :same, travel: 0.2)
+  expect align(Reference(logged, 0.5), whole.track()).pairs == whole.true_pairs(reference)
+}
+
 // Where each one starts, and how many frames it lasts.
 type Flickers = List<(u8, DropSize)> where it.size <= 8
 

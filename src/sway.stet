@@ -20,7 +20,8 @@ fn Walk.is_sway(self, ahead: [Sample], slipped: Timing, miss: F64, limit: F64) -
   if 1.5 * without < with_slip and without < limit { return true }
 
   path = if @heading is :forward { copy stay } else { stay.reversed() }
-  not is_traveling(path, here, landing.sample, miss / 2.0, @reference)
+  not sets_off(path, here, miss / 2.0, @reference)
+    and not is_traveling(path, here, landing.sample, miss / 2.0, @reference)
 }
 
 // Returns the rows from the last one before the rig came here to the first one after it left, or as
@@ -31,6 +32,13 @@ fn stay_around(here: Sample, reference: Reference) -> [Sample] {
   first = rows[..at].find_last_where(row => reference.is_away(row, here)) else 0
   end = rows[at..].find_where(row => reference.is_away(row, here)).map(last => at + last + 1)
   rows[first..(end else rows.size)]
+}
+
+// Returns true if the rig heads away from here by over the tolerance, whatever knock came before.
+fn sets_off(path: [Sample], here: Sample, slack: F64, reference: Reference) -> Bool {
+  onward = path[(path.find(here) else panic("here is on the path"))..]
+  gone = onward.map(row => reference.distance(here, row))
+  gone[gone.size - 1] > reference.reach() and never_falls(gone, slack)
 }
 
 // Returns true if the shot is off along the path, and the rig heads on through here or else turns
