@@ -59,7 +59,8 @@ None.
   taken for a sway.
 - A jump that's undone within 50 frames is taken for a push and not a drop. So if the reference and a
   pass each drop an uncounted frame that close together, those in between are taken at their numbers.
-- Uncounted drops at a strict interval of up to 10 frames pass for a change of speed.
+- Uncounted drops at a strict interval of up to 10 frames pass for a change of speed if they're under
+  three frames apart. They may also if the true speed isn't a whole number or one over that.
 - If the reference dropped a frame without counting it, the other passes' frames there are left out.
   The report lists them, and without `--need` the exit code is 1. If no pass has a frame due there,
   it goes unnoticed.

@@ -59,8 +59,13 @@ fn judged_with_slips(
   least_score = favorite.score() / 16.0
   starts = leaders.filter(leader => leader.score() >= least_score).map(leader => leader.start)
 
+  // Drops that come close together can pass for a change of speed.
+  plainer = tallies
+    .map(tally => tally.timing)
+    .filter(tried => starts.any(start => tried.pace.may_pass_for(start.pace)))
+
   var best = followed(favorite.start, votes, reference, pass)
-  for start in starts.filter(each => each != favorite.start) {
+  for start in (starts + plainer).filter(each => each != favorite.start) {
     rival = followed(start, votes, reference, pass)
     if rival.is_better_than(best, reference) { best = rival }
   }

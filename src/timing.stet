@@ -31,6 +31,17 @@ pub fn speeds() -> List<Speed> {
 
 pub data Pace { direction: Direction, speed: Speed }
 
+// Returns true if this is a plain speed, such as 2 or 1/3, and the other is a less simple one that
+// drops could make of it. Losing two frames in five makes a pass seem 5/3 as fast.
+pub fn Pace.may_pass_for(self, other: Pace) -> Bool {
+  (plain, seen) = (@speed, other.speed)
+  (a, b) = (plain.numbers * seen.frames, plain.frames * seen.numbers)
+  @direction == other.direction
+    and min(plain.numbers, plain.frames) == 1
+    and plain.numbers * plain.frames < seen.numbers * seen.frames
+    and 3 * max(a, b) <= 5 * min(a, b)
+}
+
 pub const same_pace = Pace { direction: :forward, speed: Speed { numbers: 1, frames: 1 } }
 
 // Time is counted in ticks, so that a frame of either pass lasts a whole number of them. The offset
