@@ -194,7 +194,7 @@ fn Walk.limit_without_mishaps(self, ahead: [Sample], usual: F64) -> F64 {
 // Returns the worst distance in the best of the last few runs. The very last won't do, since the
 // frames that the reference dropped have to miss before a slip can be found.
 fn best_late_run(distances: [F64], size: Size) -> F64 {
-  late = distances.last_items(size + frames_to_suspect)
+  late = distances.last_items(2 * size - 1)
   runs = List.filled_by(max(late.size - size, 0) + 1, at => late[at..].first_items(size).max())
   runs.filter_map(worst => worst).min() else panic("the anchor has a distance")
 }
@@ -263,7 +263,7 @@ fn Walk.candidates(self, ahead: [Sample], max_distance: F64) -> List<Candidate> 
       if @reference.capped_distance(neighbor, sample) > max_distance { continue }
 
       slipped = Timing { pace, offset: pace.offset_between(sample.frame, neighbor.frame) }
-      worst_distance = @suspect_distances(ahead, slipped)?.max() else continue
+      worst_distance = @worst_distance(ahead, slipped) else continue
       if worst_distance <= max_distance {
         found.push(Candidate { timing: slipped, worst_distance })
       }
@@ -271,6 +271,17 @@ fn Walk.candidates(self, ahead: [Sample], max_distance: F64) -> List<Candidate> 
   }
 
   found
+}
+
+// Few of a slower pass's frames land, and a knock or another drop may come before enough have. So
+// the frames in between can speak for a timing too, though they have to fit twice as well.
+fn Walk.worst_distance(self, ahead: [Sample], tried: Timing) -> F64? {
+  landed = try @suspect_distances(ahead, tried)?.max()
+  if tried.pace.speed.frames == 1 { return landed }
+
+  next = ahead.first_items(max(frames_to_suspect, tried.pace.speed.frames))
+  misses = next.map(sample => @reference.miss_of(sample, tried) else F64.infinity())
+  min(landed, 2.0 * try misses.max())
 }
 
 // Returns none if too few frames land to tell.

@@ -343,8 +343,36 @@ test "three good frames on each side show the reference's drops too" (
   expect align(Reference(logged, 0.5), pass.track()).pairs == pass.true_pairs(reference)
 }
 
-test "a knock in the reference doesn't make its drop near the end pass for a sway" {
-  (whole, reference, logged) = with_mishaps([(3, :knock(20, 1)), (3, :drop)], :same, travel: 0.2)
+test "a slight knock doesn't make a slower pass's drops pass for a speed" {
+  mishaps: Mishaps = [(4, :drop), (5, :drop), (4, :drop), (4, :knock(5, 1)), (4, :drop), (4, :drop)]
+  (reference, pass, logged) = with_mishaps(mishaps, :half, travel: 0.2)
+  expect align(Reference(reference.track(), 0.5), logged).pairs == pass.true_pairs(reference)
+}
+
+const knocked_references: List<Mishaps> = [
+  [(3, :knock(20, 1)), (3, :drop)],
+  [(3, :drop), (4, :knock(20, 4)), (4, :knock(20, 4)), (4, :knock(20, 4))],
+  [
+    (3, :knock(18, 4)),
+    (3, :knock(18, 4)),
+    (4, :knock(18, 4)),
+    (4, :drop),
+    (7, :knock(18, 3)),
+    (4, :knock(18, 3)),
+  ],
+  [(3, :knock(10, 5)), (3, :drop), (3, :knock(10, 1))],
+  [
+    (4, :knock(1, 1)),
+    (9, :knock(1, 1)),
+    (6, :drop),
+    (3, :knock(1, 1)),
+    (3, :knock(18, 4)),
+    (4, :knock(18, 4)),
+  ],
+]
+
+test "knocks in the reference hide none of its drops" {
+  (whole, reference, logged) = with_mishaps(each(knocked_references), :same, travel: 0.2)
   expect align(Reference(logged, 0.5), whole.track()).pairs == whole.true_pairs(reference)
 }
 

@@ -29,7 +29,8 @@ pub fn best_fit(reference: Reference, pass: Track) -> Fit? {
   tallies = cores
     .map(paces(), pace => tallies_at(pace, votes).max_by(tally => tally.score))
     .filter_map(tally => tally)
-  closest = widened(try tallies.max_by(tally => tally.score), votes, reference)
+  leader = try tallies.max_by(tally => tally.score)
+  closest = widened(leader, votes, reference)
 
   // A rig repeats itself best in the same direction. So where a move retraces its path, a backward
   // pass may match a part of it closely forward, and the whole of it only roughly backward.
@@ -42,7 +43,8 @@ pub fn best_fit(reference: Reference, pass: Track) -> Fit? {
   mirror = mirror_of(best, tallies, votes)
   favorite = if mirror.is_as_good_as(best, reference) { mirror } else { best }
 
-  chosen = judged_with_slips(favorite, [closest, rival], tallies, votes, reference, pass).start
+  leaders = [unslipped(leader.timing, votes), closest, rival]
+  chosen = judged_with_slips(favorite, leaders, tallies, votes, reference, pass).start
   Fit { timing: chosen, anchor: anchor_of(chosen, votes) }
 }
 
@@ -57,7 +59,8 @@ fn judged_with_slips(
 ) -> Reading {
   // Following a timing takes a while, so those with next to no support are left out.
   least_score = favorite.score() / 16.0
-  starts = leaders.filter(leader => leader.score() >= least_score).map(leader => leader.start)
+  var starts = leaders.filter(leader => leader.score() >= least_score).map(leader => leader.start)
+  starts.dedup()
 
   // Drops that come close together can pass for a change of speed.
   plainer = tallies

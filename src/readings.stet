@@ -46,14 +46,30 @@ fn Reading.is_as_good_as(self, best: Reading, reference: Reference) -> Bool {
   @score() >= least_part * best.score() and not best.covers_more_than(self, reference)
 }
 
-// Under a wide tolerance a false speed may miss little, but the true one fits more closely.
+// Under a wide tolerance a false reading may miss little, but the true one fits more closely.
 fn Reading.is_better_than(self, other: Reading, reference: Reference) -> Bool {
   if @covers_more_than(other, reference) { return true }
-  if @start.pace.speed == other.start.pace.speed or @score() <= other.score() { return false }
+  if @score() <= other.score() or not @is_nearer_than(other, reference) { return false }
 
-  others_miss = @votes.sum(vote => vote.share * other.miss_of(vote.sample, reference))
-  others_miss > 1.5 * @votes.sum(vote => vote.share * vote.distance)
-    and not other.covers_more_than(self, reference)
+  (pace, other_pace) = (@start.pace, other.start.pace)
+  if pace == other_pace {
+    // If it slips to the other's timing, the rig may just have trailed for a part of the move.
+    return @votes.size >= other.votes.size and @pairs.all(pair => @timing_of(pair) != other.start)
+  }
+
+  // Noise mustn't choose a mirror, and with enough slips a retraced path fits at any speed.
+  is_suspect = pace.speed == other_pace.speed
+    or (pace.direction != other_pace.direction and @slips() > other.slips() + 1)
+  not is_suspect and not other.covers_more_than(self, reference)
+}
+
+// The other is scored on the same frames, even those that it doesn't land.
+fn Reading.is_nearer_than(self, other: Reading, reference: Reference) -> Bool {
+  reach = reference.reach()
+  @score()
+    > 1.2 * @votes.sum(vote => {
+      vote.share * closeness(min(other.miss_of(vote.sample, reference), reach), reach)
+    })
 }
 
 fn mean_distance(votes: [Vote]) -> F64 {

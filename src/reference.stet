@@ -88,7 +88,11 @@ pub fn Reference.miss_of(self, shot: Sample, tried: Timing) -> F64? {
   next = if part > 0.0 { number + 1 } else { number }
   before = try @track.sample_of(@track.nearest_in_range(number))
   after = try @track.sample_of(@track.nearest_in_range(next))
-  (@distance(before, shot) - part * @distance(before, after)).abs()
+  span = @distance(before, after)
+  max(
+    (@distance(before, shot) - part * span).abs(),
+    (@distance(after, shot) - (1.0 - part) * span).abs(),
+  )
 }
 
 // Returns the samples that match this one, in no special order.

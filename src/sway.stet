@@ -13,15 +13,30 @@ fn Walk.is_sway(self, ahead: [Sample], slipped: Timing, miss: F64, limit: F64) -
   target = next_landings(ahead, slipped, @reference, frames_to_suspect)[0].number
   if not stay.any(row => row.frame == target) { return true }
 
-  later = ahead[(ahead.find_where(sample => @reference.is_away(sample, here)) else ahead.size)..]
-  with_slip = @suspect_distances(later, slipped)?.max() else F64.infinity()
-  without = @suspect_distances(later, @timing)?.max() else F64.infinity()
-  if 1.5 * with_slip < without { return false }
-  if 1.5 * without < with_slip and without < limit { return true }
+  moved_on = ahead.find_where(sample => @has_left(sample, here, stay)) else ahead.size
+  for at in moved_on..min(moved_on + frames_to_confirm, ahead.size) {
+    with_slip = @suspect_distances(ahead[at..], slipped)?.max() else F64.infinity()
+    without = @suspect_distances(ahead[at..], @timing)?.max() else F64.infinity()
+    if 1.5 * with_slip < without { return false }
+    if 1.5 * without < with_slip and without < limit { return true }
+  }
 
-  path = if @heading is :forward { copy stay } else { stay.reversed() }
-  not sets_off(path, here, miss / 2.0, @reference)
-    and not is_traveling(path, here, landing.sample, miss / 2.0, @reference)
+  // A knock may spoil the way here, so the way on will do as well if it's long enough.
+  (path, back) = if @heading is :forward {
+    (copy stay, stay.reversed())
+  } else {
+    (stay.reversed(), copy stay)
+  }
+
+  goes_on = @reference.distance(back[0], here) > @reference.reach()
+  not is_traveling(path, here, landing.sample, miss / 2.0, @reference)
+    and not (goes_on and is_traveling(back, here, landing.sample, miss / 2.0, @reference))
+}
+
+// A knock takes just one of the logs away, so both have to say so.
+fn Walk.has_left(self, shot: Sample, here: Sample, stay: [Sample]) -> Bool {
+  number = @timing.place_of(shot.frame).0
+  @reference.is_away(shot, here) and not (stay[0].frame < number < stay[stay.size - 1].frame)
 }
 
 // Returns the rows from the last one before the rig came here to the first one after it left, or as
@@ -34,15 +49,8 @@ fn stay_around(here: Sample, reference: Reference) -> [Sample] {
   rows[first..(end else rows.size)]
 }
 
-// Returns true if the rig heads away from here by over the tolerance, whatever knock came before.
-fn sets_off(path: [Sample], here: Sample, slack: F64, reference: Reference) -> Bool {
-  onward = path[(path.find(here) else panic("here is on the path"))..]
-  gone = onward.map(row => reference.distance(here, row))
-  gone[gone.size - 1] > reference.reach() and never_falls(gone, slack)
-}
-
-// Returns true if the shot is off along the path, and the rig heads on through here or else turns
-// once and goes back by over the tolerance. It may waver by the slack.
+// Returns true if the path and the shot are in line, and the rig heads on through here or else
+// turns once and goes back by over the tolerance. It may waver by the slack.
 fn is_traveling(
   path: [Sample],
   here: Sample,
@@ -51,15 +59,20 @@ fn is_traveling(
   reference: Reference,
 ) -> Bool {
   so_far = reference.distance(path[0], here)
-  if (reference.distance(path[0], shot) - so_far).abs() < slack { return false }
 
   // What the rig does once it's a tolerance further on says nothing of here.
-  var gone = path.map(row => reference.distance(path[0], row))
-  if gone.find_where(far => far > so_far + reference.reach()) is some(at) { gone.truncate(at + 1) }
+  last = path.find_where(row => reference.distance(path[0], row) > so_far + reference.reach())
+  rows = path[..(last else path.size - 1) + 1]
+  is_in_line = (rows + [shot]).all(sample => {
+    along = (reference.distance(path[0], sample) - so_far).abs()
+    reference.distance(here, sample) <= 2.0 * along + slack
+  })
 
+  gone = rows.map(row => reference.distance(path[0], row))
   turn = gone.find_max_by(far => far) else panic("here is on the path")
   back = gone[turn] - gone[gone.size - 1]
-  (back <= slack or back > reference.reach())
+  is_in_line
+    and (back <= slack or back > reference.reach())
     and never_falls(gone[..turn + 1], slack)
     and never_falls(gone[turn..].reversed(), slack)
 }
