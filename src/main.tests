@@ -1267,3 +1267,23 @@ test "a knock doesn't hide an uncounted drop near it" with scenarios {
     expect_linked_in_place(shot_at, strays: knocked)
   })
 }
+
+test "an uncounted drop doesn't put a steady three-turn pan a whole turn out" with scenarios {
+  shot_at = span_of(1, 73, dropped: [30])
+  scenarios.run(main, autostart: false, () => {
+    shoot_rows("key", "x,y,z,pan", span_of(1, 73).map(n => "0,0,0,{15 * (n - 1)}"))
+    shoot_rows("fill", "x,y,z,pan", shot_at.map(n => "0,0,0,{15 * (n - 1)}"))
+
+    stdout = """
+      key: the reference, 73 frames as 1-73
+      fill: forward at speed 1, 72 frames as 1-73
+        gaps: 30
+      angles compared: pan
+      shared range: 1-73
+      in every sequence: 1-29, 31-73
+
+      """
+    expect run_command("key fill {with_angles} -o out") == CommandResult { exit_code: 1, stdout }
+    expect_linked_in_place(shot_at)
+  })
+}
