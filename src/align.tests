@@ -693,3 +693,64 @@ fn expect_slow_pan_followed(run: Run, at: Percent, seed: u64) {
   expect found.filter(pair => not unsure.has(pair.number))
     == true_pairs(pass, kept).filter(pair => not unsure.has(pair.number))
 }
+
+type FramesPerTurn = Int where 12 <= it <= 72
+type TurnCount = Int where 2 <= it <= 6
+type Overrun = Int where -8 <= it <= 40  // how far a pass runs beyond an end of the reference
+
+fn steady_pan(times: [F64], per_turn: FramesPerTurn, noise: F64, seed: u64) -> Track {
+  var samples = List<Sample>(), rng = random.new(seed)
+  for frame, time in times {
+    turned = moves.coordinate(360.0 * time / F64(per_turn) + noise * rng.normal())
+    pan = aim.angle_of(Degrees.units(turned.units))
+    samples.push(Sample {
+      frame,
+      position: geometry.Position { x: 0, y: 0, z: 0 },
+      aim: Aim { pan },
+    })
+  }
+
+  Track(samples)
+}
+
+test "a pan through several turns gets the reading that links the most, despite a drop" (
+  per_turn: FramesPerTurn,
+  turns: TurnCount,
+  overruns: (Overrun, Overrun),
+  step: Step,
+  at: Percent,
+  is_noisy: Bool,
+  seed: u64,
+) {
+  (length, noise) = (per_turn * turns + 24, if is_noisy { 0.01 } else { 0.0 })
+  var logged = Filming { legs: [Leg { to: 0.0, frames: length }] }.times()
+  whole = Filming { legs: [Leg { to: 0.0, frames: length + overruns.0 + overruns.1 }], step }
+  var shot = whole.times().map(time => time - F64(overruns.0))
+
+  // A double-speed frame on the reference's drop is paired with a neighbor, so it isn't drawn.
+  is_in_reference = each(false, true) and step.time.abs() <= 1.0
+  edit culprit = if is_in_reference { logged } else { shot }
+  dropped = culprit.remove(culprit.size * at / 100)
+
+  // A drop takes three frames on each side to show, so no reading may put it beside an end.
+  for end in [0.0, F64(length)] {
+    apart = (dropped - end).abs() % F64(per_turn)
+    if not is_in_reference and min(apart, F64(per_turn) - apart) < 4.0 * step.time.abs() { return }
+  }
+
+  reference = Reference(steady_pan(logged, per_turn, noise, seed), 0.5, 0.1)
+  found = align(reference, steady_pan(shot, per_turn, noise, seed +% 1)).pairs
+
+  // Each reading moves the whole pass by some number of turns.
+  readings = List.filled_by(4 * turns + 25, turn => {
+    shift = F64((turn - 2 * turns - 12) * per_turn)
+    pairs = List.filled_by(
+      logged.size,
+      number => shot.find(logged[number] + shift).map(frame => Pair { number, frame }),
+    )
+    pairs.filter_map(pair => pair)
+  })
+
+  most = readings.map(reading => reading.size).max() else panic("there are readings")
+  expect readings.any(reading => reading.size == most and reading == found)
+}
