@@ -42,6 +42,8 @@ None.
   and the log at either end of a pass, which then just covers less of the move.
 - A move that's the same in both directions may be taken as backward if the logs start or end in
   mid-move and more of it matches that way, or if it's short and the logs are coarse.
+- The reading of a repeating move that links the most is found from the logs alone, so a frame counts
+  even if it has no file. Of several that tie, the one that fits most closely or was found first wins.
 - Where the rig's error is as large as a frame's travel, a frame may get a neighbor's number, and a
   lag may be reported as a gap. Rule 1 still holds.
 - A stray isn't linked, and nor is a frame that its log lacks. Either leaves a gap, except that

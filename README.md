@@ -8,8 +8,10 @@ It has these limits:
 
 - Speeds are ratios of whole numbers up to 10, such as 2, 1/2 or 5/4.
 - A move that's the same both ways is taken as forward, as a rule, even if the pass ran backward.
-- A move that repeats itself exactly, such as a steady pan or orbit through several turns, may be
-  lined up a whole turn out if a pass covers only part of it, or has a drop that its log didn't count.
+- A move that repeats itself, such as a steady pan or orbit through several turns, has readings a whole
+  turn apart. Where they all fit, the one that links the most frames is taken. That can still be a
+  whole turn out if a pass covers only part of the move or runs on beyond it, since a wrong turn may
+  then link as many or more. A drop of a whole turn's frames can't be seen at all.
 - Angles are only compared with `--angle-tolerance`. They're compared one by one, so two different
   sets of them that aim the camera alike don't match.
 - File N is taken for the log's row N, which is the row whose `frame` is N.

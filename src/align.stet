@@ -210,7 +210,8 @@ fn least_travel(ahead: [Sample], reference: Reference) -> F64 {
   travels.min() else 0.0
 }
 
-data Candidate { timing: Timing, worst_distance: F64 }
+// The slip is how far the offset would change, either way.
+data Candidate { timing: Timing, slip: Int, worst_distance: F64 }
 
 // Returns a new timing if the next few frames all miss, and fit much better somewhere else.
 fn Walk.find_slip(self, ahead: [Sample], limit: F64) -> Timing? {
@@ -219,17 +220,54 @@ fn Walk.find_slip(self, ahead: [Sample], limit: F64) -> Timing? {
   least_miss = try @suspect_distances(ahead, @timing)?.min()
   if least_miss <= limit or @is_flicker(ahead, least_miss, limit) { return none }
 
-  candidates = @candidates(ahead, min(least_miss / 2.0, @reference.reach()))
-  best = try candidates.map(candidate => candidate.worst_distance).min()
+  var candidates = @candidates(ahead, min(least_miss / 2.0, @reference.reach()))
 
-  // Where the rig stands still, many fit about as well, and the smallest slip is the likeliest.
-  likely = candidates.filter(candidate => candidate.worst_distance <= 2.0 * best)
-  slipped = (try likely.min_by(each => (each.timing.offset - @timing.offset).abs())).timing
+  // A move that repeats itself fits a whole turn further on too, and noise mustn't choose that.
+  close_enough = max(limit, min(least_miss / 4.0, @reference.reach()))
+  nearest = try likeliest(candidates, close_enough)
+  if @slips_back_soon(ahead, nearest.slip, close_enough) { return none }
+  candidates.retain(candidate => candidate.slip <= 2 * nearest.slip)
+
+  slipped = (try likeliest(candidates, close_enough: 0.0)).timing
+
+  // A slower pass's last frame before a drop may not land under the slip, and mustn't be lost to
+  // it.
+  if landing_of(ahead[0], @timing, @reference) is some(first)
+      and @reference.miss_of(ahead[0], slipped) is some(miss)
+      and miss > first.distance {
+    return none
+  }
+
   if @comes_back(ahead, slipped, limit) or @is_sway(ahead, slipped, least_miss, limit) {
     return none
   }
 
   slipped
+}
+
+// Where the rig stands still, many fit about as well, and the smallest slip is the likeliest.
+fn likeliest(candidates: [Candidate], close_enough: F64) -> Candidate? {
+  best = try candidates.map(candidate => candidate.worst_distance).min()
+  likely = candidates.filter(candidate => candidate.worst_distance <= max(2.0 * best, close_enough))
+  likely.min_by(candidate => candidate.slip)
+}
+
+// A frame that the reference dropped may match a whole turn further on. Returns true if leaving out
+// the next few frames takes a much smaller slip than that.
+fn Walk.slips_back_soon(self, ahead: [Sample], slip: Int, limit: F64) -> Bool {
+  most = min(slip / @timing.pace.speed.numbers / 2, frames_to_confirm)
+  for left_out in 1..min(most, ahead.size) {
+    rest = ahead[left_out..]
+
+    // Once the rig stands still, any slip fits.
+    if not (@suspect_distances(rest, @timing)?.min() is some(miss) and miss > limit) { break }
+    for candidate in @candidates(rest, limit) {
+      is_back = @is_beyond(@timing.offset, candidate.timing.offset)
+      if is_back and 2 * candidate.slip < slip { return true }
+    }
+  }
+
+  false
 }
 
 // Where the rig stands still, its log may flicker by a count, and some other part of the stop will
@@ -265,7 +303,8 @@ fn Walk.candidates(self, ahead: [Sample], max_distance: F64) -> List<Candidate> 
       slipped = Timing { pace, offset: pace.offset_between(sample.frame, neighbor.frame) }
       worst_distance = @worst_distance(ahead, slipped) else continue
       if worst_distance <= max_distance {
-        found.push(Candidate { timing: slipped, worst_distance })
+        slip = (slipped.offset - @timing.offset).abs()
+        found.push(Candidate { timing: slipped, slip, worst_distance })
       }
     }
   }

@@ -722,6 +722,26 @@ test "a pan through several turns gets the reading that links the most, despite 
   is_noisy: Bool,
   seed: u64,
 ) {
+  expect_fullest_reading(per_turn, turns, overruns, step, at, is_noisy, seed)
+}
+
+test "noise doesn't make a drop of one frame a drop of a whole turn" {
+  expect_fullest_reading(70, 4, (17, 8), :half_back, at: 50, is_noisy: true, seed: 250_000)
+}
+
+test "noise doesn't cost a slower pass the frame beside a drop" {
+  expect_fullest_reading(55, 5, (7, 8), :half, at: 25, is_noisy: true, seed: 51)
+}
+
+fn expect_fullest_reading(
+  per_turn: FramesPerTurn,
+  turns: TurnCount,
+  overruns: (Overrun, Overrun),
+  step: Step,
+  at: Percent,
+  is_noisy: Bool,
+  seed: u64,
+) {
   (length, noise) = (per_turn * turns + 24, if is_noisy { 0.01 } else { 0.0 })
   var logged = Filming { legs: [Leg { to: 0.0, frames: length }] }.times()
   whole = Filming { legs: [Leg { to: 0.0, frames: length + overruns.0 + overruns.1 }], step }

@@ -3,7 +3,7 @@
 // Each pair of a pass's frame and a reference frame that match is a vote. At any pace it's a vote
 // for exactly one offset, and the true timing collects one from every frame. But an uncounted drop
 // splits those between two offsets, so the leaders are judged again with their slips followed.
-part readings
+part readings, turns
 
 import cores
 import random
@@ -44,7 +44,8 @@ pub fn best_fit(reference: Reference, pass: Track) -> Fit? {
   favorite = if mirror.is_as_good_as(best, reference) { mirror } else { best }
 
   leaders = [unslipped(leader.timing, votes), closest, rival]
-  chosen = judged_with_slips(favorite, leaders, tallies, votes, reference, pass).start
+  judged = judged_with_slips(favorite, leaders, tallies, votes, reference, pass)
+  chosen = on_fullest_turn(judged, votes, reference, pass).start
   Fit { timing: chosen, anchor: anchor_of(chosen, votes) }
 }
 
