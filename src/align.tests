@@ -752,10 +752,12 @@ fn expect_fullest_reading(
   edit culprit = if is_in_reference { logged } else { shot }
   dropped = culprit.remove(culprit.size * at / 100)
 
-  // A drop takes three frames on each side to show, so no reading may put it beside an end.
+  // A drop takes three links between it and an end to show, whichever reading is taken.
   for end in [0.0, F64(length)] {
     apart = (dropped - end).abs() % F64(per_turn)
-    if not is_in_reference and min(apart, F64(per_turn) - apart) < 4.0 * step.time.abs() { return }
+    if not is_in_reference and min(apart, F64(per_turn) - apart) < 4.0 * max(step.time.abs(), 1.0) {
+      return
+    }
   }
 
   reference = Reference(steady_pan(logged, per_turn, noise, seed), 0.5, 0.1)

@@ -43,6 +43,7 @@ pub fn best_fit(reference: Reference, pass: Track) -> Fit? {
   mirror = mirror_of(best, tallies, votes)
   favorite = if mirror.is_as_good_as(best, reference) { mirror } else { best }
 
+  // A drop may be all that made a wider timing seem better, so the leader gets another chance.
   leaders = [unslipped(leader.timing, votes), closest, rival]
   judged = judged_with_slips(favorite, leaders, tallies, votes, reference, pass)
   chosen = on_fullest_turn(judged, votes, reference, pass).start

@@ -9,6 +9,8 @@ fn on_fullest_turn(first: Reading, votes: [Vote], reference: Reference, pass: Tr
   var best = first
   starts = other_turns(first, votes).sorted_by(start => -overlap(start, reference.track, pass))
   for start in starts.first_items(turns_to_try) {
+    if best.spans(pass) { break }
+
     rival = followed(start, votes, reference, pass)
 
     // One long stop laid on another may link more, but it misses the move.
@@ -50,6 +52,12 @@ fn overlap(tried: Timing, log: Track, pass: Track) -> Int {
   (
     log.nearest_in_range(tried.place_of(last).0) - log.nearest_in_range(tried.place_of(first).0)
   ).abs()
+}
+
+// Returns true if no frame at either end is left for another turn to link.
+fn Reading.spans(self, pass: Track) -> Bool {
+  (first, last) = (pass.samples[0].frame, pass.samples[pass.samples.size - 1].frame)
+  max(@pairs[0].frame - first, last - @pairs[@pairs.size - 1].frame) < @start.pace.speed.frames
 }
 
 // This goes by the logs, so that a lost file can't change a frame's number.
