@@ -15,8 +15,19 @@ It has these limits:
 - Angles are only compared with `--angle-tolerance`. They're compared one by one, so two different
   sets of them that aim the camera alike don't match.
 - File N is taken for the log's row N, which is the row whose `frame` is N.
-- A drop that the log didn't count can be missed if it's very small, is near an end or near a drop in
-  the reference, or comes at a strict interval.
+  If a camera closes up its numbers and shoots one more frame, nothing shows it.
+- A drop that the log didn't count can be missed if it's very small, or is near an end or near a drop
+  in the reference. So can one with under three good frames between it and a knock or another drop.
+- On a move that comes back at another speed, a pass that stops at the turn or soon after may be
+  linked in reverse as the way back.
+- In a slower pass, a shake at every second frame may put links half a frame out.
+- If the reference has an uncounted drop, a faster pass's frame there may be linked at the next
+  number, with exit code 0. Nor does such a drop fail `--need`, though the cut jumps there.
+- A long stall, or a long run of uncounted drops in the reference, can cost the good frames beyond it.
+- A pass whose rig never moved, a log that was copied from another pass and a frame counter that
+  wraps aren't noticed, and may exit with 0.
+- A log is refused if two columns have one name, even in different cases, or if a cell has a stray
+  quote. That goes for the columns that are otherwise ignored too.
 
 Build it with `stet release -o out/lineup`.
 
@@ -212,7 +223,8 @@ Only tested:
   without the option, and that whole turns don't change how an angle is rounded.
 - That no file with bytes is taken for an empty one, and that a pass with only empty frames is refused.
 - Which frames are paired. That includes finding the start, speed and direction, and drops that are
-  missing from the log too.
+  missing from the log too. It also includes finding those beside a knock, opening no gap for a sway,
+  and taking the whole turn that links the most.
 - Which angles a stray's line gives, and the closest pair of a pass whose head had slipped. That
   search is compared with trying every pair.
 - The report's wording, and that each list is printed on the right line. Random shoots are run
