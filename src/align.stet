@@ -113,6 +113,8 @@ fn follow(
     invariant walk.heading == heading and walk.timing.pace == start.pace
     invariant identical(walk.reference, reference) and identical(walk.landings[0], anchor)
     invariant every landing in walk.landings { ahead.has(landing.sample) }
+
+    // No landing is past the last frame that was placed, so the next one comes after them all.
     invariant every landing in walk.landings {
       not is_next(landing.sample, ahead[at - 1], start, heading)
     }
