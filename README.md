@@ -4,31 +4,6 @@ Renumbers the frame folders of repeated camera moves, so that equal numbers show
 position. It works out each pass's start, speed and direction from the rig's logs. The new sequences
 are hard links, so they take no space, and they have to be on the same disk as the passes.
 
-It has these limits:
-
-- Speeds are ratios of whole numbers up to 10, such as 2, 1/2 or 5/4.
-- A move that's the same both ways is taken as forward, as a rule, even if the pass ran backward.
-- A move that repeats itself, such as a steady pan or orbit through several turns, has readings a whole
-  turn apart. Where they all fit, the one that links the most frames is taken. That can still be a
-  whole turn out if a pass covers only part of the move or runs on beyond it, since a wrong turn may
-  then link as many or more. A drop of a whole turn's frames can't be seen at all.
-- Angles are only compared with `--angle-tolerance`. They're compared one by one, so two different
-  sets of them that aim the camera alike don't match.
-- File N is taken for the log's row N, which is the row whose `frame` is N.
-  If a camera closes up its numbers and shoots one more frame, nothing shows it.
-- A drop that the log didn't count can be missed if it's very small, or is near an end or near a drop
-  in the reference. So can one with under three good frames between it and a knock or another drop.
-- On a move that comes back at another speed, a pass that stops at the turn or soon after may be
-  linked in reverse as the way back.
-- In a slower pass, a shake at every second frame may put links half a frame out.
-- If the reference has an uncounted drop, a faster pass's frame there may be linked at the next
-  number, with exit code 0. Nor does such a drop fail `--need`, though the cut jumps there.
-- A long stall, or a long run of uncounted drops in the reference, can cost the good frames beyond it.
-- A pass whose rig never moved, a log that was copied from another pass and a frame counter that
-  wraps aren't noticed, and may exit with 0.
-- A log is refused if two columns have one name, even in different cases, or if a cell has a stray
-  quote. That goes for the columns that are otherwise ignored too.
-
 Build it with `stet release -o out/lineup`.
 
 ## Running it
@@ -155,6 +130,68 @@ in every sequence: none
 "Never at the reference's angles" is for a pass whose log reaches the reference's positions and never
 matches there. Of the pairs of rows that are within the tolerance, it gives the one whose largest
 angle difference is least, so you can tell whether to loosen the allowance or shoot again.
+
+## Limits
+
+The program knows a move only from its logs, so there are things that it can't tell. Many of these
+give no warning, and the exit code may be 0.
+
+### Start, speed and direction
+
+- A speed has to be a ratio of whole numbers up to 10, such as 2, 1/2 or 5/4.
+- A move that's the same both ways is taken as forward, even if the pass ran backward. But it may be
+  taken as backward if the logs start or end in mid-move and more of it matches that way, or if the
+  move is short and the logs are coarse.
+- On a move that comes back at another speed, a pass that stops at the turn or soon after may be
+  linked in reverse as the way back. An uncounted drop on the reference's way out can cause that.
+- A move that repeats itself, such as a steady pan or orbit through several turns, fits in several
+  places that are a whole turn apart. Where they all fit, the one that links the most frames is
+  taken. That can still be a whole turn out if a pass covers only part of the move or runs on beyond
+  it, since a wrong turn may then link as many or more.
+- Where the rig's error is as large as a frame's travel, a frame may get a neighbor's number, and a
+  lag may be reported as a gap. Each linked frame is still within the tolerance.
+- In a slower pass, a shake at every second frame may put the links half a frame out.
+- A long stall can cost the good frames beyond it.
+
+### Uncounted drops
+
+An *uncounted drop* is a frame that's missing from both the folder and the log, with no hole in their
+numbers. It shows only as a jump in position. In this list, a turn by the allowance counts as much as
+a move by the tolerance.
+
+- A drop can be missed unless it has three frames on each side, and three links between it and each
+  end of the move.
+- Its jump has to be well above the rig's noise, and over a twentieth of the tolerance. Noise or a
+  steady error in one angle, or in the position, can hide a small jump in another.
+- With an allowance of 75 degrees or more, a drop in a pan of a whole turn or more can be missed. In
+  a slow pan, that can happen with a smaller allowance too.
+- A drop of a whole turn's frames can't be seen at all in a move that repeats itself.
+- A drop in a pause or a slow stretch is found if the rig then moves by over a tenth of the tolerance
+  in a frame, and well above its noise. The gap may be put anywhere in the pause. A drop just beside
+  a pause may be reported twice, at the cost of a frame in the pause.
+- If a pass begins or ends less than twice the tolerance from a rest, a drop there may be taken for
+  the rig's swaying.
+- A drop can be missed if there are under three good frames between it and a knock or another drop.
+  Even with three, those may hide a jump that's only just above the noise, or move a gap in a slow
+  stretch, at a turn, or at speed 1/3 or less. A knock along the path may pass for a drop, or undo one.
+- A jump that's undone within 50 frames is taken for a push and not a drop. So if the reference and a
+  pass each drop a frame that close together, the frames in between are taken at their numbers.
+- Drops at a strict interval of up to 10 frames pass for a change of speed if they have under three
+  good frames between them. They may also if the true speed isn't a whole number or one over that.
+- A drop in the reference goes unnoticed if no pass has a frame due there. A faster pass's frame
+  there may be a stray, or be linked at the next number with no sign. Such a drop doesn't fail
+  `--need`, though the cut jumps there. A long run of them can cost the good frames beyond it.
+
+### Logs and files
+
+- File N is taken for the log's row N, which is the row whose `frame` is N. If a camera closes up its
+  file numbers after a drop and shoots one more frame, nothing shows it.
+- The program doesn't notice a pass whose rig never moved, a log that was copied from another pass,
+  or a frame counter that wraps.
+- Angles are only compared with `--angle-tolerance`. They're compared one by one, so two different
+  sets of them that aim the camera alike don't match.
+- A log is refused if two columns have one name, even in different cases, or if a cell has a stray
+  quote. That goes for the columns that are otherwise ignored too.
 
 ## How sure it is
 
