@@ -1,396 +1,14 @@
-// Pairs a pass's frames with the reference's.
-//
-// One timing usually holds for the whole pass. But a camera that drops a frame may not count it,
-// and then the timing slips: every later frame is further along than its number says. So this walks
-// outward from a frame where the timing is known to hold, and changes its offset where it has to.
-part sway
-
-import ./alignment { Alignment, Pair, is_in_order }
-import ./fit { Fit }
+// Pairs a pass's frames with the reference's. This is where the search begins: `fit` chooses among
+// the timings that the logs suggest, and has `walk` follow the likely ones along the pass.
+import ./alignment { Alignment }
+import ./fit
 import ./reference { Reference }
-import ./timing { Direction, Timing }
-import ./track { Sample, Track }
-
-const frames_to_suspect = 3   // Fewer frames than this that miss in a row are just strays.
-const frames_to_confirm = 50  // A slip lasts, whereas a rig that was pushed comes back.
-const frames_of_history = 16  // These show how closely the rig usually repeats itself.
+import ./timing
+import ./track { Track }
 
 pub fn align(reference: Reference, pass: Track) -> Alignment {
   claim result.is_of(pass, reference.track)
 
   found = fit.best_fit(reference, pass) else return Alignment(timing.same_pace, [])
-  follow_both_ways(reference, pass, found)
-}
-
-pub fn follow_both_ways(reference: Reference, pass: Track, found: Fit) -> Alignment {
-  claim result.is_of(pass, reference.track)
-
-  at = pass.samples.partition_point(sample => sample.frame < found.anchor)
-  (onward, back) = (pass.samples[at..], pass.samples[..at + 1].reversed())
-  (rising, falling) = match found.timing.pace.direction {
-    :forward => (onward, back[..])
-    :backward => (back[..], onward)
-  }
-
-  // Both walks begin with the anchor.
-  lower = follow(reference, found.timing, ahead: falling, behind: rising, heading: :backward)
-  higher = follow(reference, found.timing, ahead: rising, behind: falling, heading: :forward)
-  Alignment(found.timing.pace, lower.reversed() + higher[1..])
-}
-
-// The number that a timing gives a frame, and how far the frame is from that number's sample.
-data Landing { sample: Sample, number: Int, distance: F64 }
-
-type Walk {
-  reference: read Reference,
-  heading: Direction,  // forward if the reference's numbers rise along the walk
-  timing: Timing,
-  landings: List<Landing>,
-  history: List<F64>,  // the distances so far
-  clean_limit: F64,    // the miss limit, leaving out any growth where a slip could have hidden
-  settled: Int,        // the last number that was matched well, which no slip may go back over
-}
-  claim every landing in @landings { @reference.track.logs(landing.number) }
-
-  // The anchor comes first, and both the numbers and the frames go one way from it.
-  claim @landings.size > 0 and not is_past(@landings[0].number, @settled, @heading)
-  claim every i in 0..@landings.size {
-    every j in 0..i {
-      is_past(@landings[i].number, @landings[j].number, @heading)
-        and is_next(@landings[i].sample, @landings[j].sample, @timing, @heading)
-    }
-  }
-
-spec fn is_past(number: Int, other: Int, heading: Direction) -> Bool {
-  if heading is :forward { number > other } else { number < other }
-}
-
-// Says that a walk reaches the sample after the other.
-spec fn is_next(sample: Sample, other: Sample, followed: Timing, heading: Direction) -> Bool {
-  if heading == followed.pace.direction {
-    sample.frame > other.frame
-  } else {
-    sample.frame < other.frame
-  }
-}
-
-fn follow(
-  reference: Reference,
-  start: Timing,
-  ahead: [Sample],
-  behind: [Sample],
-  heading: Direction,
-) -> List<Pair> {
-  proved require every i in 0..ahead.size {
-    every j in 0..i { is_next(ahead[i], ahead[j], start, heading) }
-  }
-
-  claim result.size > 0
-    and result[0].frame == ahead[0].frame
-    and start.number_of(ahead[0].frame) == result[0].number
-  claim every pair in result {
-    reference.track.logs(pair.number) and any sample in ahead { sample.frame == pair.frame }
-  }
-
-  claim is_in_order(
-    if heading is :forward { result } else { result.reversed() },
-    start.pace.direction,
-  )
-
-  anchor = landing_of(ahead[0], start, reference) else panic("the anchor voted for the timing")
-  history = next_distances(behind, start, reference, frames_of_history).reversed()
-  var walk = Walk {
-    reference,
-    heading,
-    timing: start,
-    landings: [anchor],
-    history,
-    clean_limit: miss_limit(history, reference),
-    settled: anchor.number,
-  }
-
-  for at in 1..ahead.size {
-    invariant walk.heading == heading and walk.timing.pace == start.pace
-    invariant identical(walk.reference, reference) and identical(walk.landings[0], anchor)
-    invariant every landing in walk.landings { ahead.has(landing.sample) }
-
-    // No landing is past the last frame that was placed, so the next one comes after them all.
-    invariant every landing in walk.landings {
-      not is_next(landing.sample, ahead[at - 1], start, heading)
-    }
-
-    walk.step(ahead[at..])
-  }
-
-  walk.landings.map(landing => Pair { number: landing.number, frame: landing.sample.frame })
-}
-
-// Places the first of the frames that are ahead.
-fn Walk.step(edit self, ahead: [Sample]) {
-  proved require ahead.size > 0
-    and every landing in @landings { is_next(ahead[0], landing.sample, @timing, @heading) }
-  claim @heading == old @heading and @timing.pace == old @timing.pace
-  claim identical(@reference, old @reference) and identical(@landings[0], old @landings[0])
-  claim every landing in @landings {
-    landing.sample == ahead[0] or any before in old @landings { before.sample == landing.sample }
-  }
-
-  usual_limit = @next_limit(ahead)
-  limit = @limit_without_mishaps(ahead, usual_limit)
-  if @find_slip(ahead, limit) is some(slipped) { @slip_to(slipped) }
-
-  landing = landing_of(ahead[0], @timing, @reference) else return
-
-  // A slip is found from one of the next few frames. If rows are missing, those before it may land
-  // too, on numbers that are taken.
-  if not @is_beyond(landing.number, @settled) { return }
-
-  // After a slip back, this frame takes the place of those that had missed.
-  while @landings.last() is some(last) and not @is_beyond(landing.number, last.number) {
-    _ = @landings.pop()
-  }
-
-  @landings.push(landing)
-  @history.push(landing.distance)
-  if landing.distance <= limit { @settled = landing.number }
-}
-
-fn Walk.is_beyond(self, number: Int, other: Int) -> Bool {
-  if @heading is :forward { number > other } else { number < other }
-}
-
-// Returns the distance beyond which a frame has missed. In a slow move a slip may stay within the
-// tolerance, so a distance that's far above the recent ones counts too, unless it's tiny.
-fn miss_limit(history: [F64], reference: Reference) -> F64 {
-  recent = history.last_items(frames_of_history).sorted_by(distance => distance)
-  tolerance = reference.reach()
-  (4.0 * recent[recent.size * 3 / 4]).clamp(tolerance / 20.0, tolerance)
-}
-
-// After a drop in a slow stretch the distances grow as the rig speeds up, and drag the limit along.
-// So once the rig is fast enough for a slip to show, it's held to the limit from before.
-fn Walk.next_limit(edit self, ahead: [Sample]) -> F64 {
-  recent = miss_limit(@history, @reference)
-  @clean_limit = min(@clean_limit, recent)
-  if least_travel(ahead, @reference) > 2.0 * @clean_limit {
-    replace(edit @clean_limit, recent)
-  } else {
-    recent
-  }
-}
-
-// A knock or another drop drags the limit up too. But a few good frames show that it's over, and
-// then the distances that were far above theirs are left out.
-fn Walk.limit_without_mishaps(self, ahead: [Sample], usual: F64) -> F64 {
-  recent = @history.last_items(frames_of_history)
-  good = best_late_run(recent, size: max(frames_to_suspect / @timing.pace.speed.frames, 1))
-  limit = miss_limit(recent.filter(distance => distance <= 4.0 * good), @reference)
-  if limit >= usual { return usual }
-
-  // In a noisy rest a few frames are often that good by chance, and a search there is slow.
-  is_resting = ahead.size >= frames_to_confirm
-    and ahead[..frames_to_confirm].all(sample => @reference.distance(sample, ahead[0]) <= usual)
-  if is_resting { usual } else { limit }
-}
-
-// Returns the worst distance in the best of the last few runs. The very last won't do, since the
-// frames that the reference dropped have to miss before a slip can be found.
-fn best_late_run(distances: [F64], size: Size) -> F64 {
-  late = distances.last_items(2 * size - 1)
-  runs = List.filled_by(max(late.size - size, 0) + 1, at => late[at..].first_items(size).max())
-  runs.filter_map(worst => worst).min() else panic("the anchor has a distance")
-}
-
-// Returns how far the rig goes in a frame. It takes the least of a few, which a bump can't raise.
-fn least_travel(ahead: [Sample], reference: Reference) -> F64 {
-  next = ahead.first_items(frames_to_suspect + 1)
-  travels = List.filled_by(next.size - 1, at => {
-    (from, to) = (next[at], next[at + 1])
-    reference.capped_distance(from, to) / F64((to.frame - from.frame).abs())
-  })
-
-  travels.min() else 0.0
-}
-
-// The slip is how far the offset would change, either way.
-data Candidate { timing: Timing, slip: Int, worst_distance: F64 }
-
-// Returns a new timing if the next few frames all miss, and fit much better somewhere else.
-fn Walk.find_slip(self, ahead: [Sample], limit: F64) -> Timing? {
-  claim if result is some(found) { found.pace == @timing.pace }
-
-  least_miss = try @suspect_distances(ahead, @timing)?.min()
-  if least_miss <= limit or @is_flicker(ahead, least_miss, limit) { return none }
-
-  var candidates = @candidates(ahead, min(least_miss / 2.0, @reference.reach()))
-
-  // A move that repeats itself fits a whole turn further on too, and noise mustn't choose that.
-  close_enough = max(limit, min(least_miss / 4.0, @reference.reach()))
-  nearest = try likeliest(candidates, close_enough)
-  if @slips_back_soon(ahead, nearest.slip, close_enough) { return none }
-  candidates.retain(candidate => candidate.slip <= 2 * nearest.slip)
-
-  slipped = (try likeliest(candidates, close_enough: 0.0)).timing
-
-  // A slower pass's last frame before a drop may not land under the slip, and mustn't be lost to
-  // it.
-  if landing_of(ahead[0], @timing, @reference) is some(first)
-      and @reference.miss_of(ahead[0], slipped) is some(miss)
-      and miss > first.distance {
-    return none
-  }
-
-  if @comes_back(ahead, slipped, limit) or @is_sway(ahead, slipped, least_miss, limit) {
-    return none
-  }
-
-  slipped
-}
-
-// Where the rig stands still, many fit about as well, and the smallest slip is the likeliest.
-fn likeliest(candidates: [Candidate], close_enough: F64) -> Candidate? {
-  best = try candidates.map(candidate => candidate.worst_distance).min()
-  likely = candidates.filter(candidate => candidate.worst_distance <= max(2.0 * best, close_enough))
-  likely.min_by(candidate => candidate.slip)
-}
-
-// A frame that the reference dropped may match a whole turn further on. Returns true if leaving out
-// the next few frames takes a much smaller slip than that.
-fn Walk.slips_back_soon(self, ahead: [Sample], slip: Int, limit: F64) -> Bool {
-  most = min(slip / @timing.pace.speed.numbers / 2, frames_to_confirm)
-  for left_out in 1..min(most, ahead.size) {
-    rest = ahead[left_out..]
-
-    // Once the rig stands still, any slip fits.
-    if not (@suspect_distances(rest, @timing)?.min() is some(miss) and miss > limit) { break }
-    for candidate in @candidates(rest, limit) {
-      is_back = @is_beyond(@timing.offset, candidate.timing.offset)
-      if is_back and 2 * candidate.slip < slip { return true }
-    }
-  }
-
-  false
-}
-
-// Where the rig stands still, its log may flicker by a count, and some other part of the stop will
-// match that by chance. Such a miss is within the tolerance, and ends before the rig has moved on.
-fn Walk.is_flicker(self, ahead: [Sample], miss: F64, limit: F64) -> Bool {
-  if miss > @reference.reach() { return false }
-
-  landings = next_landings(ahead, @timing, @reference, frames_to_confirm)
-  start = @reference.track.sample_of(landings[0].number) else panic("a landing is logged")
-  for landing in landings {
-    if @reference.capped_distance(landing.sample, start) > 2.0 * miss { return false }
-    if landing.distance <= limit { return true }
-  }
-
-  // The pass may end before the flicker does, but then it has got no further away.
-  last = landings[landings.size - 1].sample
-  @reference.capped_distance(last, start) <= landings[0].distance + limit
-}
-
-// Returns the timings under which the next few frames are all within the distance.
-fn Walk.candidates(self, ahead: [Sample], max_distance: F64) -> List<Candidate> {
-  claim every candidate in result { candidate.timing.pace == @timing.pace }
-
-  pace = @timing.pace
-  var found = List<Candidate>()
-
-  // One of these frames lands, whatever the offset.
-  for sample in ahead.first_items(pace.speed.frames) {
-    for neighbor in @reference.near(sample) {
-      if not @is_beyond(neighbor.frame, @settled) { continue }
-      if @reference.capped_distance(neighbor, sample) > max_distance { continue }
-
-      slipped = Timing { pace, offset: pace.offset_between(sample.frame, neighbor.frame) }
-      worst_distance = @worst_distance(ahead, slipped) else continue
-      if worst_distance <= max_distance {
-        slip = (slipped.offset - @timing.offset).abs()
-        found.push(Candidate { timing: slipped, slip, worst_distance })
-      }
-    }
-  }
-
-  found
-}
-
-// Few of a slower pass's frames land, and a knock or another drop may come before enough have. So
-// the frames in between can speak for a timing too, though they have to fit twice as well.
-fn Walk.worst_distance(self, ahead: [Sample], tried: Timing) -> F64? {
-  landed = try @suspect_distances(ahead, tried)?.max()
-  if tried.pace.speed.frames == 1 { return landed }
-
-  next = ahead.first_items(max(frames_to_suspect, tried.pace.speed.frames))
-  misses = next.map(sample => @reference.miss_of(sample, tried) else F64.infinity())
-  min(landed, 2.0 * try misses.max())
-}
-
-// Returns none if too few frames land to tell.
-fn Walk.suspect_distances(self, ahead: [Sample], tried: Timing) -> List<F64>? {
-  distances = next_distances(ahead, tried, @reference, frames_to_suspect)
-  if distances.size == frames_to_suspect { distances } else { none }
-}
-
-// Returns true if a run of frames soon misses under the slip, and fits much better without it.
-fn Walk.comes_back(self, ahead: [Sample], slipped: Timing, limit: F64) -> Bool {
-  unslipped = next_distances(ahead, @timing, @reference, frames_to_confirm)
-  var run = 0
-  for at, distance in next_distances(ahead, slipped, @reference, unslipped.size) {
-    run = if distance > limit and unslipped[at] <= distance / 2.0 { run + 1 } else { 0 }
-    if run == frames_to_suspect { return true }
-  }
-
-  false
-}
-
-// A drop in a slow stretch is only noticed once the rig speeds up, so this also moves the latest
-// frames on, for as long as they fit better there. The anchor stays, since the other walk has it.
-fn Walk.slip_to(edit self, slipped: Timing) {
-  proved require slipped.pace == @timing.pace
-  claim @heading == old @heading and @timing == slipped
-  claim identical(@reference, old @reference) and identical(@landings[0], old @landings[0])
-  claim @landings.size == old @landings.size
-    and every i, landing in @landings { landing.sample == (old @landings)[i].sample }
-
-  @timing = slipped
-  for at in reverse 1..@landings.size {
-    invariant at == @landings.size
-      or slipped.number_of(@landings[at].sample.frame) == @landings[at].number
-
-    before = @landings[at]
-    moved = landing_of(before.sample, slipped, @reference) else break
-    if moved.distance >= before.distance or not @is_beyond(moved.number, before.number) { break }
-    @landings[at] = moved
-  }
-}
-
-fn landing_of(sample: Sample, tried: Timing, reference: Reference) -> Landing? {
-  number = try tried.number_of(sample.frame)
-  distance = reference.capped_distance(sample, try reference.track.sample_of(number))
-  Landing { sample, number, distance }
-}
-
-// Returns the first `count` frames that land, or fewer if most don't.
-fn next_landings(
-  samples: [Sample],
-  tried: Timing,
-  reference: Reference,
-  count: Size,
-) -> List<Landing> {
-  var landings = List<Landing>()
-  for sample in samples.first_items(2 * count * tried.pace.speed.frames) {
-    if landings.size == count { break }
-    if landing_of(sample, tried, reference) is some(landing) { landings.push(landing) }
-  }
-
-  landings
-}
-
-fn next_distances(
-  samples: [Sample],
-  tried: Timing,
-  reference: Reference,
-  count: Size,
-) -> List<F64> {
-  next_landings(samples, tried, reference, count).map(landing => landing.distance)
+  found.alignment
 }

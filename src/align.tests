@@ -1,8 +1,10 @@
 import random
 import ./aim { Aim, Angle, Degrees }
+import ./alignment { Pair }
 import ./geometry
 import ./moves { Move, Take }
 import ./routes { Filming, Handle, Leg, Step }
+import ./timing { Direction }
 import ./track { Sample }
 
 fn aligned(move: Move, pass: [Sample]) -> List<Pair> {

@@ -7,12 +7,12 @@ part readings, turns
 
 import cores
 import random
-import ./align
-import ./alignment { Pair }
+import ./alignment { Alignment, Pair }
 import ./reference { Reference }
 import ./timing { Direction, Pace, Timing }
 import ./track { FrameNumber, Sample, Track }
 import ./geometry
+import ./walk
 
 // A frame's votes share one unit of `share`. A long stop therefore counts as much as one frame of
 // the move, and can't outvote it. `score` is the share, scaled up for a close match.
@@ -20,11 +20,13 @@ data Vote { sample: Sample, number: FrameNumber, distance: F64, share: F64, scor
 
 data Tally { timing: Timing, share: F64 = 0.0, score: F64 = 0.0 }
 
-// The timing may not hold all along the pass, but it does at the anchor.
-pub data Fit { timing: Timing, anchor: FrameNumber }
+// The alignment starts from the timing, and may slip from it.
+pub data Fit { timing: Timing, alignment: Alignment }
 
 // Returns none if no frame of the pass is near the reference's path.
 pub fn best_fit(reference: Reference, pass: Track) -> Fit? {
+  claim if result is some(found) { found.alignment.is_of(pass, reference.track) }
+
   votes = collect_votes(reference, pass)
   tallies = cores
     .map(paces(), pace => tallies_at(pace, votes).max_by(tally => tally.score))
@@ -46,8 +48,8 @@ pub fn best_fit(reference: Reference, pass: Track) -> Fit? {
   // A drop may be all that made a wider timing seem better, so the leader gets another chance.
   leaders = [unslipped(leader.timing, votes), closest, rival]
   judged = judged_with_slips(favorite, leaders, tallies, votes, reference, pass)
-  chosen = on_fullest_turn(judged, votes, reference, pass).start
-  Fit { timing: chosen, anchor: anchor_of(chosen, votes) }
+  chosen = on_fullest_turn(judged, votes, reference, pass)
+  Fit { timing: chosen.start, alignment: chosen.walked else panic("the winner was followed") }
 }
 
 // The favorite stands unless it's clearly beaten, since with enough slips a false timing fits too.

@@ -3,7 +3,12 @@ part of fit
 
 // A reading starts from a timing, and may slip from that. Its pairs are in the pass's order, and
 // its votes are those that agree with them.
-data Reading { start: Timing, pairs: List<Pair>, votes: List<Vote> }
+data Reading {
+  start: Timing,
+  pairs: List<Pair>,
+  votes: List<Vote>,
+  walked: Alignment? = none,  // what the walk found, if the timing has been followed
+}
 
 fn Vote.pair(self) -> Pair { Pair { number: @number, frame: @sample.frame } }
 
@@ -13,10 +18,10 @@ fn unslipped(start: Timing, votes: [Vote]) -> Reading {
 }
 
 fn followed(start: Timing, votes: [Vote], reference: Reference, pass: Track) -> Reading {
-  found = Fit { timing: start, anchor: anchor_of(start, votes) }
-  pairs = align.follow_both_ways(reference, pass, found).pairs.sorted_by(pair => pair.frame)
+  walked = walk.follow_both_ways(reference, pass, start, anchor_of(start, votes))
+  pairs = walked.pairs.sorted_by(pair => pair.frame)
   paired = Set.of(pairs)
-  Reading { start, pairs, votes: votes.filter(vote => paired.has(vote.pair())) }
+  Reading { start, pairs, votes: votes.filter(vote => paired.has(vote.pair())), walked }
 }
 
 fn Reading.score(self) -> F64 { @votes.sum(vote => vote.score) }

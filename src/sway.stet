@@ -1,5 +1,5 @@
 // Tells a rig that sways in a rest from one whose timing has slipped.
-part of align
+part of walk
 
 // Some other part of a sway will match it by chance. So a miss that's within the tolerance is
 // judged by the frames after the rig has moved on. If those can't tell, it has to be traveling.
