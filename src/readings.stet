@@ -1,4 +1,4 @@
-// Compares two ways to pair a pass's frames with the reference's.
+// A reading is one way to pair a pass's frames with the reference's. This makes and compares them.
 part of fit
 
 // A reading starts from a timing, and may slip from that. Its pairs are in the pass's order, and
@@ -10,18 +10,18 @@ data Reading {
   walked: Alignment? = none,  // what the walk found, if the timing has been followed
 }
 
-fn Vote.pair(self) -> Pair { Pair { number: @number, frame: @sample.frame } }
-
-fn unslipped(start: Timing, votes: [Vote]) -> Reading {
-  in_favor = votes_for(start, votes)
+// Returns the reading that keeps to one timing all along.
+fn Search.unslipped(self, start: Timing) -> Reading {
+  in_favor = votes_for(start, @votes)
   Reading { start, pairs: in_favor.map(vote => vote.pair()), votes: in_favor }
 }
 
-fn followed(start: Timing, votes: [Vote], reference: Reference, pass: Track) -> Reading {
-  walked = walk.follow_both_ways(reference, pass, start, anchor_of(start, votes))
+// Returns the reading that slips wherever the walk finds that it has to.
+fn Search.followed(self, start: Timing) -> Reading {
+  walked = walk.follow_both_ways(@reference, @pass, start, anchor_of(start, @votes))
   pairs = walked.pairs.sorted_by(pair => pair.frame)
   paired = Set.of(pairs)
-  Reading { start, pairs, votes: votes.filter(vote => paired.has(vote.pair())), walked }
+  Reading { start, pairs, votes: @votes.filter(vote => paired.has(vote.pair())), walked }
 }
 
 fn Reading.score(self) -> F64 { @votes.sum(vote => vote.score) }
@@ -44,52 +44,72 @@ fn Reading.miss_of(self, shot: Sample, reference: Reference) -> F64 {
   misses.min() else panic("a reading has a pair")
 }
 
-fn Reading.is_as_good_as(self, best: Reading, reference: Reference) -> Bool {
-  // In a coarse log a few exact matches can swing the score, but not the mean distance.
-  is_as_near = mean_distance(@votes) <= 1.5 * mean_distance(best.votes)
-  least_part = if is_as_near { 0.6 } else { 0.8 }
-  @score() >= least_part * best.score() and not best.covers_more_than(self, reference)
+// In a coarse log a few exact matches can swing the score, but not the mean distance. So a reading
+// ties with less of the other's score if its mean distance is within this many times the other's.
+const similar_distance_ratio = 1.5
+const part_to_tie = 0.8
+const part_to_tie_at_similar_distance = 0.6
+
+// Returns true if no more than noise may have put the other ahead.
+fn Reading.nearly_ties(self, best: Reading, reference: Reference) -> Bool {
+  is_similar = mean_distance(@votes) <= similar_distance_ratio * mean_distance(best.votes)
+  least_part = if is_similar { part_to_tie_at_similar_distance } else { part_to_tie }
+  @slips() <= best.slips()
+    and @score() >= least_part * best.score()
+    and not best.wins_disputed_frames(self, reference)
 }
 
-// Under a wide tolerance a false reading may miss little, but the true one fits more closely.
-fn Reading.is_better_than(self, other: Reading, reference: Reference) -> Bool {
-  if @covers_more_than(other, reference) { return true }
-  if @score() <= other.score() or not @is_nearer_than(other, reference) { return false }
+// Returns true if this reading should take the place of the best so far. Under a wide tolerance a
+// false reading may miss little, so fitting more closely can be enough.
+fn Reading.unseats(self, holder: Reading, reference: Reference) -> Bool {
+  if @wins_disputed_frames(holder, reference) { return true }
+  if @score() <= holder.score() or not @outscores_on_own_frames(holder, reference) { return false }
 
-  (pace, other_pace) = (@start.pace, other.start.pace)
-  if pace == other_pace {
-    // If it slips to the other's timing, the rig may just have trailed for a part of the move.
-    return @votes.size >= other.votes.size and @pairs.all(pair => @timing_of(pair) != other.start)
+  (pace, held_pace) = (@start.pace, holder.start.pace)
+  if pace == held_pace {
+    // If it slips to the holder's timing, the rig may just have trailed for a part of the move.
+    return @votes.size >= holder.votes.size and @pairs.all(pair => @timing_of(pair) != holder.start)
   }
 
   // Noise mustn't choose a mirror, and with enough slips a retraced path fits at any speed.
-  is_suspect = pace.speed == other_pace.speed
-    or (pace.direction != other_pace.direction and @slips() > other.slips() + 1)
-  not is_suspect and not other.covers_more_than(self, reference)
+  is_suspect = pace.speed == held_pace.speed
+    or (pace.direction != held_pace.direction and @slips() > holder.slips() + 1)
+  not is_suspect and not holder.wins_disputed_frames(self, reference)
 }
 
-// The other is scored on the same frames, even those that it doesn't land.
-fn Reading.is_nearer_than(self, other: Reading, reference: Reference) -> Bool {
+const clear_score_ratio = 1.2
+
+// The other is scored on this reading's frames, even those that it doesn't land.
+fn Reading.outscores_on_own_frames(self, other: Reading, reference: Reference) -> Bool {
   reach = reference.reach()
-  @score()
-    > 1.2 * @votes.sum(vote => {
-      vote.share * closeness(min(other.miss_of(vote.sample, reference), reach), reach)
-    })
+  other_score = @votes.sum(vote => {
+    vote.share * closeness(min(other.miss_of(vote.sample, reference), reach), reach)
+  })
+
+  @score() > clear_score_ratio * other_score
+}
+
+// To win the disputed frames takes this many for each one that's lost, and this many more.
+const wins_per_loss = 2.0
+const least_lead = 1.0
+
+// A frame is disputed if one reading matches it and the other misses it. Returns true if those are
+// mostly on this one's side.
+fn Reading.wins_disputed_frames(self, other: Reading, reference: Reference) -> Bool {
+  wins = share_missed(@votes, other, reference)
+  losses = share_missed(other.votes, self, reference)
+  wins >= wins_per_loss * losses + least_lead
+}
+
+// The rig's noise is taken to reach this many times the mean distance.
+const noise_per_mean_distance = 4.0
+
+// Returns the share of the votes whose frames a rival reading misses by more than the rig's noise.
+fn share_missed(votes: [Vote], rival: Reading, reference: Reference) -> F64 {
+  far = reference.reach() + noise_per_mean_distance * mean_distance(votes)
+  votes.filter(vote => rival.miss_of(vote.sample, reference) > far).sum(vote => vote.share)
 }
 
 fn mean_distance(votes: [Vote]) -> F64 {
   votes.sum(vote => vote.share * vote.distance) / votes.sum(vote => vote.share)
-}
-
-// Returns true if the frames that tell the two readings apart are mostly on this one's side.
-fn Reading.covers_more_than(self, other: Reading, reference: Reference) -> Bool {
-  wins = share_missed(@votes, other, reference)
-  losses = share_missed(other.votes, self, reference)
-  wins >= 2.0 * losses + 1.0
-}
-
-// Returns the share of the votes whose frames a rival reading misses by more than the rig's noise.
-fn share_missed(votes: [Vote], rival: Reading, reference: Reference) -> F64 {
-  far = reference.reach() + 4.0 * mean_distance(votes)
-  votes.filter(vote => rival.miss_of(vote.sample, reference) > far).sum(vote => vote.share)
 }

@@ -5,18 +5,18 @@ const turns_to_try = 4
 
 // Returns the reading that links the most. The votes can't say which that is if a drop has split
 // them, so this follows the timings that overlap the reference the most.
-fn on_fullest_turn(first: Reading, votes: [Vote], reference: Reference, pass: Track) -> Reading {
+fn Search.on_fullest_turn(self, first: Reading) -> Reading {
   var best = first
-  starts = other_turns(first, votes).sorted_by(start => -overlap(start, reference.track, pass))
+  starts = other_turns(first, @votes).sorted_by(start => -overlap(start, @reference.track, @pass))
   for start in starts.first_items(turns_to_try) {
-    if best.spans(pass) { break }
+    if best.spans(@pass) { break }
 
-    rival = followed(start, votes, reference, pass)
+    rival = @followed(start)
 
     // One long stop laid on another may link more, but it misses the move.
-    if rival.match_count(reference, pass) > best.match_count(reference, pass)
-        and rival.is_turns_from(first, reference)
-        and not best.covers_more_than(rival, reference) {
+    if rival.match_count(@reference, @pass) > best.match_count(@reference, @pass)
+        and rival.is_turns_from(first, @reference)
+        and not best.wins_disputed_frames(rival, @reference) {
       best = rival
     }
   }
@@ -24,13 +24,16 @@ fn on_fullest_turn(first: Reading, votes: [Vote], reference: Reference, pass: Tr
   best
 }
 
+// A timing is well supported if it has this part of the largest share.
+const well_supported_part = 0.25
+
 // Each turn has a cluster of well supported timings. Returns the best of each, but for the
 // reading's.
 fn other_turns(first: Reading, votes: [Vote]) -> List<Timing> {
   pace = first.start.pace
   var tallies = tallies_at(pace, votes)
   most = tallies.map(tally => tally.share).max() else panic("the reading has a vote")
-  tallies.retain(tally => tally.share >= most / 4.0)
+  tallies.retain(tally => tally.share >= well_supported_part * most)
   tallies.sort_by(tally => tally.timing.offset)
 
   var bests = List<Tally>()
