@@ -6,13 +6,12 @@
 part sway
 
 import ./alignment { Alignment, Pair, is_in_order }
+import ./misses { MissLimit, frames_of_history, frames_to_suspect }
 import ./reference { Reference }
 import ./timing { Direction, Timing }
 import ./track { FrameNumber, Sample, Track }
 
-const frames_to_suspect = 3   // Fewer frames than this that miss in a row are just strays.
 const frames_to_confirm = 50  // A slip lasts, whereas a rig that was pushed comes back.
-const frames_of_history = 16  // These show how closely the rig usually repeats itself.
 
 // The timing may not hold all along the pass, but it has to at the anchor.
 pub fn follow_both_ways(
@@ -44,9 +43,8 @@ type Walk {
   heading: Direction,  // forward if the reference's numbers rise along the walk
   timing: Timing,
   landings: List<Landing>,
-  history: List<F64>,  // the distances so far
-  clean_limit: F64,    // the miss limit, leaving out any growth where a slip could have hidden
-  settled: Int,        // the last number that was matched well, which no slip may go back over
+  limit: MissLimit,
+  settled: Int,  // the last number that was matched well, which no slip may go back over
 }
   claim every landing in @landings { @reference.track.logs(landing.number) }
 
@@ -102,8 +100,7 @@ fn follow(
     heading,
     timing: start,
     landings: [anchor],
-    history,
-    clean_limit: miss_limit(history, reference),
+    limit: MissLimit(history, reference),
     settled: anchor.number,
   }
 
@@ -133,9 +130,8 @@ fn Walk.step(edit self, ahead: [Sample]) {
     landing.sample == ahead[0] or any before in old @landings { before.sample == landing.sample }
   }
 
-  usual_limit = @next_limit(ahead)
-  limit = @limit_without_mishaps(ahead, usual_limit)
-  if @find_slip(ahead, limit) is some(slipped) { @slip_to(slipped) }
+  @limit.move_to(ahead, @timing.pace.speed, @reference)
+  if @find_slip(ahead, @limit.distance) is some(slipped) { @slip_to(slipped) }
 
   landing = landing_of(ahead[0], @timing, @reference) else return
 
@@ -149,65 +145,12 @@ fn Walk.step(edit self, ahead: [Sample]) {
   }
 
   @landings.push(landing)
-  @history.push(landing.distance)
-  if landing.distance <= limit { @settled = landing.number }
+  @limit.record(landing.distance)
+  if landing.distance <= @limit.distance { @settled = landing.number }
 }
 
 fn Walk.is_beyond(self, number: Int, other: Int) -> Bool {
   if @heading is :forward { number > other } else { number < other }
-}
-
-// Returns the distance beyond which a frame has missed. In a slow move a slip may stay within the
-// tolerance, so a distance that's far above the recent ones counts too, unless it's tiny.
-fn miss_limit(history: [F64], reference: Reference) -> F64 {
-  recent = history.last_items(frames_of_history).sorted_by(distance => distance)
-  tolerance = reference.reach()
-  (4.0 * recent[recent.size * 3 / 4]).clamp(tolerance / 20.0, tolerance)
-}
-
-// After a drop in a slow stretch the distances grow as the rig speeds up, and drag the limit along.
-// So once the rig is fast enough for a slip to show, it's held to the limit from before.
-fn Walk.next_limit(edit self, ahead: [Sample]) -> F64 {
-  recent = miss_limit(@history, @reference)
-  @clean_limit = min(@clean_limit, recent)
-  if least_travel(ahead, @reference) > 2.0 * @clean_limit {
-    replace(edit @clean_limit, recent)
-  } else {
-    recent
-  }
-}
-
-// A knock or another drop drags the limit up too. But a few good frames show that it's over, and
-// then the distances that were far above theirs are left out.
-fn Walk.limit_without_mishaps(self, ahead: [Sample], usual: F64) -> F64 {
-  recent = @history.last_items(frames_of_history)
-  good = best_late_run(recent, size: max(frames_to_suspect / @timing.pace.speed.frames, 1))
-  limit = miss_limit(recent.filter(distance => distance <= 4.0 * good), @reference)
-  if limit >= usual { return usual }
-
-  // In a noisy rest a few frames are often that good by chance, and a search there is slow.
-  is_resting = ahead.size >= frames_to_confirm
-    and ahead[..frames_to_confirm].all(sample => @reference.distance(sample, ahead[0]) <= usual)
-  if is_resting { usual } else { limit }
-}
-
-// Returns the worst distance in the best of the last few runs. The very last won't do, since the
-// frames that the reference dropped have to miss before a slip can be found.
-fn best_late_run(distances: [F64], size: Size) -> F64 {
-  late = distances.last_items(2 * size - 1)
-  runs = List.filled_by(max(late.size - size, 0) + 1, at => late[at..].first_items(size).max())
-  runs.filter_map(worst => worst).min() else panic("the anchor has a distance")
-}
-
-// Returns how far the rig goes in a frame. It takes the least of a few, which a bump can't raise.
-fn least_travel(ahead: [Sample], reference: Reference) -> F64 {
-  next = ahead.first_items(frames_to_suspect + 1)
-  travels = List.filled_by(next.size - 1, at => {
-    (from, to) = (next[at], next[at + 1])
-    reference.capped_distance(from, to) / F64((to.frame - from.frame).abs())
-  })
-
-  travels.min() else 0.0
 }
 
 // The slip is how far the offset would change, either way.
