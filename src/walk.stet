@@ -3,15 +3,13 @@
 // One timing usually holds for the whole pass. But a camera that drops a frame may not count it,
 // and then the timing slips: every later frame is further along than its number says. So this walks
 // outward from a frame where the timing is known to hold, and changes its offset where it has to.
-part sway
+part slips, rests
 
 import ./alignment { Alignment, Pair, is_in_order }
 import ./misses { MissLimit, frames_of_history, frames_to_suspect }
 import ./reference { Reference }
 import ./timing { Direction, Timing }
 import ./track { FrameNumber, Sample, Track }
-
-const frames_to_confirm = 50  // A slip lasts, whereas a rig that was pushed comes back.
 
 // The timing may not hold all along the pass, but it has to at the anchor.
 pub fn follow_both_ways(
@@ -131,7 +129,7 @@ fn Walk.step(edit self, ahead: [Sample]) {
   }
 
   @limit.move_to(ahead, @timing.pace.speed, @reference)
-  if @find_slip(ahead, @limit.distance) is some(slipped) { @slip_to(slipped) }
+  if @slip_at(ahead) is some(slipped) { @slip_to(slipped) }
 
   landing = landing_of(ahead[0], @timing, @reference) else return
 
@@ -151,137 +149,6 @@ fn Walk.step(edit self, ahead: [Sample]) {
 
 fn Walk.is_beyond(self, number: Int, other: Int) -> Bool {
   if @heading is :forward { number > other } else { number < other }
-}
-
-// The slip is how far the offset would change, either way.
-data Candidate { timing: Timing, slip: Int, worst_distance: F64 }
-
-// Returns a new timing if the next few frames all miss, and fit much better somewhere else.
-fn Walk.find_slip(self, ahead: [Sample], limit: F64) -> Timing? {
-  claim if result is some(found) { found.pace == @timing.pace }
-
-  least_miss = try @suspect_distances(ahead, @timing)?.min()
-  if least_miss <= limit or @is_flicker(ahead, least_miss, limit) { return none }
-
-  var candidates = @candidates(ahead, min(least_miss / 2.0, @reference.reach()))
-
-  // A move that repeats itself fits a whole turn further on too, and noise mustn't choose that.
-  close_enough = max(limit, min(least_miss / 4.0, @reference.reach()))
-  nearest = try likeliest(candidates, close_enough)
-  if @slips_back_soon(ahead, nearest.slip, close_enough) { return none }
-  candidates.retain(candidate => candidate.slip <= 2 * nearest.slip)
-
-  slipped = (try likeliest(candidates, close_enough: 0.0)).timing
-
-  // A slower pass's last frame before a drop may not land under the slip, and mustn't be lost to
-  // it.
-  if landing_of(ahead[0], @timing, @reference) is some(first)
-      and @reference.miss_of(ahead[0], slipped) is some(miss)
-      and miss > first.distance {
-    return none
-  }
-
-  if @comes_back(ahead, slipped, limit) or @is_sway(ahead, slipped, least_miss, limit) {
-    return none
-  }
-
-  slipped
-}
-
-// Where the rig stands still, many fit about as well, and the smallest slip is the likeliest.
-fn likeliest(candidates: [Candidate], close_enough: F64) -> Candidate? {
-  best = try candidates.map(candidate => candidate.worst_distance).min()
-  likely = candidates.filter(candidate => candidate.worst_distance <= max(2.0 * best, close_enough))
-  likely.min_by(candidate => candidate.slip)
-}
-
-// A frame that the reference dropped may match a whole turn further on. Returns true if leaving out
-// the next few frames takes a much smaller slip than that.
-fn Walk.slips_back_soon(self, ahead: [Sample], slip: Int, limit: F64) -> Bool {
-  most = min(slip / @timing.pace.speed.numbers / 2, frames_to_confirm)
-  for left_out in 1..min(most, ahead.size) {
-    rest = ahead[left_out..]
-
-    // Once the rig stands still, any slip fits.
-    if not (@suspect_distances(rest, @timing)?.min() is some(miss) and miss > limit) { break }
-    for candidate in @candidates(rest, limit) {
-      is_back = @is_beyond(@timing.offset, candidate.timing.offset)
-      if is_back and 2 * candidate.slip < slip { return true }
-    }
-  }
-
-  false
-}
-
-// Where the rig stands still, its log may flicker by a count, and some other part of the stop will
-// match that by chance. Such a miss is within the tolerance, and ends before the rig has moved on.
-fn Walk.is_flicker(self, ahead: [Sample], miss: F64, limit: F64) -> Bool {
-  if miss > @reference.reach() { return false }
-
-  landings = next_landings(ahead, @timing, @reference, frames_to_confirm)
-  start = @reference.track.sample_of(landings[0].number) else panic("a landing is logged")
-  for landing in landings {
-    if @reference.capped_distance(landing.sample, start) > 2.0 * miss { return false }
-    if landing.distance <= limit { return true }
-  }
-
-  // The pass may end before the flicker does, but then it has got no further away.
-  last = landings[landings.size - 1].sample
-  @reference.capped_distance(last, start) <= landings[0].distance + limit
-}
-
-// Returns the timings under which the next few frames are all within the distance.
-fn Walk.candidates(self, ahead: [Sample], max_distance: F64) -> List<Candidate> {
-  claim every candidate in result { candidate.timing.pace == @timing.pace }
-
-  pace = @timing.pace
-  var found = List<Candidate>()
-
-  // One of these frames lands, whatever the offset.
-  for sample in ahead.first_items(pace.speed.frames) {
-    for neighbor in @reference.near(sample) {
-      if not @is_beyond(neighbor.frame, @settled) { continue }
-      if @reference.capped_distance(neighbor, sample) > max_distance { continue }
-
-      slipped = Timing { pace, offset: pace.offset_between(sample.frame, neighbor.frame) }
-      worst_distance = @worst_distance(ahead, slipped) else continue
-      if worst_distance <= max_distance {
-        slip = (slipped.offset - @timing.offset).abs()
-        found.push(Candidate { timing: slipped, slip, worst_distance })
-      }
-    }
-  }
-
-  found
-}
-
-// Few of a slower pass's frames land, and a knock or another drop may come before enough have. So
-// the frames in between can speak for a timing too, though they have to fit twice as well.
-fn Walk.worst_distance(self, ahead: [Sample], tried: Timing) -> F64? {
-  landed = try @suspect_distances(ahead, tried)?.max()
-  if tried.pace.speed.frames == 1 { return landed }
-
-  next = ahead.first_items(max(frames_to_suspect, tried.pace.speed.frames))
-  misses = next.map(sample => @reference.miss_of(sample, tried) else F64.infinity())
-  min(landed, 2.0 * try misses.max())
-}
-
-// Returns none if too few frames land to tell.
-fn Walk.suspect_distances(self, ahead: [Sample], tried: Timing) -> List<F64>? {
-  distances = next_distances(ahead, tried, @reference, frames_to_suspect)
-  if distances.size == frames_to_suspect { distances } else { none }
-}
-
-// Returns true if a run of frames soon misses under the slip, and fits much better without it.
-fn Walk.comes_back(self, ahead: [Sample], slipped: Timing, limit: F64) -> Bool {
-  unslipped = next_distances(ahead, @timing, @reference, frames_to_confirm)
-  var run = 0
-  for at, distance in next_distances(ahead, slipped, @reference, unslipped.size) {
-    run = if distance > limit and unslipped[at] <= distance / 2.0 { run + 1 } else { 0 }
-    if run == frames_to_suspect { return true }
-  }
-
-  false
 }
 
 // A drop in a slow stretch is only noticed once the rig speeds up, so this also moves the latest

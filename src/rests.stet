@@ -1,9 +1,33 @@
-// Tells a rig that sways in a rest from one whose timing has slipped.
+// Excuses a miss where the rig rests. A flicker in its log or a sway can look like a slip there.
 part of walk
+
+const longest_flicker = 50  // in frames
+
+// Where the rig stands still, its log may flicker by a count, and some other part of the stop will
+// match that by chance. Such a miss is within the tolerance, and ends before the rig has moved on.
+fn Walk.is_flicker(self, ahead: [Sample], miss: F64) -> Bool {
+  if miss > @reference.reach() { return false }
+
+  landings = next_landings(ahead, @timing, @reference, longest_flicker)
+  start = @reference.track.sample_of(landings[0].number) else panic("a landing is logged")
+  for landing in landings {
+    if @reference.capped_distance(landing.sample, start) > 2.0 * miss { return false }
+    if landing.distance <= @limit.distance { return true }
+  }
+
+  // The pass may end before the flicker does, but then it has got no further away.
+  last = landings[landings.size - 1].sample
+  @reference.capped_distance(last, start) <= landings[0].distance + @limit.distance
+}
+
+// Up to this many frames after a rest are searched for a run that one timing fits clearly better,
+// which means that the other is this many times as far off.
+const frames_after_rest = 50
+const clearly_closer = 1.5
 
 // Some other part of a sway will match it by chance. So a miss that's within the tolerance is
 // judged by the frames after the rig has moved on. If those can't tell, it has to be traveling.
-fn Walk.is_sway(self, ahead: [Sample], slipped: Timing, miss: F64, limit: F64) -> Bool {
+fn Walk.is_sway(self, ahead: [Sample], slipped: Timing, miss: F64) -> Bool {
   landing = next_landings(ahead, @timing, @reference, frames_to_suspect)[0]
   if landing.distance > @reference.reach() { return false }
 
@@ -14,11 +38,11 @@ fn Walk.is_sway(self, ahead: [Sample], slipped: Timing, miss: F64, limit: F64) -
   if not stay.any(row => row.frame == target) { return true }
 
   moved_on = ahead.find_where(sample => @has_left(sample, here, stay)) else ahead.size
-  for at in moved_on..min(moved_on + frames_to_confirm, ahead.size) {
+  for at in moved_on..min(moved_on + frames_after_rest, ahead.size) {
     with_slip = @suspect_distances(ahead[at..], slipped)?.max() else F64.infinity()
     without = @suspect_distances(ahead[at..], @timing)?.max() else F64.infinity()
-    if 1.5 * with_slip < without { return false }
-    if 1.5 * without < with_slip and without < limit { return true }
+    if clearly_closer * with_slip < without { return false }
+    if clearly_closer * without < with_slip and without < @limit.distance { return true }
   }
 
   // A knock may spoil the way here, so the way on will do as well if it's long enough.
