@@ -4,10 +4,11 @@ import ./align
 import ./alignment { Alignment }
 import ./geometry { Tolerance }
 import ./near_miss { NearMiss }
+import ./pass { Pass }
 import ./reference { Reference }
 import ./runs { Run, is_rising }
 import ./sequence {
-  Pass, Sequence, hides_no_jump, is_flawless, is_in_place, loses_no_file, skips_no_file,
+  Sequence, hides_no_jump, is_flawless, is_in_place, loses_no_file, skips_no_file,
 }
 
 pub data Member { pass: Pass, sequence: Sequence }
@@ -188,7 +189,7 @@ pub fn Lineup.unlogged_spans(self) -> List<sequence.Span> {
 pub fn Lineup.is_clean(self) -> Bool {
   claim result
     == ((every member in @members { is_flawless(member.sequence) })
-      and (every member in @members { member.pass.ends_in_step() })
+      and (every member in @members { member.pass.ends_together() })
       and (every number: Int { not @is_unlogged(number) })
       and any number: Int { @is_complete_at(number) })
 
@@ -226,7 +227,7 @@ pub fn Lineup.is_clean(self) -> Bool {
 // Returns true if a cut can use the needed numbers, whatever became of the others. A log and its
 // files could have fallen out of step anywhere, so that puts the needed frames in doubt too.
 pub fn Lineup.is_fit_for(self, needed: Run) -> Bool {
-  claim result == (@has_all(needed) and every member in @members { member.pass.ends_in_step() })
+  claim result == (@has_all(needed) and every member in @members { member.pass.ends_together() })
 
   @first_lack(needed) is none and not @may_be_out_of_step()
 }

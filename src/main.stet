@@ -7,11 +7,11 @@ import ./aim { Allowance }
 import ./geometry { Tolerance }
 import ./lineup { Lineup }
 import ./output
+import ./pass { Pass }
 import ./pass_folder { BadInput }
 import ./report
 import ./rig_log { Angles }
 import ./runs { Run }
-import ./sequence { Pass }
 
 // No file is written or replaced, and only `output.build` removes anything.
 claim never uses files except [
@@ -129,7 +129,7 @@ fn main() -> u8 {
       any read_passes(_, _) returned passes {
         passes.size > 0
           and passes[0].track.moves_beyond(options.tolerance, options.angle_tolerance)
-          and every pass in passes { pass.ends_in_step() }
+          and every pass in passes { pass.ends_together() }
       }
     }
   }

@@ -5,7 +5,7 @@
 import file_details
 import io
 import ./lineup { Lineup, Member }
-import ./sequence { Pass }
+import ./pass { Pass }
 
 const unfinished_name = ".lineup-unfinished"
 const min_digits = 4

@@ -1,8 +1,8 @@
 // Reads a pass from its folder, which holds its frames and its rig's log.
 import io
 import ./frame_files
+import ./pass { Pass }
 import ./rig_log { Angles }
-import ./sequence { Pass }
 
 pub data BadInput { message: Text }
 

@@ -1,6 +1,6 @@
 import ./frame_files
 import ./moves { Take }
-import ./sequence { Pass }
+import ./pass { Pass }
 import ./track { Track }
 
 const key = Take { move: :dolly, count: 20, first_frame: 1001 }

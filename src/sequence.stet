@@ -3,46 +3,11 @@ part proofs/sequence
 
 import ./aim { Turn }
 import ./alignment { Alignment, Pair, is_in_order }
-import ./frame_files { FrameFiles }
+import ./pass { Pass }
 import ./reference { Reference }
 import ./runs { is_rising }
 import ./timing { Pace }
-import ./track { Track, is_match }
-
-pub data Pass { name: Text, track: Track, files: FrameFiles }
-
-// Returns the logged frames that are numbered above every file. They're the only sign of a camera
-// that closed up its numbers after a drop, so that file N is no longer the log's row N.
-pub fn Pass.frames_past_files(self) -> List<Int> {
-  claim every frame: Int { result.has(frame) == @is_past_files(frame) }
-  claim is_rising(result)
-
-  @track.samples.map(sample => Int(sample.frame)).filter(frame => frame > @files.highest)
-}
-
-pub spec fn Pass.is_past_files(self, frame: Int) -> Bool {
-  @track.logs(frame) and every other: Int {
-    if @files.has_file(other) { other < frame }
-  }
-}
-
-// Returns the files that are numbered above every row, empty or not. They're the only sign of a log
-// that closed up its numbers, or that counts from lower than the camera does.
-pub fn Pass.frames_past_log(self) -> List<Int> {
-  claim every frame: Int { result.has(frame) == @is_past_log(frame) }
-  claim is_rising(result)
-
-  @files.frames().filter(frame => @track.samples.last_items(1).all(row => row.frame < frame))
-}
-
-pub spec fn Pass.is_past_log(self, frame: Int) -> Bool {
-  @files.has_file(frame) and every sample in @track.samples { sample.frame < frame }
-}
-
-// Says that neither the log nor the files outlast the other.
-pub spec fn Pass.ends_in_step(self) -> Bool {
-  every frame: Int { not @is_past_files(frame) and not @is_past_log(frame) }
-}
+import ./track { is_match }
 
 pub data Stray { pair: Pair, distance: F64, turns: List<Turn> = [] }
 
@@ -108,7 +73,9 @@ spec fn is_left_out(left: LeftOut, pass: Pass, aligned: Alignment) -> Bool {
   LeftOut { frame, why } = left
   is_inside = (any pair in aligned.pairs { pair.frame < frame })
     and (any pair in aligned.pairs { pair.frame > frame })
-  is_in_step = any pair in aligned.pairs {
+
+  // It's a whole number of the speed's steps after the last paired frame before it.
+  is_due_a_number = any pair in aligned.pairs {
     pair.frame < frame
       and (frame - pair.frame) % aligned.pace.speed.frames == 0
       and every other in aligned.pairs { other.frame <= pair.frame or other.frame > frame }
@@ -119,8 +86,8 @@ spec fn is_left_out(left: LeftOut, pass: Pass, aligned: Alignment) -> Bool {
     and match why {
       :unlogged => not pass.track.logs(frame)
       :outside => pass.track.logs(frame) and not is_inside
-      :between => pass.track.logs(frame) and is_inside and is_in_step
-      :off_step => pass.track.logs(frame) and is_inside and not is_in_step
+      :between => pass.track.logs(frame) and is_inside and is_due_a_number
+      :off_step => pass.track.logs(frame) and is_inside and not is_due_a_number
     }
 }
 

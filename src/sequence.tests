@@ -1,6 +1,7 @@
 import ./align
+import ./frame_files
 import ./moves { Take }
-import ./track { Sample }
+import ./track { Sample, Track }
 
 const dolly = Take { move: :dolly, count: 12 }
 

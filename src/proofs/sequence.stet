@@ -1,7 +1,7 @@
 // Lemmas for the claims of Sequence.new.
 part of sequence
 
-// If every pair is linked, a file that's in step between two links would be left out as `between`.
+// If every pair is linked, a file that's due a number between two links is left out as `between`.
 proof fn flawless_skips_no_file(sequence: Sequence, pass: Pass, aligned: Alignment) {
   require is_flawless(sequence), loses_no_file(sequence, pass)
   require sequence.links == aligned.pairs, sequence.pace == aligned.pace
