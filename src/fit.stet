@@ -107,6 +107,8 @@ fn Search.plainer_than(self, seen: [Timing]) -> List<Timing> {
 
 // The favorite stands unless it's clearly beaten, since with enough slips a false timing fits too.
 fn Search.best_with_slips(self, shortlist: Shortlist) -> Reading {
+  claim @logs(result)
+
   var best = @followed(shortlist.favorite)
   for start in shortlist.challengers {
     challenger = @followed(start)
@@ -119,6 +121,8 @@ fn Search.best_with_slips(self, shortlist: Shortlist) -> Reading {
 // A move that goes out and back fits both directions, and noise mustn't choose between them. So a
 // backward reading gives way to its mirror, the forward one at its speed, if that nearly ties.
 fn Search.preferring_forward(self, take best: Reading, least_score: F64 = 0.0) -> Reading {
+  claim if @logs(old best) { @logs(result) }
+
   if best.start.pace.direction is :forward { return best }
 
   forward = Pace { ..best.start.pace, direction: :forward }

@@ -10,6 +10,11 @@ data Reading {
   walked: Alignment? = none,  // what the walk found, if the timing has been followed
 }
 
+// Says that if the reading has been followed, it pairs only frames that this search's logs have.
+spec fn Search.logs(self, reading: Reading) -> Bool {
+  if reading.walked is some(found) { found.is_of(@pass, @reference.track) }
+}
+
 // Returns the reading that keeps to one timing all along.
 fn Search.unslipped(self, start: Timing) -> Reading {
   in_favor = votes_for(start, @votes)
@@ -18,6 +23,8 @@ fn Search.unslipped(self, start: Timing) -> Reading {
 
 // Returns the reading that slips wherever the walk finds that it has to.
 fn Search.followed(self, start: Timing) -> Reading {
+  claim @logs(result)
+
   walked = walk.follow_both_ways(@reference, @pass, start, anchor_of(start, @votes))
   pairs = walked.pairs.sorted_by(pair => pair.frame)
   paired = Set.of(pairs)

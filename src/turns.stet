@@ -6,6 +6,8 @@ const turns_to_try = 4
 // Returns the reading that links the most. The votes can't say which that is if a drop has split
 // them, so this follows the timings that overlap the reference the most.
 fn Search.on_fullest_turn(self, first: Reading) -> Reading {
+  claim if @logs(first) { @logs(result) }
+
   var best = first
   starts = other_turns(first, @votes).sorted_by(start => -overlap(start, @reference.track, @pass))
   for start in starts.first_items(turns_to_try) {
