@@ -185,7 +185,11 @@ pub fn Lineup.unlogged_spans(self) -> List<sequence.Span> {
   spans
 }
 
-// Returns true if nothing was dropped or strayed. Passes may still differ in their start and speed.
+// Returns true if all of these hold, though the passes may differ in start, speed and direction.
+// - No sequence has a gap or a stray, or leaves out a frame that's unlogged or was due a number.
+// - Each pass's log and files end together.
+// - The reference's log skips no number.
+// - Some number is in every sequence.
 pub fn Lineup.is_clean(self) -> Bool {
   claim result
     == ((every member in @members { is_flawless(member.sequence) })
@@ -203,19 +207,7 @@ pub fn Lineup.is_clean(self) -> Bool {
     }
   }
 
-  // A camera that closed up its numbers after a drop has no file for the log's last row.
-  claim if result {
-    every member in @members {
-      every sample in member.pass.track.samples {
-        any frame: Int { member.pass.files.has_file(frame) and frame >= sample.frame }
-      }
-    }
-  } by {
-    prove every member in @members {
-      every sample in member.pass.track.samples { not member.pass.is_past_files(sample.frame) }
-    }
-  }
-
+  // If either list isn't empty, its first item is the example that the first claim needs.
   prove if @unlogged_spans().first() is some(span) { @is_unlogged(span.first) }
   prove if @complete_numbers().first() is some(number) { @is_complete_at(number) }
   @members.all(member => is_clean_sequence(member.sequence))

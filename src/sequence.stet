@@ -134,21 +134,7 @@ pub fn Sequence.new(pass: Pass, aligned: Alignment, reference: Reference) -> Seq
     pass.files.names.has(pair.frame) and is_in_place(pair, pass, reference)
   })
 
-  // A number that the logs give a frame is linked, or else it's a gap.
-  claim every wanted in reference.track.samples {
-    every pair in aligned.pairs {
-      if pair.number == wanted.frame { result.gaps.has(pair.number) != result.links.has(pair) }
-    }
-  }
-
-  // Unless the pass's speed skips numbers, so is every number from its first frame to its last.
-  claim every wanted in reference.track.samples {
-    if aligned.pace.speed.numbers == 1 and aligned.last_pair_up_to(wanted.frame) is not none {
-      result.gaps.has(wanted.frame) or result.links.any(link => link.number == wanted.frame)
-    }
-  }
-
-  // At any speed, the gaps are just the logged numbers where a frame is due and none is linked.
+  // The gaps are just the logged numbers where a frame is due and none is linked.
   claim every number: Int {
     result.gaps.has(number)
       == (reference.track.logs(number) and is_due(number, aligned) and not result.has_link(number))
