@@ -7,6 +7,9 @@ import server/scenarios {
 import ./reading { numbers_in }
 import ./shoots { Fate, Flaws, Frame, Shot, Spots }
 
+// Runs the scene on a machine that has the program, and no passes yet.
+fn in_empty_studio(scene: fn()) { scenarios.run(main, autostart: false, scene) }
+
 // Writes a pass whose frames count from `first`, and were shot at these places along x. Each file
 // holds its pass's name and its place.
 fn shoot(name: Str, first: Int, places: [Int], prefix: Str = "f") {
@@ -19,15 +22,16 @@ fn shoot(name: Str, first: Int, places: [Int], prefix: Str = "f") {
   write_file("{name}/rig.csv", log)
 }
 
-fn in_studio(scene: fn()) {
-  scenarios.run(main, autostart: false, () => {
+// `fill` starts a frame early and runs backward.
+fn with_two_short_passes(scene: fn()) {
+  in_empty_studio(() => {
     shoot("key", 101, [0, 10, 20])
     shoot("fill", 1, [30, 20, 10, 0])
     scene()
   })
 }
 
-const clean_report = """
+const short_passes_report = """
   key: the reference, 3 frames as 101-103
   fill: backward at speed 1, 3 frames as 101-103
     left out, outside the reference's move: its 1
@@ -41,8 +45,8 @@ fn failure(exit_code: Int, message: Str) -> CommandResult {
 }
 
 test "matching passes exit with 0, and a dropped frame makes that 1" with scenarios {
-  in_studio(() => {
-    expect run_command("key/ ./fill -t 0.5") == CommandResult { stdout: clean_report }
+  with_two_short_passes(() => {
+    expect run_command("key/ ./fill -t 0.5") == CommandResult { stdout: short_passes_report }
 
     remove_file("fill/f3.exr")
     flawed = run_command("key fill -t 0.5")
@@ -51,17 +55,18 @@ test "matching passes exit with 0, and a dropped frame makes that 1" with scenar
 }
 
 test "the log's name and the frames' extension can be chosen" with scenarios {
-  in_studio(() => {
+  with_two_short_passes(() => {
     write_file("key/take7.csv", "frame,x,y,z\n101,30,0,0\n102,20,0,0\n103,10,0,0\n")
     write_file("fill/take7.csv", "frame,x,y,z\n1,30,0,0\n2,20,0,0\n3,10,0,0\n4,0,0,0\n")
     expect run_command("key fill -t 1 --log take7.csv").stdout.contains("fill: forward")
     expect run_command("key fill -t 1").stderr.contains("are of different sequences")
-    expect run_command("key fill -t 1 --extension exr") == CommandResult { stdout: clean_report }
+    expect run_command("key fill -t 1 --extension exr")
+      == CommandResult { stdout: short_passes_report }
   })
 }
 
 test "a wrong command line exits with 2" with scenarios {
-  in_studio(() => {
+  with_two_short_passes(() => {
     for arguments in ["key -t 1", "key fill", "key fill -t -1", "key fill -t wide"] {
       expect run_command(arguments) is CommandResult { exit_code: 2, stdout: "", .. }
     }
@@ -72,7 +77,7 @@ test "a wrong command line exits with 2" with scenarios {
 }
 
 test "input that can't be used exits with 2, and is named" with scenarios {
-  in_studio(() => {
+  with_two_short_passes(() => {
     expect run_command("key rim -t 1") == failure(2, "rim: no such file or folder")
     expect run_command("key fill fill/ -t 1") == failure(2, "two passes are named fill")
 
@@ -102,7 +107,7 @@ fn list_files(folder: Path) -> List<Text> {
   files.map(file => "{file.name}: {io.read_text(file.path)}")
 }
 
-const built_files: List<Text> = [
+const short_passes_links: List<Text> = [
   "fill/fill.0101.exr: fill at 0",
   "fill/fill.0102.exr: fill at 10",
   "fill/fill.0103.exr: fill at 20",
@@ -112,10 +117,10 @@ const built_files: List<Text> = [
 ]
 
 test "equal numbers show the same position, and the passes are left as they were" with scenarios {
-  in_studio(() => {
+  with_two_short_passes(() => {
     before = contents_of("key") + contents_of("fill")
-    expect run_command("key fill -t 0.5 -o out") == CommandResult { stdout: clean_report }
-    expect contents_of("out") == built_files
+    expect run_command("key fill -t 0.5 -o out") == CommandResult { stdout: short_passes_report }
+    expect contents_of("out") == short_passes_links
     expect contents_of("key") + contents_of("fill") == before
   })
 }
@@ -130,7 +135,7 @@ const paddings: List<(Int, Text)> = [
 
 test "a link's number keeps its sign, and is as wide as the reference's last" with scenarios {
   (first, numbers) = each(paddings)
-  scenarios.run(main, autostart: false, () => {
+  in_empty_studio(() => {
     shoot("key", first, [0, 10, 20], prefix: "")
     shoot("fill", 1, [20, 10, 0])
     expect run_command("key fill -t 0.5 -o out").exit_code == 0
@@ -147,19 +152,20 @@ test "a link's number keeps its sign, and is as wide as the reference's last" wi
 }
 
 test "a dropped frame or a stray has no link" with scenarios {
-  in_studio(() => {
+  with_two_short_passes(() => {
     if each(true, false) { remove_file("fill/f3.exr") } else { shoot("fill", 1, [30, 20, 11, 0]) }
     expect run_command("key fill -t 0.5 -o out").exit_code == 1
-    expect contents_of("out") == built_files.filter(line => not line.contains("fill.0102"))
+    expect contents_of("out") == short_passes_links.filter(line => not line.contains("fill.0102"))
   })
 }
 
-const six_places = [10, 20, 30, 40, 50, 60]
+// Returns 10, 20, 30 and so on.
+fn steady_places(count: Size) -> List<Int> { List.filled_by(count, at => 10 * at + 10) }
 
 test "a log that outlasts its files is warned of, and file N is still row N" with scenarios {
-  scenarios.run(main, autostart: false, () => {
-    shoot("key", 1, six_places)
-    shoot("fill", 1, [10, 20, 30, 40, 50, 60, 70, 80])
+  in_empty_studio(() => {
+    shoot("key", 1, steady_places(6))
+    shoot("fill", 1, steady_places(8))
     remove_file("fill/f8.exr")
 
     stdout = """
@@ -172,14 +178,15 @@ test "a log that outlasts its files is warned of, and file N is still row N" wit
 
       """
     expect run_command("key fill -t 0.5 -o lined") == CommandResult { exit_code: 1, stdout }
-    expect contents_of("lined/fill") == six_places.map(x => "fill.000{x / 10}.exr: fill at {x}")
+    expect contents_of("lined/fill")
+      == steady_places(6).map(x => "fill.000{x / 10}.exr: fill at {x}")
   })
 }
 
 test "the reference's log can outlast its files too" with scenarios {
-  scenarios.run(main, autostart: false, () => {
-    shoot("key", 1, six_places)
-    shoot("fill", 1, six_places)
+  in_empty_studio(() => {
+    shoot("key", 1, steady_places(6))
+    shoot("fill", 1, steady_places(6))
     for frame in [5, 6] { remove_file("key/f{frame}.exr") }
 
     stdout = """
@@ -201,9 +208,9 @@ fn empty_out(name: Str, frames: [Int]) {
 }
 
 test "an empty file is a dropped frame, and is left where it is" with scenarios {
-  scenarios.run(main, autostart: false, () => {
-    shoot("key", 1, six_places)
-    shoot("fill", 1, six_places.reversed())
+  in_empty_studio(() => {
+    shoot("key", 1, steady_places(6))
+    shoot("fill", 1, steady_places(6).reversed())
     empty_out("fill", [2])
 
     stdout = """
@@ -223,9 +230,9 @@ test "an empty file is a dropped frame, and is left where it is" with scenarios 
 }
 
 test "an empty file that had no number is no flaw, and the log doesn't outlast it" with scenarios {
-  scenarios.run(main, autostart: false, () => {
-    shoot("key", 1, six_places)
-    shoot("fill", 1, [10, 20, 30, 40, 50, 60, 70, 80])
+  in_empty_studio(() => {
+    shoot("key", 1, steady_places(6))
+    shoot("fill", 1, steady_places(8))
     empty_out("fill", [8])
 
     stdout = """
@@ -242,8 +249,8 @@ test "an empty file that had no number is no flaw, and the log doesn't outlast i
 }
 
 test "an empty file is only listed as empty, in the reference too" with scenarios {
-  scenarios.run(main, autostart: false, () => {
-    for name in ["key", "fill"] { shoot(name, 1, six_places + [70, 80, 90, 100]) }
+  in_empty_studio(() => {
+    for name in ["key", "fill"] { shoot(name, 1, steady_places(10)) }
     empty_out("key", [8])
     empty_out("fill", [3, 6])
 
@@ -268,16 +275,16 @@ test "an empty file is only listed as empty, in the reference too" with scenario
 
 test "a pass with only empty frames is refused" with scenarios {
   name = each("key", "fill")
-  scenarios.run(main, autostart: false, () => {
-    shoot("key", 1, six_places)
-    shoot("fill", 1, six_places)
+  in_empty_studio(() => {
+    shoot("key", 1, steady_places(6))
+    shoot("fill", 1, steady_places(6))
     empty_out(name, [1, 2, 3, 4, 5, 6])
     expect run_command("key fill -t 0.5") == failure(2, "{name}: all of its frames are empty")
   })
 }
 
 test "an earlier run's sequence that holds an empty file is refused and kept" with scenarios {
-  in_studio(() => {
+  with_two_short_passes(() => {
     _ = run_command("key fill -t 0.5 -o out")
     main_host()
       .run_function(() => io.open_to_write("fill/f3.exr").resize(0) catch e { panic("{e}") })
@@ -292,7 +299,7 @@ test "an earlier run's sequence that holds an empty file is refused and kept" wi
 
 test "an empty file's name can still put a pass's frames in doubt" with scenarios {
   (name, doubt) = each(("f01.exr", "have the same number"), ("g5.exr", "different sequences"))
-  in_studio(() => {
+  with_two_short_passes(() => {
     write_file("fill/{name}", "")
     refused = run_command("key fill -t 0.5")
     expect refused.exit_code == 2 and refused.stderr.contains(doubt)
@@ -300,7 +307,7 @@ test "an empty file's name can still put a pass's frames in doubt" with scenario
 }
 
 // The rig travels just 0.5, and the pass runs backward.
-fn shoot_a_pan() {
+fn shoot_a_tiny_move() {
   for (name, tenths) in [("key", [0, 1, 2, 3, 4, 5]), ("fill", [5, 4, 3, 2, 1, 0])] {
     shoot(name, 1, tenths)
     var log = "frame,x,y,z\n"
@@ -313,8 +320,8 @@ const stands_still = "key: the reference doesn't move by more than the tolerance
 
 test "a reference that doesn't move is refused, and nothing is built" with scenarios {
   (out, is_one_row) = (each("", " -o lined"), each(false, true))
-  scenarios.run(main, autostart: false, () => {
-    shoot_a_pan()
+  in_empty_studio(() => {
+    shoot_a_tiny_move()
     if is_one_row { write_file("key/rig.csv", "frame,x,y,z\n1,0,0,0\n") }
 
     expect run_command("key fill -t 0.5{out}") == failure(2, stands_still)
@@ -323,8 +330,8 @@ test "a reference that doesn't move is refused, and nothing is built" with scena
 }
 
 test "a reference that moves by a hair more than the tolerance is lined up" with scenarios {
-  scenarios.run(main, autostart: false, () => {
-    shoot_a_pan()
+  in_empty_studio(() => {
+    shoot_a_tiny_move()
 
     stdout = """
       key: the reference, 6 frames as 1-6
@@ -355,10 +362,10 @@ test "a run is refused just when the reference's log stays within reach of its l
   for frame, (x, y, z) in places { rows.push("{frame},{x},{y},{z}\n") }
   if is_log_reversed { rows.reverse() }
 
-  scenarios.run(main, autostart: false, () => {
+  in_empty_studio(() => {
     // Neither the reference's files nor the other pass's move have any say.
     shoot("key", places.size - 1, [0])
-    shoot("fill", 1, six_places)
+    shoot("fill", 1, steady_places(6))
     write_file("key/rig.csv", "frame,x,y,z\n{rows.join("")}")
 
     ran = run_command("key fill -t {reach} -o out")
@@ -408,8 +415,8 @@ fn details_of(name: Str, lines: [Str]) -> [Str] {
   below[..below.find_where(line => not line.starts_with("  ")) else below.size]
 }
 
-const outlasts = "  its log outlasts its files, so a drop may be hidden: its "
-const files_outlast = "  its files outlast its log, so they may be out of step: its "
+const log_outlasts_files = "  its log outlasts its files, so a drop may be hidden: its "
+const files_outlast_log = "  its files outlast its log, so they may be out of step: its "
 
 // Reads a pass's fate from its folder and the report. Each link has to show its number's place.
 fn observed_fate(name: Str, details: [Str], reference: [Frame]) -> Fate {
@@ -421,8 +428,8 @@ fn observed_fate(name: Str, details: [Str], reference: [Frame]) -> Fate {
 
   between = "  left out, between the reference's frames: "
   Fate {
-    past_files: listed(details.first_items(1), outlasts),
-    past_log: listed(details.first_items(1), files_outlast),
+    past_files: listed(details.first_items(1), log_outlasts_files),
+    past_log: listed(details.first_items(1), files_outlast_log),
     links: links.sorted(),
     gaps: listed(details, "  gaps: "),
     strays: after_label(details, "  stray: ")
@@ -473,7 +480,7 @@ fn expect_fates(shots: [Shot], rig: Rig) {
   complete = numbers.filter(number => fates.all(fate => fate.links.has(number)))
   is_clean = fates.all(fate => fate.is_flawless()) and unlogged.is_empty() and complete.size > 0
 
-  scenarios.run(main, autostart: false, () => {
+  in_empty_studio(() => {
     for index, name in names { write_frames(name, passes[index], rig) }
     ran = run_command("key fill rim {if rig is :travels { "-t 0.5" } else { with_angles }} -o out")
     expect (ran.exit_code, ran.stderr) == (if is_clean { 0 } else { 1 }, "")
@@ -502,7 +509,7 @@ test "wherever a camera closes up its file numbers, its pass is warned of and th
 ) with scenarios {
   culprit = each("key", "fill")
   passes = [("key", shoots.reference_shot(first_frame)), ("fill", fill.without_flaws())]
-  scenarios.run(main, autostart: false, () => {
+  in_empty_studio(() => {
     var unused = List<Int>()
     for (name, shot) in passes {
       frames = shot.frames()
@@ -521,7 +528,8 @@ test "wherever a camera closes up its file numbers, its pass is warned of and th
 
     ran = run_command("key fill -t 0.5")
     expect ran.exit_code == if missed.is_empty() { 0 } else { 1 }
-    expect listed(details_of(culprit, ran.stdout.lines()).first_items(1), outlasts) == unused
+    expect listed(details_of(culprit, ran.stdout.lines()).first_items(1), log_outlasts_files)
+      == unused
   })
 }
 
@@ -533,7 +541,7 @@ test "wherever a log closes up its numbers, its pass is warned of and no cut is 
 ) with scenarios {
   culprit = each("key", "fill")
   passes = [("key", shoots.reference_shot(first_frame)), ("fill", fill.without_flaws())]
-  scenarios.run(main, autostart: false, () => {
+  in_empty_studio(() => {
     var unlogged = List<Int>()
     for (name, shot) in passes {
       var frames = shot.frames()
@@ -552,7 +560,7 @@ test "wherever a log closes up its numbers, its pass is warned of and no cut is 
     }
 
     usual = run_command("key fill -t 0.5")
-    expect listed(details_of(culprit, usual.stdout.lines()).first_items(1), files_outlast)
+    expect listed(details_of(culprit, usual.stdout.lines()).first_items(1), files_outlast_log)
       == unlogged
 
     needed = listed(usual.stdout.lines(), "in every sequence: ").first() else return
@@ -563,14 +571,14 @@ test "wherever a log closes up its numbers, its pass is warned of and no cut is 
 }
 
 test "a run can be repeated, and can add a pass" with scenarios {
-  in_studio(() => {
+  with_two_short_passes(() => {
     _ = run_command("key fill -t 0.5 -o out")
-    expect run_command("key fill -t 0.5 -o out") == CommandResult { stdout: clean_report }
+    expect run_command("key fill -t 0.5 -o out") == CommandResult { stdout: short_passes_report }
 
     shoot("rim", 7, [0, 20])
     expect run_command("key fill rim -t 0.5 -o out").exit_code == 0
     expect contents_of("out")
-      == built_files + ["rim/rim.0101.exr: rim at 0", "rim/rim.0103.exr: rim at 20"]
+      == short_passes_links + ["rim/rim.0101.exr: rim at 0", "rim/rim.0103.exr: rim at 20"]
   })
 }
 
@@ -583,7 +591,7 @@ type Change = another_reference | frame_replaced | frame_removed | link_removed 
 
 test "an output folder that holds anything else is refused and kept" with scenarios {
   change = each(Change.all)
-  in_studio(() => {
+  with_two_short_passes(() => {
     _ = run_command("key fill -t 0.5 -o out")
     var passes = "key fill"
     match change {
@@ -605,7 +613,7 @@ test "an output folder that holds anything else is refused and kept" with scenar
 }
 
 test "a hidden pass's old links aren't taken for a file browser's leftovers" with scenarios {
-  in_studio(() => {
+  with_two_short_passes(() => {
     shoot(".rim", 1, [0, 11, 20])
     expect run_command("key .rim -t 2 -o out").exit_code == 0
 
@@ -616,7 +624,7 @@ test "a hidden pass's old links aren't taken for a file browser's leftovers" wit
 }
 
 test "a pass can't have the working folder's name" with scenarios {
-  in_studio(() => {
+  with_two_short_passes(() => {
     shoot(".lineup-unfinished", 1, [0, 10, 20])
     expect run_command("key .lineup-unfinished -t 1 -o out")
       == failure(2, "a pass can't be named .lineup-unfinished")
@@ -625,14 +633,14 @@ test "a pass can't have the working folder's name" with scenarios {
 }
 
 test "the output can't be in a pass, or a pass in the output" with scenarios {
-  in_studio(() => {
+  with_two_short_passes(() => {
     expect run_command("key fill -t 1 -o fill/out") == failure(2, "fill/out overlaps the pass fill")
     expect run_command("key fill -t 1 -o .") == failure(2, ". overlaps the pass key")
   })
 }
 
 test "a pass on another disk builds nothing" with scenarios {
-  in_studio(() => {
+  with_two_short_passes(() => {
     shoot("/tmp/rim", 1, [0, 10, 20])
     expect run_command("key /tmp/rim -t 1 -o out")
       == failure(3, "can't link /tmp/rim/f1.exr: the two are on different disks")
@@ -641,7 +649,7 @@ test "a pass on another disk builds nothing" with scenarios {
 }
 
 test "whatever fails, each sequence is whole or missing, and a rerun finishes" with scenarios {
-  in_studio(() => {
+  with_two_short_passes(() => {
     before = contents_of("key") + contents_of("fill")
     first = simulate(() => run_command("key fill -t 0.5 -o out"))
 
@@ -649,19 +657,19 @@ test "whatever fails, each sequence is whole or missing, and a rerun finishes" w
     for name in ["key/", "fill/"] {
       found = left.filter(line => line.starts_with(name))
       is_missing = found.is_empty() and first.exit_code != 0
-      expect is_missing or found == built_files.filter(line => line.starts_with(name))
+      expect is_missing or found == short_passes_links.filter(line => line.starts_with(name))
     }
 
-    expect run_command("key fill -t 0.5 -o out") == CommandResult { stdout: clean_report }
+    expect run_command("key fill -t 0.5 -o out") == CommandResult { stdout: short_passes_report }
     power_loss()
-    expect contents_of("out") == built_files
+    expect contents_of("out") == short_passes_links
     expect contents_of("key") + contents_of("fill") == before
   })
 }
 
 test "two runs at once act as if one ran after the other" with scenarios {
   second = each("key fill", "fill key")
-  in_studio(() => check_concurrent("key fill -t 1 -o out", "{second} -t 1 -o out"))
+  with_two_short_passes(() => check_concurrent("key fill -t 1 -o out", "{second} -t 1 -o out"))
 }
 
 // Writes a pass whose frames count from 1. Each file holds its pass's name and its own number.
@@ -678,7 +686,7 @@ fn shoot_rows(name: Str, columns: Str, rows: [Text]) {
 const with_angles = "--tolerance 0.5 --angle-tolerance 0.1"
 
 test "a frame that's off in angle is a stray, and its line gives those angles" with scenarios {
-  scenarios.run(main, autostart: false, () => {
+  in_empty_studio(() => {
     var rows = List.filled_by(12, at => "{10 * at + 10},0,0,0,20,{(352 + 2 * at) % 360}")
     shoot_rows("key", "x,y,z,roll,tilt,pan", rows)
     rows[2] = "30,0.5,0,359.9,20.1,356.1"
@@ -707,7 +715,7 @@ test "a frame that's off in angle is a stray, and its line gives those angles" w
 }
 
 test "a reference that turns by no more than the allowance doesn't move" with scenarios {
-  scenarios.run(main, autostart: false, () => {
+  in_empty_studio(() => {
     rows = ["0", "359.95", "0.1", "360", "359.9", "-0.05"].map(pan => "0,0,0,{pan}")
     for name in ["key", "fill"] { shoot_rows(name, "x,y,z,pan", rows) }
 
@@ -718,12 +726,12 @@ test "a reference that turns by no more than the allowance doesn't move" with sc
 }
 
 test "a log that lacks a compared angle, or has a bad one, is refused and named" with scenarios {
-  scenarios.run(main, autostart: false, () => {
-    rows = six_places.map(x => "{x},0,0,{x / 10},0")
+  in_empty_studio(() => {
+    rows = steady_places(6).map(x => "{x},0,0,{x / 10},0")
     shoot_rows("key", "x,y,z,pan,roll", rows)
     shoot_rows("fill", "x,y,z,pan,tilt", rows)
     shoot_rows("rim", "x,y,z,pan,roll", rows + ["70,0,0,n/a,0"])
-    shoot("glow", 1, six_places)
+    shoot("glow", 1, steady_places(6))
 
     expect run_command("key fill {with_angles}")
       == failure(2, "fill/rig.csv: the header has no column named roll")
@@ -735,9 +743,9 @@ test "a log that lacks a compared angle, or has a bad one, is refused and named"
 }
 
 test "without the option, the angle columns are ignored" with scenarios {
-  scenarios.run(main, autostart: false, () => {
-    shoot_rows("key", "x,y,z,pan,roll", six_places.map(x => "{x},0,0,{x / 10},0"))
-    var rows = six_places.map(x => "{x},0,0,{x / 10 + 5}")
+  in_empty_studio(() => {
+    shoot_rows("key", "x,y,z,pan,roll", steady_places(6).map(x => "{x},0,0,{x / 10},0"))
+    var rows = steady_places(6).map(x => "{x},0,0,{x / 10 + 5}")
     rows[2] = "30,0,0,n/a"
     shoot_rows("fill", "x,y,z,pan", rows)
 
@@ -754,9 +762,9 @@ test "without the option, the angle columns are ignored" with scenarios {
 }
 
 test "the allowance is from 0 to 180, with up to six places" with scenarios {
-  scenarios.run(main, autostart: false, () => {
+  in_empty_studio(() => {
     for name in ["key", "fill"] {
-      shoot_rows(name, "x,y,z,pan", six_places.map(x => "{x},0,0,7"))
+      shoot_rows(name, "x,y,z,pan", steady_places(6).map(x => "{x},0,0,7"))
     }
 
     for allowance in ["0", "0.000001", "180"] {
@@ -771,7 +779,7 @@ test "the allowance is from 0 to 180, with up to six places" with scenarios {
 }
 
 test "a pan on the spot is lined up, whatever whole turns its logs have" with scenarios {
-  scenarios.run(main, autostart: false, () => {
+  in_empty_studio(() => {
     for (name, tilt, pans) in [
       ("key", -10, [340, 342, 345, 349, 354, 0, 7, 15, 24, 34][..]),
       ("fill", 350, [34, 24, 15, 7, 0, -6, -11, -15, -18, -20, -21, -22][..]),
@@ -802,7 +810,7 @@ test "a pan on the spot is lined up, whatever whole turns its logs have" with sc
 }
 
 test "a pan shows the direction of a move that goes out and back, in meters" with scenarios {
-  scenarios.run(main, autostart: false, () => {
+  in_empty_studio(() => {
     places = ["0", "0.1", "0.25", "0.45", "0.7", "0.45", "0.25", "0.1", "0"]
     shoot_rows("key", "x,y,z,Pan", List.filled_by(9, at => "{places[at]},0,1.5,{5 + 5 * at}"))
     rows = List.filled_by(9, at => "n/a,{45 - 5 * at},{places[at]},0,1.5")
@@ -821,7 +829,7 @@ test "a pan shows the direction of a move that goes out and back, in meters" wit
 }
 
 test "an uncounted drop is found where only the head is moving" with scenarios {
-  scenarios.run(main, autostart: false, () => {
+  in_empty_studio(() => {
     var rows = [10, 20, 30, 40].map(x => "{x},0,0,340")
       + List.filled_by(11, at => "40,0,0,{(343 + 3 * at) % 360}")
       + [50, 60, 70].map(x => "{x},0,0,13")
@@ -843,13 +851,13 @@ test "an uncounted drop is found where only the head is moving" with scenarios {
 }
 
 test "a pass whose head had slipped is told how close it came" with scenarios {
-  scenarios.run(main, autostart: false, () => {
-    shoot_rows("key", "x,y,z,pan,tilt", six_places.map(x => "{x},0,0,30,0"))
+  in_empty_studio(() => {
+    shoot_rows("key", "x,y,z,pan,tilt", steady_places(6).map(x => "{x},0,0,30,0"))
     angles = ["35,0", "31,6", "34.9,0.05", "35,0", "25.1,0", "35,0"]
     shoot_rows(
       "fill",
       "x,y,z,pan,tilt",
-      List.filled_by(6, at => "{six_places[at]},0,0,{angles[at]}"),
+      List.filled_by(6, at => "{steady_places(6)[at]},0,0,{angles[at]}"),
     )
     empty_out("fill", [6])
 
@@ -872,10 +880,10 @@ test "a slipped head goes by the logs, and not by which rows have files" with sc
   (last_row, told) =
     each(("60,0,0,31", "its 2 is closest, to the reference's 6, pan off by 1"), ("60,0,0,30", ""))
 
-  scenarios.run(main, autostart: false, () => {
-    shoot_rows("key", "x,y,z,pan", six_places.map(x => "{x},0,0,30"))
+  in_empty_studio(() => {
+    shoot_rows("key", "x,y,z,pan", steady_places(6).map(x => "{x},0,0,30"))
     shoot_rows("fill", "x,y,z,pan", ["10,0,0,35", last_row])
-    shoot_rows("far", "x,y,z,pan", six_places.map(x => "{x},0.500001,0,35"))
+    shoot_rows("far", "x,y,z,pan", steady_places(6).map(x => "{x},0.500001,0,35"))
     remove_file("fill/f2.exr")
 
     ran = run_command("key fill far {with_angles}")
@@ -884,20 +892,21 @@ test "a slipped head goes by the logs, and not by which rows have files" with sc
   })
 }
 
-const ten_places = [6, 14, 24, 36, 50, 66, 84, 104, 126, 150]
+// Each step is longer than the last, so no part of this move looks like another.
+const quickening_places = [6, 14, 24, 36, 50, 66, 84, 104, 126, 150]
 
 // Each pass is shot with every frame, and `glow` at double speed.
-fn on_set(scene: fn()) {
-  scenarios.run(main, autostart: false, () => {
-    for name in ["key", "fill", "rim"] { shoot(name, 1, ten_places) }
+fn with_four_quickening_passes(scene: fn()) {
+  in_empty_studio(() => {
+    for name in ["key", "fill", "rim"] { shoot(name, 1, quickening_places) }
     shoot("glow", 1, [6, 24, 50, 84, 126])
     scene()
   })
 }
 
 test "a gap or a stray is still listed, but only fails the run if it's needed" with scenarios {
-  on_set(() => {
-    shoot_rows("fill", "x,y,z", ten_places.map(x => "{x},{if x == 126 { 2 } else { 0 }},0"))
+  with_four_quickening_passes(() => {
+    shoot_rows("fill", "x,y,z", quickening_places.map(x => "{x},{if x == 126 { 2 } else { 0 }},0"))
     remove_file("fill/f2.exr")
 
     usual = """
@@ -919,9 +928,9 @@ test "a gap or a stray is still listed, but only fails the run if it's needed" w
 }
 
 test "a pass that began too late for the cut fails the run" with scenarios {
-  scenarios.run(main, autostart: false, () => {
-    shoot("key", 1, ten_places)
-    shoot("fill", 1, ten_places[3..])
+  in_empty_studio(() => {
+    shoot("key", 1, quickening_places)
+    shoot("fill", 1, quickening_places[3..])
 
     stdout = """
       key: the reference, 10 frames as 1-10
@@ -937,7 +946,7 @@ test "a pass that began too late for the cut fails the run" with scenarios {
 }
 
 test "a cut of every second number can use a pass at double speed" with scenarios {
-  on_set(() => {
+  with_four_quickening_passes(() => {
     remove_file("fill/f4.exr")
 
     stdout = """
@@ -958,7 +967,7 @@ test "a cut of every second number can use a pass at double speed" with scenario
 }
 
 test "the lowest lacking number is told, with the first pass that lacks it" with scenarios {
-  on_set(() => {
+  with_four_quickening_passes(() => {
     remove_file("rim/f6.exr")
     remove_file("fill/f4.exr")
 
@@ -983,9 +992,9 @@ test "the lowest lacking number is told, with the first pass that lacks it" with
 }
 
 test "the needed numbers can be negative" with scenarios {
-  scenarios.run(main, autostart: false, () => {
-    shoot("key", -3, ten_places, prefix: "key.")
-    shoot("fill", 1, ten_places.reversed())
+  in_empty_studio(() => {
+    shoot("key", -3, quickening_places, prefix: "key.")
+    shoot("fill", 1, quickening_places.reversed())
     remove_file("fill/f2.exr")
 
     stdout = """
@@ -1003,7 +1012,7 @@ test "the needed numbers can be negative" with scenarios {
 }
 
 test "the reference lacks the numbers beyond its end" with scenarios {
-  on_set(() => {
+  with_four_quickening_passes(() => {
     stdout = """
       key: the reference, 10 frames as 1-10
       fill: forward at speed 1, 10 frames as 1-10
@@ -1018,7 +1027,7 @@ test "the reference lacks the numbers beyond its end" with scenarios {
 }
 
 test "a range that isn't one rising run is refused, and nothing is built" with scenarios {
-  on_set(() => {
+  with_four_quickening_passes(() => {
     for range in ["8-3", "1-9x0", "1,3", "1-1000000000000000", "''", "3 --need 4", "3 --need=4"] {
       refused = run_command("key fill -t 0.5 -o lined --need {range}")
       expect refused.exit_code == 2 and refused.stdout == "" and refused.stderr.contains("--need")
@@ -1030,21 +1039,24 @@ test "a range that isn't one rising run is refused, and nothing is built" with s
 
 test "a log that outlasts its files fails the run, though no needed number lacks" with scenarios {
   culprit = each("key", "fill")
-  on_set(() => {
+  with_four_quickening_passes(() => {
     // The camera missed its second frame and closed up its numbers, so 3-8 show the wrong places.
-    for index, x in ten_places[2..] { write_file("{culprit}/f{index + 2}.exr", "{culprit} at {x}") }
+    for index, x in quickening_places[2..] {
+      write_file("{culprit}/f{index + 2}.exr", "{culprit} at {x}")
+    }
+
     remove_file("{culprit}/f10.exr")
 
     ran = run_command("key fill -t 0.5 --need 3-8")
     expect ran.exit_code == 1 and ran.stdout.ends_with("\nneeded frames: all there\n")
-    expect listed(details_of(culprit, ran.stdout.lines()), outlasts) == [10]
+    expect listed(details_of(culprit, ran.stdout.lines()), log_outlasts_files) == [10]
   })
 }
 
 test "exit codes 2 and 3 don't depend on the needed numbers" with scenarios {
   need = each("--need 1-3", "--need 99")
-  on_set(() => {
-    shoot("/tmp/far", 1, ten_places)
+  with_four_quickening_passes(() => {
+    shoot("/tmp/far", 1, quickening_places)
     expect run_command("key fill -t 200 {need}") == failure(2, stands_still)
     expect run_command("key /tmp/far -t 1 -o out {need}")
       == failure(3, "can't link /tmp/far/f1.exr: the two are on different disks")
@@ -1077,7 +1089,7 @@ test "--need goes by how the passes were shot, and changes no link and no other 
   }
 
   is_good = lacks.is_empty() and fates.all(fate => (fate.past_files + fate.past_log).is_empty())
-  scenarios.run(main, autostart: false, () => {
+  in_empty_studio(() => {
     for index, name in names { write_frames(name, passes[index]) }
     usual = run_command("key fill rim -t 0.5 -o usual")
     expect run_command("key fill rim -t 0.5 -o cut --need {first}-{first + length}x{step}")
@@ -1090,14 +1102,12 @@ test "--need goes by how the passes were shot, and changes no link and no other 
   })
 }
 
-const tens = [10, 20, 30, 40, 50, 60, 70, 80, 90, 100]
-
 test "a log that counts from 0 beside files that count from 1 fails the run" with scenarios {
-  scenarios.run(main, autostart: false, () => {
-    shoot("key", 1, tens)
-    shoot("fill", 0, tens)
+  in_empty_studio(() => {
+    shoot("key", 1, steady_places(10))
+    shoot("fill", 0, steady_places(10))
     remove_file("fill/f0.exr")
-    for index, x in tens { write_file("fill/f{index + 1}.exr", "fill at {x}") }
+    for index, x in steady_places(10) { write_file("fill/f{index + 1}.exr", "fill at {x}") }
 
     stdout = """
       key: the reference, 10 frames as 1-10
@@ -1116,10 +1126,10 @@ test "a log that counts from 0 beside files that count from 1 fails the run" wit
 }
 
 test "an empty file outlasts a log too, and a file past the log leaves no gap" with scenarios {
-  scenarios.run(main, autostart: false, () => {
-    shoot("key", 1, six_places)
+  in_empty_studio(() => {
+    shoot("key", 1, steady_places(6))
     empty_out("key", [7])
-    shoot("fill", 1, six_places[..5])
+    shoot("fill", 1, steady_places(5))
     write_file("fill/f6.exr", "fill at 60")
 
     stdout = """
@@ -1139,8 +1149,8 @@ test "an empty file outlasts a log too, and a file past the log leaves no gap" w
 }
 
 test "files below a log's lowest row, or amid its rows, don't outlast it" with scenarios {
-  scenarios.run(main, autostart: false, () => {
-    for name in ["key", "fill"] { shoot(name, 1, tens) }
+  in_empty_studio(() => {
+    for name in ["key", "fill"] { shoot(name, 1, steady_places(10)) }
     rows = [2, 3, 4, 5, 6, 7, 8, 10].map(n => "{n},{n}0,0,0\n")
     write_file("fill/rig.csv", "frame,x,y,z\n{rows.join("")}")
 
@@ -1166,7 +1176,7 @@ fn span_of(first: Int, last: Int, dropped: [Int] = []) -> List<Int> {
 
 test "the reference's uncounted drop doesn't reverse a move that comes back faster" with scenarios {
   way_back = span_of(0, 29).reversed().map(x => 2 * x)
-  scenarios.run(main, autostart: false, () => {
+  in_empty_studio(() => {
     shoot("key", 1, span_of(0, 60, dropped: [44]) + way_back)
     shoot("fill", 1, span_of(0, 60) + way_back)
 
@@ -1185,7 +1195,7 @@ test "the reference's uncounted drop doesn't reverse a move that comes back fast
 
 test "a pass's uncounted drop doesn't reverse a move that comes back slower" with scenarios {
   crawl = span_of(0, 120).map(x => 2 * x) + span_of(0, 239).reversed()
-  scenarios.run(main, autostart: false, () => {
+  in_empty_studio(() => {
     shoot("key", 1, List.filled_by(181, at => crawl[2 * at]))
     shoot("fill", 1, crawl[..146] + crawl[147..])
 
@@ -1201,7 +1211,7 @@ fn swaying_rows(size: F64) -> List<Text> {
 }
 
 test "a rig that sways in a rest keeps every frame's number" with scenarios {
-  scenarios.run(main, autostart: false, () => {
+  in_empty_studio(() => {
     shoot_rows("key", "x,y,z", swaying_rows(0.2))
     shoot_rows("fill", "x,y,z", swaying_rows(0.05))
 
@@ -1226,7 +1236,7 @@ fn expect_linked_in_place(shot_at: [Int], strays: [Int] = []) {
 
 test "two uncounted drops in a short pass each leave a gap" with scenarios {
   shot_at = span_of(1, 36, dropped: [12, 25])
-  scenarios.run(main, autostart: false, () => {
+  in_empty_studio(() => {
     shoot("key", 1, span_of(1, 36))
     shoot_rows("fill", "x,y,z", shot_at.map(x => "{x},0,0"))
 
@@ -1245,7 +1255,7 @@ test "two uncounted drops in a short pass each leave a gap" with scenarios {
 
 test "a knock doesn't hide an uncounted drop near it" with scenarios {
   (shot_at, knocked) = (span_of(1, 100, dropped: [70]), span_of(60, 63))
-  scenarios.run(main, autostart: false, () => {
+  in_empty_studio(() => {
     shoot("key", 1, span_of(1, 100))
     shoot_rows("fill", "x,y,z", shot_at.map(x => "{x},0,{if knocked.has(x) { 5 } else { 0 }}"))
 
@@ -1270,7 +1280,7 @@ test "a knock doesn't hide an uncounted drop near it" with scenarios {
 
 test "an uncounted drop doesn't put a steady three-turn pan a whole turn out" with scenarios {
   shot_at = span_of(1, 73, dropped: [30])
-  scenarios.run(main, autostart: false, () => {
+  in_empty_studio(() => {
     shoot_rows("key", "x,y,z,pan", span_of(1, 73).map(n => "0,0,0,{15 * (n - 1)}"))
     shoot_rows("fill", "x,y,z,pan", shot_at.map(n => "0,0,0,{15 * (n - 1)}"))
 
