@@ -4,29 +4,20 @@ import io
 import server/scenarios {
   CommandResult, check_concurrent, main_host, power_loss, remove_file, run_command, write_file,
 }
+import ./command/footage {
+  Footage, along_x, numbered, quickening_places, shoot, steady_places, with_log,
+}
 import ./reading { numbers_in }
 import ./shoots { Fate, Flaws, Frame, Shot, Spots }
 
 // Runs the scene on a machine that has the program, and no passes yet.
 fn in_empty_studio(scene: fn()) { scenarios.run(main, autostart: false, scene) }
 
-// Writes a pass whose frames count from `first`, and were shot at these places along x. Each file
-// holds its pass's name and its place.
-fn shoot(name: Str, first: Int, places: [Int], prefix: Str = "f") {
-  var log = "frame,x,y,z\n"
-  for index, x in places {
-    log.add("{first + index},{x},0,0\n")
-    write_file("{name}/{prefix}{first + index}.exr", "{name} at {x}")
-  }
-
-  write_file("{name}/rig.csv", log)
-}
-
 // `fill` starts a frame early and runs backward.
 fn with_two_short_passes(scene: fn()) {
   in_empty_studio(() => {
-    shoot("key", 101, [0, 10, 20])
-    shoot("fill", 1, [30, 20, 10, 0])
+    shoot("key", along_x([0, 10, 20], first: 101))
+    shoot("fill", along_x([30, 20, 10, 0]))
     scene()
   })
 }
@@ -56,8 +47,8 @@ test "matching passes exit with 0, and a dropped frame makes that 1" with scenar
 
 test "the log's name and the frames' extension can be chosen" with scenarios {
   with_two_short_passes(() => {
-    write_file("key/take7.csv", "frame,x,y,z\n101,30,0,0\n102,20,0,0\n103,10,0,0\n")
-    write_file("fill/take7.csv", "frame,x,y,z\n1,30,0,0\n2,20,0,0\n3,10,0,0\n4,0,0,0\n")
+    write_file("key/take7.csv", along_x([30, 20, 10], first: 101).log())
+    write_file("fill/take7.csv", along_x([30, 20, 10, 0]).log())
     expect run_command("key fill -t 1 --log take7.csv").stdout.contains("fill: forward")
     expect run_command("key fill -t 1").stderr.contains("are of different sequences")
     expect run_command("key fill -t 1 --extension exr")
@@ -136,8 +127,8 @@ const paddings: List<(Int, Text)> = [
 test "a link's number keeps its sign, and is as wide as the reference's last" with scenarios {
   (first, numbers) = each(paddings)
   in_empty_studio(() => {
-    shoot("key", first, [0, 10, 20], prefix: "")
-    shoot("fill", 1, [20, 10, 0])
+    shoot("key", Footage { ..along_x([0, 10, 20], first), prefix: "" })
+    shoot("fill", along_x([20, 10, 0]))
     expect run_command("key fill -t 0.5 -o out").exit_code == 0
 
     var expected = List<Text>()
@@ -153,20 +144,21 @@ test "a link's number keeps its sign, and is as wide as the reference's last" wi
 
 test "a dropped frame or a stray has no link" with scenarios {
   with_two_short_passes(() => {
-    if each(true, false) { remove_file("fill/f3.exr") } else { shoot("fill", 1, [30, 20, 11, 0]) }
+    if each(true, false) {
+      remove_file("fill/f3.exr")
+    } else {
+      shoot("fill", along_x([30, 20, 11, 0]))
+    }
+
     expect run_command("key fill -t 0.5 -o out").exit_code == 1
     expect contents_of("out") == short_passes_links.filter(line => not line.contains("fill.0102"))
   })
 }
 
-// Returns 10, 20, 30 and so on.
-fn steady_places(count: Size) -> List<Int> { List.filled_by(count, at => 10 * at + 10) }
-
 test "a log that outlasts its files is warned of, and file N is still row N" with scenarios {
   in_empty_studio(() => {
-    shoot("key", 1, steady_places(6))
-    shoot("fill", 1, steady_places(8))
-    remove_file("fill/f8.exr")
+    shoot("key", along_x(steady_places(6)))
+    shoot("fill", along_x(steady_places(8)).without_files([8]))
 
     stdout = """
       key: the reference, 6 frames as 1-6
@@ -185,9 +177,8 @@ test "a log that outlasts its files is warned of, and file N is still row N" wit
 
 test "the reference's log can outlast its files too" with scenarios {
   in_empty_studio(() => {
-    shoot("key", 1, steady_places(6))
-    shoot("fill", 1, steady_places(6))
-    for frame in [5, 6] { remove_file("key/f{frame}.exr") }
+    shoot("key", along_x(steady_places(6)).without_files([5, 6]))
+    shoot("fill", along_x(steady_places(6)))
 
     stdout = """
       key: the reference, 4 frames as 1-4
@@ -203,15 +194,10 @@ test "the reference's log can outlast its files too" with scenarios {
   })
 }
 
-fn empty_out(name: Str, frames: [Int]) {
-  for frame in frames { write_file("{name}/f{frame}.exr", "") }
-}
-
 test "an empty file is a dropped frame, and is left where it is" with scenarios {
   in_empty_studio(() => {
-    shoot("key", 1, steady_places(6))
-    shoot("fill", 1, steady_places(6).reversed())
-    empty_out("fill", [2])
+    shoot("key", along_x(steady_places(6)))
+    shoot("fill", along_x(steady_places(6).reversed()).with_empty_files([2]))
 
     stdout = """
       key: the reference, 6 frames as 1-6
@@ -231,9 +217,8 @@ test "an empty file is a dropped frame, and is left where it is" with scenarios 
 
 test "an empty file that had no number is no flaw, and the log doesn't outlast it" with scenarios {
   in_empty_studio(() => {
-    shoot("key", 1, steady_places(6))
-    shoot("fill", 1, steady_places(8))
-    empty_out("fill", [8])
+    shoot("key", along_x(steady_places(6)))
+    shoot("fill", along_x(steady_places(8)).with_empty_files([8]))
 
     stdout = """
       key: the reference, 6 frames as 1-6
@@ -250,13 +235,12 @@ test "an empty file that had no number is no flaw, and the log doesn't outlast i
 
 test "an empty file is only listed as empty, in the reference too" with scenarios {
   in_empty_studio(() => {
-    for name in ["key", "fill"] { shoot(name, 1, steady_places(10)) }
-    empty_out("key", [8])
-    empty_out("fill", [3, 6])
+    shoot("key", along_x(steady_places(10)).with_empty_files([8]))
 
     // With bytes, frame 3 would be a stray, and frame 6 would be missing from the log.
-    rows = [1, 2, 3, 4, 5, 7, 8, 9, 10].map(n => "{n},{n}0,{if n == 3 { 2 } else { 0 }},0\n")
-    write_file("fill/rig.csv", "frame,x,y,z\n{rows.join("")}")
+    var fill = along_x(steady_places(10)).with_empty_files([3, 6]).without_rows([6])
+    fill.rows[3] = "30,2,0"
+    shoot("fill", fill)
 
     stdout = """
       key: the reference, 9 frames as 1-10
@@ -274,11 +258,10 @@ test "an empty file is only listed as empty, in the reference too" with scenario
 }
 
 test "a pass with only empty frames is refused" with scenarios {
-  name = each("key", "fill")
+  (name, other) = each(("key", "fill"), ("fill", "key"))
   in_empty_studio(() => {
-    shoot("key", 1, steady_places(6))
-    shoot("fill", 1, steady_places(6))
-    empty_out(name, [1, 2, 3, 4, 5, 6])
+    shoot(other, along_x(steady_places(6)))
+    shoot(name, along_x(steady_places(6)).with_empty_files([1, 2, 3, 4, 5, 6]))
     expect run_command("key fill -t 0.5") == failure(2, "{name}: all of its frames are empty")
   })
 }
@@ -306,23 +289,17 @@ test "an empty file's name can still put a pass's frames in doubt" with scenario
   })
 }
 
-// The rig travels just 0.5, and the pass runs backward.
-fn shoot_a_tiny_move() {
-  for (name, tenths) in [("key", [0, 1, 2, 3, 4, 5]), ("fill", [5, 4, 3, 2, 1, 0])] {
-    shoot(name, 1, tenths)
-    var log = "frame,x,y,z\n"
-    for index, x in tenths { log.add("{index + 1},0.{x},0,0\n") }
-    write_file("{name}/rig.csv", log)
-  }
-}
+// The rig travels just 0.5.
+const tiny_move: List<Text> = ["0.0,0,0", "0.1,0,0", "0.2,0,0", "0.3,0,0", "0.4,0,0", "0.5,0,0"]
 
 const stands_still = "key: the reference doesn't move by more than the tolerance"
 
 test "a reference that doesn't move is refused, and nothing is built" with scenarios {
-  (out, is_one_row) = (each("", " -o lined"), each(false, true))
+  out = each("", " -o lined")
+  unlogged: List<Int> = if each(false, true) { [2, 3, 4, 5, 6] } else { [] }
   in_empty_studio(() => {
-    shoot_a_tiny_move()
-    if is_one_row { write_file("key/rig.csv", "frame,x,y,z\n1,0,0,0\n") }
+    shoot("key", with_log("x,y,z", tiny_move).without_rows(unlogged))
+    shoot("fill", with_log("x,y,z", tiny_move.reversed()))
 
     expect run_command("key fill -t 0.5{out}") == failure(2, stands_still)
     expect main_host().run_function(() => io.exists("lined") catch e { panic("{e}") }) == false
@@ -331,7 +308,8 @@ test "a reference that doesn't move is refused, and nothing is built" with scena
 
 test "a reference that moves by a hair more than the tolerance is lined up" with scenarios {
   in_empty_studio(() => {
-    shoot_a_tiny_move()
+    shoot("key", with_log("x,y,z", tiny_move))
+    shoot("fill", with_log("x,y,z", tiny_move.reversed()))
 
     stdout = """
       key: the reference, 6 frames as 1-6
@@ -358,15 +336,14 @@ test "a run is refused just when the reference's log stays within reach of its l
     (x - x0).pow(2) + (y - y0).pow(2) + (z - z0).pow(2) <= reach.pow(2)
   })
 
-  var rows = List<Text>()
-  for frame, (x, y, z) in places { rows.push("{frame},{x},{y},{z}\n") }
+  var rows = List<(Int, Text)>()
+  for frame, (x, y, z) in places { rows.push((frame, "{x},{y},{z}")) }
   if is_log_reversed { rows.reverse() }
 
   in_empty_studio(() => {
     // Neither the reference's files nor the other pass's move have any say.
-    shoot("key", places.size - 1, [0])
-    shoot("fill", 1, steady_places(6))
-    write_file("key/rig.csv", "frame,x,y,z\n{rows.join("")}")
+    shoot("key", Footage { ..along_x([0], first: places.size - 1), rows: Map.of_pairs(rows) })
+    shoot("fill", along_x(steady_places(6)))
 
     ran = run_command("key fill -t {reach} -o out")
     if is_still { expect ran == failure(2, stands_still) } else { expect ran.exit_code <= 1 }
@@ -386,17 +363,14 @@ fn Rig.row(self, frame: Frame) -> Text {
   "7,8,9,{F64(frame.x) / 2.0 + F64(extra[0])},{Int(frame.is_bumped) + extra[1]}"
 }
 
-fn write_frames(name: Str, frames: [Frame], rig: Rig = :travels) {
-  var log = if rig is :travels { "frame,x,y,z\n" } else { "frame,x,y,z,pan,tilt\n" }
-  for frame in frames {
-    if frame.has_row { log.add("{frame.number},{rig.row(frame)}\n") }
-
-    if frame.has_file {
-      write_file("{name}/f_{frame.number}.exr", if frame.is_emptied { "" } else { "{frame.x}" })
-    }
-  }
-
-  write_file("{name}/rig.csv", log)
+fn footage_of(frames: [Frame], rig: Rig = :travels) -> Footage {
+  (logged, filed) = (frames.filter(frame => frame.has_row), frames.filter(frame => frame.has_file))
+  Footage {
+    rows: Map.of(logged, frame => (frame.number, rig.row(frame))),
+    pictures: Map.of(filed, frame => (frame.number, "at {frame.x}")),
+    columns: if rig is :travels { "x,y,z" } else { "x,y,z,pan,tilt" },
+    prefix: "f_",
+  }.with_empty_files(filed.filter(frame => frame.is_emptied).map(frame => frame.number))
 }
 
 // Returns what follows the label on each line that begins with it.
@@ -422,7 +396,7 @@ const files_outlast_log = "  its files outlast its log, so they may be out of st
 fn observed_fate(name: Str, details: [Str], reference: [Frame]) -> Fate {
   links = contents_of("out/{name}").map(line => {
     number = line.split('.').get(1)?.to_int() else panic("{line} has no number")
-    expect line.ends_with(".exr: {reference[number - reference[0].number].x}")
+    expect line.ends_with(".exr: {name} at {reference[number - reference[0].number].x}")
     number
   })
 
@@ -481,7 +455,7 @@ fn expect_fates(shots: [Shot], rig: Rig) {
   is_clean = fates.all(fate => fate.is_flawless()) and unlogged.is_empty() and complete.size > 0
 
   in_empty_studio(() => {
-    for index, name in names { write_frames(name, passes[index], rig) }
+    for index, name in names { shoot(name, footage_of(passes[index], rig)) }
     ran = run_command("key fill rim {if rig is :travels { "-t 0.5" } else { with_angles }} -o out")
     expect (ran.exit_code, ran.stderr) == (if is_clean { 0 } else { 1 }, "")
 
@@ -513,17 +487,15 @@ test "wherever a camera closes up its file numbers, its pass is warned of and th
     var unused = List<Int>()
     for (name, shot) in passes {
       frames = shot.frames()
-      write_frames(name, frames)
-      if name != culprit { continue }
-
-      lost = missed.map(spot => frames[spot.floor_mod(frames.size)])
-      taken = frames.filter(frame => not lost.has(frame))
-      for index, frame in taken {
-        write_file("{name}/f_{frames[index].number}.exr", "{frame.x}")
+      var footage = footage_of(frames)
+      if name == culprit {
+        lost = missed.map(spot => frames[spot.floor_mod(frames.size)])
+        taken = frames.filter(frame => not lost.has(frame))
+        footage.pictures = numbered(taken.map(frame => "at {frame.x}"), frames[0].number)
+        unused = frames[taken.size..].map(frame => frame.number)
       }
 
-      unused = frames[taken.size..].map(frame => frame.number)
-      for number in unused { remove_file("{name}/f_{number}.exr") }
+      shoot(name, footage)
     }
 
     ran = run_command("key fill -t 0.5")
@@ -556,7 +528,7 @@ test "wherever a log closes up its numbers, its pass is warned of and no cut is 
         }
       }
 
-      write_frames(name, frames)
+      shoot(name, footage_of(frames))
     }
 
     usual = run_command("key fill -t 0.5")
@@ -575,7 +547,7 @@ test "a run can be repeated, and can add a pass" with scenarios {
     _ = run_command("key fill -t 0.5 -o out")
     expect run_command("key fill -t 0.5 -o out") == CommandResult { stdout: short_passes_report }
 
-    shoot("rim", 7, [0, 20])
+    shoot("rim", along_x([0, 20], first: 7))
     expect run_command("key fill rim -t 0.5 -o out").exit_code == 0
     expect contents_of("out")
       == short_passes_links + ["rim/rim.0101.exr: rim at 0", "rim/rim.0103.exr: rim at 20"]
@@ -614,7 +586,7 @@ test "an output folder that holds anything else is refused and kept" with scenar
 
 test "a hidden pass's old links aren't taken for a file browser's leftovers" with scenarios {
   with_two_short_passes(() => {
-    shoot(".rim", 1, [0, 11, 20])
+    shoot(".rim", along_x([0, 11, 20]))
     expect run_command("key .rim -t 2 -o out").exit_code == 0
 
     write_file("out/.rim/.DS_Store", "")
@@ -625,7 +597,7 @@ test "a hidden pass's old links aren't taken for a file browser's leftovers" wit
 
 test "a pass can't have the working folder's name" with scenarios {
   with_two_short_passes(() => {
-    shoot(".lineup-unfinished", 1, [0, 10, 20])
+    shoot(".lineup-unfinished", along_x([0, 10, 20]))
     expect run_command("key .lineup-unfinished -t 1 -o out")
       == failure(2, "a pass can't be named .lineup-unfinished")
     expect contents_of("out").is_empty()
@@ -641,7 +613,7 @@ test "the output can't be in a pass, or a pass in the output" with scenarios {
 
 test "a pass on another disk builds nothing" with scenarios {
   with_two_short_passes(() => {
-    shoot("/tmp/rim", 1, [0, 10, 20])
+    shoot("/tmp/rim", along_x([0, 10, 20]))
     expect run_command("key /tmp/rim -t 1 -o out")
       == failure(3, "can't link /tmp/rim/f1.exr: the two are on different disks")
     expect contents_of("out").is_empty()
@@ -672,29 +644,18 @@ test "two runs at once act as if one ran after the other" with scenarios {
   with_two_short_passes(() => check_concurrent("key fill -t 1 -o out", "{second} -t 1 -o out"))
 }
 
-// Writes a pass whose frames count from 1. Each file holds its pass's name and its own number.
-fn shoot_rows(name: Str, columns: Str, rows: [Text]) {
-  var log = "frame,{columns}\n"
-  for index, row in rows {
-    log.add("{index + 1},{row}\n")
-    write_file("{name}/f{index + 1}.exr", "{name} {index + 1}")
-  }
-
-  write_file("{name}/rig.csv", log)
-}
-
 const with_angles = "--tolerance 0.5 --angle-tolerance 0.1"
 
 test "a frame that's off in angle is a stray, and its line gives those angles" with scenarios {
   in_empty_studio(() => {
     var rows = List.filled_by(12, at => "{10 * at + 10},0,0,0,20,{(352 + 2 * at) % 360}")
-    shoot_rows("key", "x,y,z,roll,tilt,pan", rows)
+    shoot("key", with_log("x,y,z,roll,tilt,pan", rows))
     rows[2] = "30,0.5,0,359.9,20.1,356.1"
     rows[4] = "50,0,0,0,20,359.899999"
     rows[6] = "70,2,0,190,17,4"
     rows[8] = "90,0,1,0,20,8.05"
     rows[10] = "110,0,0,-360,380,732"
-    shoot_rows("fill", "x,y,z,roll,tilt,pan", rows)
+    shoot("fill", with_log("x,y,z,roll,tilt,pan", rows))
 
     stdout = """
       key: the reference, 12 frames as 1-12
@@ -717,7 +678,7 @@ test "a frame that's off in angle is a stray, and its line gives those angles" w
 test "a reference that turns by no more than the allowance doesn't move" with scenarios {
   in_empty_studio(() => {
     rows = ["0", "359.95", "0.1", "360", "359.9", "-0.05"].map(pan => "0,0,0,{pan}")
-    for name in ["key", "fill"] { shoot_rows(name, "x,y,z,pan", rows) }
+    for name in ["key", "fill"] { shoot(name, with_log("x,y,z,pan", rows)) }
 
     expect run_command("key fill {with_angles} -o lined") == failure(2, stands_still)
     expect main_host().run_function(() => io.exists("lined") catch e { panic("{e}") }) == false
@@ -728,10 +689,10 @@ test "a reference that turns by no more than the allowance doesn't move" with sc
 test "a log that lacks a compared angle, or has a bad one, is refused and named" with scenarios {
   in_empty_studio(() => {
     rows = steady_places(6).map(x => "{x},0,0,{x / 10},0")
-    shoot_rows("key", "x,y,z,pan,roll", rows)
-    shoot_rows("fill", "x,y,z,pan,tilt", rows)
-    shoot_rows("rim", "x,y,z,pan,roll", rows + ["70,0,0,n/a,0"])
-    shoot("glow", 1, steady_places(6))
+    shoot("key", with_log("x,y,z,pan,roll", rows))
+    shoot("fill", with_log("x,y,z,pan,tilt", rows))
+    shoot("rim", with_log("x,y,z,pan,roll", rows + ["70,0,0,n/a,0"]))
+    shoot("glow", along_x(steady_places(6)))
 
     expect run_command("key fill {with_angles}")
       == failure(2, "fill/rig.csv: the header has no column named roll")
@@ -744,10 +705,10 @@ test "a log that lacks a compared angle, or has a bad one, is refused and named"
 
 test "without the option, the angle columns are ignored" with scenarios {
   in_empty_studio(() => {
-    shoot_rows("key", "x,y,z,pan,roll", steady_places(6).map(x => "{x},0,0,{x / 10},0"))
+    shoot("key", with_log("x,y,z,pan,roll", steady_places(6).map(x => "{x},0,0,{x / 10},0")))
     var rows = steady_places(6).map(x => "{x},0,0,{x / 10 + 5}")
     rows[2] = "30,0,0,n/a"
-    shoot_rows("fill", "x,y,z,pan", rows)
+    shoot("fill", with_log("x,y,z,pan", rows))
 
     stdout = """
       key: the reference, 6 frames as 1-6
@@ -764,7 +725,7 @@ test "without the option, the angle columns are ignored" with scenarios {
 test "the allowance is from 0 to 180, with up to six places" with scenarios {
   in_empty_studio(() => {
     for name in ["key", "fill"] {
-      shoot_rows(name, "x,y,z,pan", steady_places(6).map(x => "{x},0,0,7"))
+      shoot(name, with_log("x,y,z,pan", steady_places(6).map(x => "{x},0,0,7")))
     }
 
     for allowance in ["0", "0.000001", "180"] {
@@ -785,7 +746,7 @@ test "a pan on the spot is lined up, whatever whole turns its logs have" with sc
       ("fill", 350, [34, 24, 15, 7, 0, -6, -11, -15, -18, -20, -21, -22][..]),
       ("glow", -10, [698, 700, 705, 714, 727, 744][..]),
     ] {
-      shoot_rows(name, "x,y,z,pan,tilt", pans.map(pan => "100,200,1500,{pan},{tilt}"))
+      shoot(name, with_log("x,y,z,pan,tilt", pans.map(pan => "100,200,1500,{pan},{tilt}")))
     }
 
     stdout = """
@@ -812,9 +773,9 @@ test "a pan on the spot is lined up, whatever whole turns its logs have" with sc
 test "a pan shows the direction of a move that goes out and back, in meters" with scenarios {
   in_empty_studio(() => {
     places = ["0", "0.1", "0.25", "0.45", "0.7", "0.45", "0.25", "0.1", "0"]
-    shoot_rows("key", "x,y,z,Pan", List.filled_by(9, at => "{places[at]},0,1.5,{5 + 5 * at}"))
+    shoot("key", with_log("x,y,z,Pan", List.filled_by(9, at => "{places[at]},0,1.5,{5 + 5 * at}")))
     rows = List.filled_by(9, at => "n/a,{45 - 5 * at},{places[at]},0,1.5")
-    shoot_rows("fill", "roll,pan,x,y,z", rows)
+    shoot("fill", with_log("roll,pan,x,y,z", rows))
 
     stdout = """
       key: the reference, 9 frames as 1-9
@@ -833,9 +794,9 @@ test "an uncounted drop is found where only the head is moving" with scenarios {
     var rows = [10, 20, 30, 40].map(x => "{x},0,0,340")
       + List.filled_by(11, at => "40,0,0,{(343 + 3 * at) % 360}")
       + [50, 60, 70].map(x => "{x},0,0,13")
-    shoot_rows("key", "x,y,z,pan", rows)
+    shoot("key", with_log("x,y,z,pan", rows))
     _ = rows.remove(8)
-    shoot_rows("fill", "x,y,z,pan", rows)
+    shoot("fill", with_log("x,y,z,pan", rows))
 
     stdout = """
       key: the reference, 18 frames as 1-18
@@ -852,14 +813,10 @@ test "an uncounted drop is found where only the head is moving" with scenarios {
 
 test "a pass whose head had slipped is told how close it came" with scenarios {
   in_empty_studio(() => {
-    shoot_rows("key", "x,y,z,pan,tilt", steady_places(6).map(x => "{x},0,0,30,0"))
+    shoot("key", with_log("x,y,z,pan,tilt", steady_places(6).map(x => "{x},0,0,30,0")))
     angles = ["35,0", "31,6", "34.9,0.05", "35,0", "25.1,0", "35,0"]
-    shoot_rows(
-      "fill",
-      "x,y,z,pan,tilt",
-      List.filled_by(6, at => "{steady_places(6)[at]},0,0,{angles[at]}"),
-    )
-    empty_out("fill", [6])
+    rows = List.filled_by(6, at => "{10 * at + 10},0,0,{angles[at]}")
+    shoot("fill", with_log("x,y,z,pan,tilt", rows).with_empty_files([6]))
 
     stdout = """
       key: the reference, 6 frames as 1-6
@@ -881,10 +838,9 @@ test "a slipped head goes by the logs, and not by which rows have files" with sc
     each(("60,0,0,31", "its 2 is closest, to the reference's 6, pan off by 1"), ("60,0,0,30", ""))
 
   in_empty_studio(() => {
-    shoot_rows("key", "x,y,z,pan", steady_places(6).map(x => "{x},0,0,30"))
-    shoot_rows("fill", "x,y,z,pan", ["10,0,0,35", last_row])
-    shoot_rows("far", "x,y,z,pan", steady_places(6).map(x => "{x},0.500001,0,35"))
-    remove_file("fill/f2.exr")
+    shoot("key", with_log("x,y,z,pan", steady_places(6).map(x => "{x},0,0,30")))
+    shoot("fill", with_log("x,y,z,pan", ["10,0,0,35", last_row]).without_files([2]))
+    shoot("far", with_log("x,y,z,pan", steady_places(6).map(x => "{x},0.500001,0,35")))
 
     ran = run_command("key fill far {with_angles}")
     expect ran.exit_code == 1 and ran.stdout.count("no frame matches the reference") == 2
@@ -892,21 +848,19 @@ test "a slipped head goes by the logs, and not by which rows have files" with sc
   })
 }
 
-// Each step is longer than the last, so no part of this move looks like another.
-const quickening_places = [6, 14, 24, 36, 50, 66, 84, 104, 126, 150]
-
 // Each pass is shot with every frame, and `glow` at double speed.
 fn with_four_quickening_passes(scene: fn()) {
   in_empty_studio(() => {
-    for name in ["key", "fill", "rim"] { shoot(name, 1, quickening_places) }
-    shoot("glow", 1, [6, 24, 50, 84, 126])
+    for name in ["key", "fill", "rim"] { shoot(name, along_x(quickening_places)) }
+    shoot("glow", along_x([6, 24, 50, 84, 126]))
     scene()
   })
 }
 
 test "a gap or a stray is still listed, but only fails the run if it's needed" with scenarios {
   with_four_quickening_passes(() => {
-    shoot_rows("fill", "x,y,z", quickening_places.map(x => "{x},{if x == 126 { 2 } else { 0 }},0"))
+    rows = quickening_places.map(x => "{x},{if x == 126 { 2 } else { 0 }},0")
+    shoot("fill", with_log("x,y,z", rows))
     remove_file("fill/f2.exr")
 
     usual = """
@@ -929,8 +883,8 @@ test "a gap or a stray is still listed, but only fails the run if it's needed" w
 
 test "a pass that began too late for the cut fails the run" with scenarios {
   in_empty_studio(() => {
-    shoot("key", 1, quickening_places)
-    shoot("fill", 1, quickening_places[3..])
+    shoot("key", along_x(quickening_places))
+    shoot("fill", along_x(quickening_places[3..]))
 
     stdout = """
       key: the reference, 10 frames as 1-10
@@ -993,9 +947,8 @@ test "the lowest lacking number is told, with the first pass that lacks it" with
 
 test "the needed numbers can be negative" with scenarios {
   in_empty_studio(() => {
-    shoot("key", -3, quickening_places, prefix: "key.")
-    shoot("fill", 1, quickening_places.reversed())
-    remove_file("fill/f2.exr")
+    shoot("key", Footage { ..along_x(quickening_places, first: -3), prefix: "key." })
+    shoot("fill", along_x(quickening_places.reversed()).without_files([2]))
 
     stdout = """
       key: the reference, 10 frames as -3-6
@@ -1038,14 +991,12 @@ test "a range that isn't one rising run is refused, and nothing is built" with s
 }
 
 test "a log that outlasts its files fails the run, though no needed number lacks" with scenarios {
-  culprit = each("key", "fill")
-  with_four_quickening_passes(() => {
+  (culprit, other) = each(("key", "fill"), ("fill", "key"))
+  in_empty_studio(() => {
     // The camera missed its second frame and closed up its numbers, so 3-8 show the wrong places.
-    for index, x in quickening_places[2..] {
-      write_file("{culprit}/f{index + 2}.exr", "{culprit} at {x}")
-    }
-
-    remove_file("{culprit}/f10.exr")
+    closed_up = along_x(quickening_places.filter(x => x != quickening_places[1]))
+    shoot(culprit, Footage { ..along_x(quickening_places), pictures: closed_up.pictures })
+    shoot(other, along_x(quickening_places))
 
     ran = run_command("key fill -t 0.5 --need 3-8")
     expect ran.exit_code == 1 and ran.stdout.ends_with("\nneeded frames: all there\n")
@@ -1056,7 +1007,7 @@ test "a log that outlasts its files fails the run, though no needed number lacks
 test "exit codes 2 and 3 don't depend on the needed numbers" with scenarios {
   need = each("--need 1-3", "--need 99")
   with_four_quickening_passes(() => {
-    shoot("/tmp/far", 1, quickening_places)
+    shoot("/tmp/far", along_x(quickening_places))
     expect run_command("key fill -t 200 {need}") == failure(2, stands_still)
     expect run_command("key /tmp/far -t 1 -o out {need}")
       == failure(3, "can't link /tmp/far/f1.exr: the two are on different disks")
@@ -1090,7 +1041,7 @@ test "--need goes by how the passes were shot, and changes no link and no other 
 
   is_good = lacks.is_empty() and fates.all(fate => (fate.past_files + fate.past_log).is_empty())
   in_empty_studio(() => {
-    for index, name in names { write_frames(name, passes[index]) }
+    for index, name in names { shoot(name, footage_of(passes[index])) }
     usual = run_command("key fill rim -t 0.5 -o usual")
     expect run_command("key fill rim -t 0.5 -o cut --need {first}-{first + length}x{step}")
       == CommandResult {
@@ -1104,10 +1055,9 @@ test "--need goes by how the passes were shot, and changes no link and no other 
 
 test "a log that counts from 0 beside files that count from 1 fails the run" with scenarios {
   in_empty_studio(() => {
-    shoot("key", 1, steady_places(10))
-    shoot("fill", 0, steady_places(10))
-    remove_file("fill/f0.exr")
-    for index, x in steady_places(10) { write_file("fill/f{index + 1}.exr", "fill at {x}") }
+    places = steady_places(10)
+    shoot("key", along_x(places))
+    shoot("fill", Footage { ..along_x(places), rows: along_x(places, first: 0).rows })
 
     stdout = """
       key: the reference, 10 frames as 1-10
@@ -1127,10 +1077,8 @@ test "a log that counts from 0 beside files that count from 1 fails the run" wit
 
 test "an empty file outlasts a log too, and a file past the log leaves no gap" with scenarios {
   in_empty_studio(() => {
-    shoot("key", 1, steady_places(6))
-    empty_out("key", [7])
-    shoot("fill", 1, steady_places(5))
-    write_file("fill/f6.exr", "fill at 60")
+    shoot("key", along_x(steady_places(6)).with_empty_files([7]))
+    shoot("fill", along_x(steady_places(6)).without_rows([6]))
 
     stdout = """
       key: the reference, 6 frames as 1-6
@@ -1150,9 +1098,8 @@ test "an empty file outlasts a log too, and a file past the log leaves no gap" w
 
 test "files below a log's lowest row, or amid its rows, don't outlast it" with scenarios {
   in_empty_studio(() => {
-    for name in ["key", "fill"] { shoot(name, 1, steady_places(10)) }
-    rows = [2, 3, 4, 5, 6, 7, 8, 10].map(n => "{n},{n}0,0,0\n")
-    write_file("fill/rig.csv", "frame,x,y,z\n{rows.join("")}")
+    shoot("key", along_x(steady_places(10)))
+    shoot("fill", along_x(steady_places(10)).without_rows([1, 9]))
 
     stdout = """
       key: the reference, 10 frames as 1-10
@@ -1177,8 +1124,8 @@ fn span_of(first: Int, last: Int, dropped: [Int] = []) -> List<Int> {
 test "the reference's uncounted drop doesn't reverse a move that comes back faster" with scenarios {
   way_back = span_of(0, 29).reversed().map(x => 2 * x)
   in_empty_studio(() => {
-    shoot("key", 1, span_of(0, 60, dropped: [44]) + way_back)
-    shoot("fill", 1, span_of(0, 60) + way_back)
+    shoot("key", along_x(span_of(0, 60, dropped: [44]) + way_back))
+    shoot("fill", along_x(span_of(0, 60) + way_back))
 
     stdout = """
       key: the reference, 90 frames as 1-90
@@ -1196,8 +1143,8 @@ test "the reference's uncounted drop doesn't reverse a move that comes back fast
 test "a pass's uncounted drop doesn't reverse a move that comes back slower" with scenarios {
   crawl = span_of(0, 120).map(x => 2 * x) + span_of(0, 239).reversed()
   in_empty_studio(() => {
-    shoot("key", 1, List.filled_by(181, at => crawl[2 * at]))
-    shoot("fill", 1, crawl[..146] + crawl[147..])
+    shoot("key", along_x(List.filled_by(181, at => crawl[2 * at])))
+    shoot("fill", along_x(crawl[..146] + crawl[147..]))
 
     expect run_command("key fill -t 0.4").stdout
       .contains("fill: forward at speed 1/2, 180 frames as 1-181\n  gaps: 74\n")
@@ -1212,8 +1159,8 @@ fn swaying_rows(size: F64) -> List<Text> {
 
 test "a rig that sways in a rest keeps every frame's number" with scenarios {
   in_empty_studio(() => {
-    shoot_rows("key", "x,y,z", swaying_rows(0.2))
-    shoot_rows("fill", "x,y,z", swaying_rows(0.05))
+    shoot("key", with_log("x,y,z", swaying_rows(0.2)))
+    shoot("fill", with_log("x,y,z", swaying_rows(0.05)))
 
     stdout = """
       key: the reference, 170 frames as 1-170
@@ -1237,8 +1184,8 @@ fn expect_linked_in_place(shot_at: [Int], strays: [Int] = []) {
 test "two uncounted drops in a short pass each leave a gap" with scenarios {
   shot_at = span_of(1, 36, dropped: [12, 25])
   in_empty_studio(() => {
-    shoot("key", 1, span_of(1, 36))
-    shoot_rows("fill", "x,y,z", shot_at.map(x => "{x},0,0"))
+    shoot("key", along_x(span_of(1, 36)))
+    shoot("fill", with_log("x,y,z", shot_at.map(x => "{x},0,0")))
 
     stdout = """
       key: the reference, 36 frames as 1-36
@@ -1256,8 +1203,8 @@ test "two uncounted drops in a short pass each leave a gap" with scenarios {
 test "a knock doesn't hide an uncounted drop near it" with scenarios {
   (shot_at, knocked) = (span_of(1, 100, dropped: [70]), span_of(60, 63))
   in_empty_studio(() => {
-    shoot("key", 1, span_of(1, 100))
-    shoot_rows("fill", "x,y,z", shot_at.map(x => "{x},0,{if knocked.has(x) { 5 } else { 0 }}"))
+    shoot("key", along_x(span_of(1, 100)))
+    shoot("fill", with_log("x,y,z", shot_at.map(x => "{x},0,{if knocked.has(x) { 5 } else { 0 }}")))
 
     stdout = """
       key: the reference, 100 frames as 1-100
@@ -1281,8 +1228,8 @@ test "a knock doesn't hide an uncounted drop near it" with scenarios {
 test "an uncounted drop doesn't put a steady three-turn pan a whole turn out" with scenarios {
   shot_at = span_of(1, 73, dropped: [30])
   in_empty_studio(() => {
-    shoot_rows("key", "x,y,z,pan", span_of(1, 73).map(n => "0,0,0,{15 * (n - 1)}"))
-    shoot_rows("fill", "x,y,z,pan", shot_at.map(n => "0,0,0,{15 * (n - 1)}"))
+    shoot("key", with_log("x,y,z,pan", span_of(1, 73).map(n => "0,0,0,{15 * (n - 1)}")))
+    shoot("fill", with_log("x,y,z,pan", shot_at.map(n => "0,0,0,{15 * (n - 1)}")))
 
     stdout = """
       key: the reference, 73 frames as 1-73
