@@ -1,4 +1,4 @@
-import ./reading
+import ./number_lists
 
 type Step = Int where 1 <= it <= 3
 
@@ -10,13 +10,13 @@ test "a list reads back as just the numbers that it was given" (start: i8, steps
     numbers.push(number)
   }
 
-  expect reading.numbers_in(text(numbers)) == numbers
+  expect number_lists.numbers_in(text(numbers)) == numbers
 }
 
 test "so does every set of the numbers around zero" {
   for set in 0..1 << 11 {
     numbers = List.filled_by(11, bit => bit - 5).filter(number => ((set >> (number + 5)) & 1) == 1)
-    expect reading.numbers_in(text(numbers)) == numbers
+    expect number_lists.numbers_in(text(numbers)) == numbers
   }
 }
 

@@ -1,5 +1,6 @@
 // Shoots for tests, and what should come of them. The answers come from when each frame was shot,
 // and not from any search. The rig moves along x, 12 units for each of the reference's frames.
+import ./footage { Footage }
 
 const reference_frames = 40
 
@@ -58,6 +59,28 @@ pub fn Shot.frames(self) -> List<Frame> {
       is_bumped: flaw == :bumped,
     }
   })
+}
+
+// The whole turns that a log adds to its angles, one after another.
+pub type Turns = List<i32> where it.size > 0
+
+// A rig that pans turns half a degree for each unit of x, and a bump tilts it.
+pub type Rig = travels | pans(Turns)
+
+fn Rig.row(self, frame: Frame) -> Text {
+  :pans(turns) = self else return "{frame.x},0,{Int(frame.is_bumped)}"
+  extra = List.filled_by(2, at => 360 * Int(turns[(frame.number + at).floor_mod(turns.size)]))
+  "7,8,9,{F64(frame.x) / 2.0 + F64(extra[0])},{Int(frame.is_bumped) + extra[1]}"
+}
+
+pub fn footage_of(frames: [Frame], rig: Rig = :travels) -> Footage {
+  (logged, filed) = (frames.filter(frame => frame.has_row), frames.filter(frame => frame.has_file))
+  Footage {
+    rows: Map.of(logged, frame => (frame.number, rig.row(frame))),
+    pictures: Map.of(filed, frame => (frame.number, "at {frame.x}")),
+    columns: if rig is :travels { "x,y,z" } else { "x,y,z,pan,tilt" },
+    prefix: "f_",
+  }.with_empty_files(filed.filter(frame => frame.is_emptied).map(frame => frame.number))
 }
 
 // The numbers are the reference's, except those of the frames that are left out or past an end.
