@@ -2,7 +2,7 @@
 // the command line and of input that can't be used. Each other topic has a file in command/.
 import file_details
 import server/scenarios { CommandResult, main_host, remove_file, run_command, write_file }
-import ./command/footage { along_x, shoot }
+import ./command/footage { along_x, quickening_places, shoot }
 import ./command/results { failure }
 
 // Runs the scene on a machine that has the program, and no passes yet.
@@ -46,6 +46,33 @@ test "the log's name and the frames' extension can be chosen" with scenarios {
     expect run_command("key fill -t 1").stderr.contains("are of different sequences")
     expect run_command("key fill -t 1 --extension exr")
       == CommandResult { stdout: short_passes_report }
+  })
+}
+
+test "a log's rows and columns may be in any order, and its header in any case" with scenarios {
+  in_empty_studio(() => {
+    for (name, places) in [
+      ("key", copy quickening_places[..6]),
+      ("fill", quickening_places[..7].reversed()),
+    ] {
+      shoot(name, along_x(places))
+      write_file("{name}/f1.jpg", "a preview")
+
+      rows = List.filled_by(places.size, at => "0,ok,{at + 1},0,{places[at]}\r\n")
+      write_file("{name}/take7.csv", "Z,note,Frame,Y,X\r\n{rows.reversed().join("")}")
+      remove_file("{name}/rig.csv")
+    }
+
+    stdout = """
+      key: the reference, 6 frames as 1-6
+      fill: backward at speed 1, 6 frames as 1-6
+        left out, outside the reference's move: its 1
+      shared range: 1-6
+      in every sequence: 1-6
+
+      """
+    expect run_command("key fill --tolerance 0.5 --log take7.csv --extension exr")
+      == CommandResult { stdout }
   })
 }
 

@@ -76,6 +76,49 @@ test "a run can be repeated, and can add a pass" with scenarios {
   })
 }
 
+test "a pass can be added to an out-and-back move, but its reference can't be changed"
+    with scenarios {
+  in_empty_studio(() => {
+    places: List<Int> = [6, 14, 24, 36, 50, 66, 50, 36, 24, 14, 6]
+    for name in ["key", "fill"] { shoot(name, along_x(places)) }
+    shoot("glow", along_x([6, 24, 50, 50, 24, 6]))
+    shoot("rim", along_x([0] + places))
+
+    of_two = """
+      key: the reference, 11 frames as 1-11
+      fill: forward at speed 1, 11 frames as 1-11
+      shared range: 1-11
+      in every sequence: 1-11
+
+      """
+    expect run_command("key fill --tolerance 0.5 --out lined") == CommandResult { stdout: of_two }
+
+    of_three = """
+      key: the reference, 11 frames as 1-11
+      fill: forward at speed 1, 11 frames as 1-11
+      glow: forward at speed 2, 6 frames as 1-11
+      shared range: 1-11
+      in every sequence: 1-11x2
+
+      """
+    expect run_command("key fill glow --tolerance 0.5 --out lined")
+      == CommandResult { stdout: of_three }
+
+    var links = List<Text>()
+    for (name, step) in [("fill", 1), ("glow", 2), ("key", 1)] {
+      for number in 1..=11 by step {
+        links.push("{name}/{name}.{number.zero_pad(4)}.exr: {name} at {places[number - 1]}")
+      }
+    }
+
+    expect contents_of("lined") == links
+
+    refused = run_command("rim key fill glow --tolerance 0.5 --out lined")
+    expect refused.exit_code == 2 and refused.stdout == "" and refused.stderr.contains("builds")
+    expect contents_of("lined") == links
+  })
+}
+
 // The scenario's `remove_file` knows a file by only one of its names.
 fn unlink(path: Path) {
   main_host().run_function(() => io.remove(path) catch e { panic("{e}") })

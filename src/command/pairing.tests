@@ -1,7 +1,8 @@
-// Tests that drops, knocks and sways move no frame. The search's own tests try many more.
+// Tests that frames keep their numbers despite speeds, drops, knocks and sways. The search's own
+// tests try many more such shoots.
 import server/scenarios { CommandResult, run_command }
 import ../main { in_empty_studio, with_angles }
-import ./footage { along_x, shoot, with_log }
+import ./footage { along_x, quickening_places, shoot, steady_places, with_log }
 import ./results { contents_of }
 
 // Returns the whole numbers from `first` to `last`, but for the dropped ones.
@@ -14,6 +15,89 @@ fn expect_linked_in_place(shot_at: [Int], strays: [Int] = []) {
   links = span_of(1, shot_at.size).filter(frame => not strays.has(shot_at[frame - 1]))
   expect contents_of("out/fill")
     == links.map(frame => "fill.{shot_at[frame - 1].zero_pad(4)}.exr: fill {frame}")
+}
+
+// Returns the rows of `count` frames of a move that speeds up, and is at 6 at time 1.
+fn quickening_rows(start: F64, step: F64, count: Size) -> List<Text> {
+  times = List.filled_by(count, at => start + step * F64(at))
+  times.map(time => "{time * (time + 5.0)},0,0")
+}
+
+test "passes at speeds 1/2 and 3/2 are numbered where they land" with scenarios {
+  in_empty_studio(() => {
+    shoot("key", with_log("x,y,z", quickening_rows(start: 1.0, step: 1.0, count: 13)))
+    shoot("slow", with_log("x,y,z", quickening_rows(start: 1.0, step: 0.5, count: 25)))
+    shoot("rim", with_log("x,y,z", quickening_rows(start: 13.0, step: -1.5, count: 9)))
+
+    stdout = """
+      key: the reference, 13 frames as 1-13
+      slow: forward at speed 1/2, 13 frames as 1-13
+        left out, between the reference's frames: 12 of its frames
+      rim: backward at speed 3/2, 5 frames as 1-13
+        left out, between the reference's frames: 4 of its frames
+      shared range: 1-13
+      in every sequence: 1-13x3
+
+      """
+    expect run_command("key slow rim --tolerance 0.5") == CommandResult { stdout }
+  })
+}
+
+test "a row that the reference's log lacks is a gap in every sequence" with scenarios {
+  in_empty_studio(() => {
+    shoot("key", along_x(quickening_places).without_rows([5]))
+    shoot("fill", along_x(quickening_places))
+
+    stdout = """
+      key: the reference, 9 frames as 1-10
+        left out, not in its log: its 5
+      fill: forward at speed 1, 9 frames as 1-10
+        left out, between the reference's frames: its 5
+      gaps in every sequence, not in the reference's log: 5
+      shared range: 1-10
+      in every sequence: 1-4, 6-10
+
+      """
+    expect run_command("key fill --tolerance 0.5") == CommandResult { exit_code: 1, stdout }
+  })
+}
+
+test "an uncounted drop at every tenth frame isn't a speed" with scenarios {
+  in_empty_studio(() => {
+    shoot("key", along_x(steady_places(50)))
+    shoot("fill", along_x(steady_places(50).filter(x => x % 100 != 50)))
+
+    stdout = """
+      key: the reference, 50 frames as 1-50
+      fill: forward at speed 1, 45 frames as 1-50
+        gaps: 5-45x10
+      shared range: 1-50
+      in every sequence: 1-4, 6-14, 16-24, 26-34, 36-44, 46-50
+
+      """
+    expect run_command("key fill --tolerance 0.5") == CommandResult { exit_code: 1, stdout }
+  })
+}
+
+test "frames that were pushed along the path are strays, and not a drop" with scenarios {
+  in_empty_studio(() => {
+    shoot("key", along_x(steady_places(30)))
+    shoot("fill", along_x(steady_places(30).map(x => if 120 <= x <= 150 { x + 20 } else { x })))
+
+    stdout = """
+      key: the reference, 30 frames as 1-30
+      fill: forward at speed 1, 26 frames as 1-30
+        gaps: 12-15
+        stray: f12.exr is 20 from the reference's 12
+        stray: f13.exr is 20 from the reference's 13
+        stray: f14.exr is 20 from the reference's 14
+        stray: f15.exr is 20 from the reference's 15
+      shared range: 1-30
+      in every sequence: 1-11, 16-30
+
+      """
+    expect run_command("key fill --tolerance 0.5") == CommandResult { exit_code: 1, stdout }
+  })
 }
 
 test "two uncounted drops in a short pass each leave a gap" with scenarios {
