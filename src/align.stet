@@ -9,6 +9,5 @@ import ./track { Track }
 pub fn align(reference: Reference, pass: Track) -> Alignment {
   claim result.is_of(pass, reference.track)
 
-  found = fit.best_fit(reference, pass) else return Alignment(timing.same_pace, [])
-  found.alignment
+  fit.best_fit(reference, pass) else Alignment(timing.same_pace, [])
 }

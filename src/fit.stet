@@ -15,17 +15,18 @@ import ./timing { Direction, Pace, Timing }
 import ./track { FrameNumber, Sample, Track }
 import ./walk
 
-// The alignment starts from the timing, and may slip from it.
-pub data Fit { timing: Timing, alignment: Alignment }
-
 // Returns none if no frame of the pass is near the reference's path.
-pub fn best_fit(reference: Reference, pass: Track) -> Fit? {
-  claim if result is some(found) { found.alignment.is_of(pass, reference.track) }
+pub fn best_fit(reference: Reference, pass: Track) -> Alignment? {
+  claim if result is some(found) { found.is_of(pass, reference.track) }
 
   search = try Search.of(reference, pass)
-  shortlist = search.shortlist_by_votes()
-  winner = search.on_fullest_turn(search.best_with_slips(shortlist))
-  Fit { timing: winner.start, alignment: winner.walked else panic("the winner was followed") }
+  search.best_reading().walked else panic("the winner was followed")
+}
+
+fn Search.best_reading(self) -> Reading {
+  shortlist = @shortlist_by_votes()
+  winner = @best_with_slips(shortlist)
+  @on_fullest_turn(winner)
 }
 
 // What every stage works from.

@@ -2,14 +2,16 @@ import ./geometry { Coordinate, Position, Tolerance }
 import ./moves { Move, Take }
 import ./track { Sample }
 
-fn timing_of(reference: Take, pass: Take, tolerance: Tolerance = 0.5) -> Timing {
-  best_fit(Reference(reference.track(), tolerance), pass.track())?.timing
-    else panic("no timing fits")
+// Returns the timing that the best reading starts from.
+fn timing_of(reference: Track, pass: Track, tolerance: Tolerance = 0.5) -> Timing {
+  indexed = Reference(reference, tolerance)
+  search = Search.of(indexed, pass) else panic("no timing fits")
+  search.best_reading().start
 }
 
 // The reference's frame n has to be the one that's shot at time n.
 fn expect_true_timing(reference: Take, pass: Take, tolerance: Tolerance = 0.5) {
-  found = timing_of(reference, pass, tolerance)
+  found = timing_of(reference.track(), pass.track(), tolerance)
   for frame in pass.first_frame..pass.first_frame + 12 {
     time = pass.time_of(frame)
     is_whole = (time - time.round()).abs() < 0.001
@@ -40,7 +42,8 @@ test "finds the start, speed and direction of any pass" (
 
 test "a move that's the same in both directions is taken as forward" (seed: u64) {
   pass = Take { move: :out_and_back, start: 120.0, step: -1.0, noise: 0.05, seed }
-  expect timing_of(Take { move: :out_and_back, noise: 0.05 }, pass).pace.direction == :forward
+  reference = Take { move: :out_and_back, noise: 0.05 }
+  expect timing_of(reference.track(), pass.track()).pace.direction == :forward
 }
 
 test "a few exact matches outvote many rough ones" {
@@ -73,7 +76,7 @@ test "a short pass with a drop keeps its speed under a loose tolerance" {
   reference = Track(List.filled_by(32, number => wave_sample(number, number - 10)))
   var pass = List.filled_by(24, frame => wave_sample(frame, 27 - 2 * frame))
   _ = pass.remove(each(9..14))
-  expect best_fit(Reference(reference, 0.5), Track(pass))?.timing.number_of(10) == 17
+  expect timing_of(reference, Track(pass)).number_of(10) == 17
 }
 
 test "long stops at the same place don't outvote the move" {
@@ -93,7 +96,7 @@ test "the fastest and slowest speeds are found" {
 
 test "a rig that never moves is matched frame for frame" {
   still = Take { move: :crane, start: 200.0, count: each(1, 30) }
-  expect timing_of(still, Take { ..still, first_frame: 7 })
+  expect timing_of(still.track(), Take { ..still, first_frame: 7 }.track())
     == Timing { pace: timing.same_pace, offset: -7 }
 }
 
