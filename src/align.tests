@@ -1,14 +1,19 @@
 import random
-import ./aim { Aim, Angle, Degrees }
+import ./aim { Aim, Allowance, Angle, Degrees }
 import ./alignment { Pair }
-import ./geometry
+import ./geometry { Tolerance }
 import ./moves { Move, Take }
 import ./routes { Filming, Handle, Leg, Step }
 import ./timing { Direction }
 import ./track { Sample }
 
-fn aligned(move: Move, pass: [Sample]) -> List<Pair> {
-  align(Reference(Take { move }.track(), 0.5), Track(copy pass)).pairs
+fn aligned(
+  reference: Track,
+  pass: Track,
+  tolerance: Tolerance = 0.5,
+  allowance: Allowance? = none,
+) -> Alignment {
+  align(Reference(reference, tolerance, allowance), pass)
 }
 
 // Returns the pairs that were shot at the same time in the move.
@@ -22,43 +27,50 @@ fn true_pairs(pass: Take, samples: [Sample]) -> List<Pair> {
   pairs.sorted_by(pair => pair.number)
 }
 
-table Run     | start: F64 | step: F64 | count: Int {
-  early       | -15.0      | 1.0       | 150
-  late        | 20.0       | 1.0       | 80
-  backward    | 130.0      | -1.0      | 140
-  double      | -9.0       | 2.0       | 70
-  half        | -3.5       | 0.5       | 260
-  double_back | 126.0      | -2.0      | 70
+// When a pass's first frame is shot, the time between its frames, and how many there are.
+table Schedule | start: F64 | step: F64 | count: Int {
+  early        | -15.0      | 1.0       | 150
+  late         | 20.0       | 1.0       | 80
+  backward     | 130.0      | -1.0      | 140
+  double       | -9.0       | 2.0       | 70
+  half         | -3.5       | 0.5       | 260
+  double_back  | 126.0      | -2.0      | 70
 }
 
-fn Run.of(self, move: Move, noise: F64 = 0.0, seed: u64 = 1) -> Take {
+fn Schedule.of(self, move: Move, noise: F64 = 0.0, seed: u64 = 1) -> Take {
   Take { move, start: @start, step: @step, count: @count, first_frame: 1001, noise, seed }
 }
 
-test "rows that are missing from a log move no other frame" (run: Run, lost: Set<u8>, seed: u64) {
-  pass = run.of(each(Move.dolly, Move.crane, Move.orbit), noise: 0.05, seed)
+test "rows that are missing from a log move no other frame" (
+  schedule: Schedule,
+  lost: Set<u8>,
+  seed: u64,
+) {
+  pass = schedule.of(each(Move.dolly, Move.crane, Move.orbit), noise: 0.05, seed)
   samples = pass.samples().filter(sample => not lost.has(u8.wrap(sample.frame)))
-  expect aligned(pass.move, samples) == true_pairs(pass, samples)
+  expect aligned(Take { move: pass.move }.track(), Track(samples)).pairs
+    == true_pairs(pass, samples)
 }
 
-test "a bump moves no frame, even if it's to where the next frame belongs" (run: Run) {
-  pass = run.of(:crane)
+test "a bump moves no frame, even if it's to where the next frame belongs" (schedule: Schedule) {
+  pass = schedule.of(:crane)
   var samples = pass.samples()
   samples[each(30, 31)].position = samples[32].position
-  expect aligned(:crane, samples) == true_pairs(pass, samples)
+  expect aligned(Take { move: :crane }.track(), Track(samples)).pairs == true_pairs(pass, samples)
 }
 
-test "a stretch that's pushed along the path for a moment moves no frame" (run: Run) {
-  pass = run.of(each(Move.dolly, Move.creep))
+test "a stretch that's pushed along the path for a moment moves no frame" (schedule: Schedule) {
+  pass = schedule.of(each(Move.dolly, Move.creep))
   var samples = pass.samples()
   for at in 20..28 { samples[at].position = samples[at + 4].position }
-  expect aligned(pass.move, samples) == true_pairs(pass, samples)
+  expect aligned(Take { move: pass.move }.track(), Track(samples)).pairs
+    == true_pairs(pass, samples)
 }
 
 test "noise in a long stop opens no gap" (seed: u64) {
   reference = Take { move: :crane, count: 240, noise: 0.08 }
   pass = Take { ..reference, seed }
-  pairs = align(Reference(reference.track(), 0.5), pass.track()).pairs
+  pairs = aligned(reference.track(), pass.track()).pairs
   expect pairs == List.filled_by(240, frame => Pair { number: frame, frame })
 }
 
@@ -69,7 +81,7 @@ fn closed_up(samples: [Sample]) -> List<Sample> {
 
 fn expect_drops_found(pass: Take, dropped: [Int]) {
   kept = pass.samples().filter(sample => not dropped.has(sample.frame - pass.first_frame))
-  found = aligned(pass.move, closed_up(kept))
+  found = aligned(Take { move: pass.move }.track(), Track(closed_up(kept))).pairs
   expect found.map(pair => Pair { ..pair, frame: kept[pair.frame].frame }) == true_pairs(pass, kept)
 }
 
@@ -77,19 +89,19 @@ type Percent = Int where 25 <= it <= 75
 type DropSize = Int where 1 <= it <= 5
 
 test "frames that the camera didn't count move no other frame" (
-  run: Run,
+  schedule: Schedule,
   at: Percent,
   size: DropSize,
   seed: u64,
 ) {
-  pass = run.of(each(Move.dolly, Move.crane, Move.orbit), noise: 0.05, seed)
-  expect_drops_found(pass, List.filled_by(size, i => run.count * at / 100 + i))
+  pass = schedule.of(each(Move.dolly, Move.crane, Move.orbit), noise: 0.05, seed)
+  expect_drops_found(pass, List.filled_by(size, i => schedule.count * at / 100 + i))
 }
 
-test "many uncounted drops are found" (run: Run) {
+test "many uncounted drops are found" (schedule: Schedule) {
   expect_drops_found(
-    run.of(:dolly),
-    [20, 27, 28, 35, 46, 53, 54, 55, 62].filter(at => at < run.count - 15),
+    schedule.of(:dolly),
+    [20, 27, 28, 35, 46, 53, 54, 55, 62].filter(at => at < schedule.count - 15),
   )
 }
 
@@ -106,7 +118,7 @@ test "an uncounted drop is found even if its successors would be within the tole
 test "a frame that the reference didn't count is left out of the others" {
   pass = Take { move: :crane }.samples()
   reference = closed_up(pass.filter(sample => sample.frame != 40))
-  pairs = align(Reference(Track(reference), 0.5), Track(pass)).pairs
+  pairs = aligned(Track(reference), Track(pass)).pairs
   expect pairs == List.filled_by(120, number => {
     Pair { number, frame: if number < 40 { number } else { number + 1 } }
   })
@@ -141,7 +153,7 @@ test "however a pass is cut up, its pairs are in order" (
 
   if each(true, false) { pass.reverse() }
 
-  expect_in_order(align(Reference(track_through(places), each(0, 1)), track_through(pass)).pairs)
+  expect_in_order(aligned(track_through(places), track_through(pass), each(0, 1)).pairs)
 }
 
 type Term = Int where 1 <= it <= 3
@@ -200,7 +212,7 @@ test "pairs are in order whatever the pieces' speeds, the noise and the missing 
   pass.retain(_ => not rng.chance(loss))
   logged.retain(_ => not rng.chance(loss / 4.0))
 
-  expect_in_order(align(Reference(Track(logged), 0.5), Track(pass)).pairs)
+  expect_in_order(aligned(Track(logged), Track(pass)).pairs)
 }
 
 test "a slower pass with missing rows can't slip back over the frames that matched" {
@@ -209,29 +221,25 @@ test "a slower pass with missing rows can't slip back over the frames that match
   var pass = shots.map(((frame, number)) => Sample { ..reference[number], frame })
   for edit sample in pass[2..] { sample.position.z = 0.2 }
 
-  expect aligned(:dolly, pass).map(pair => (pair.frame, pair.number))
+  expect aligned(Track(reference), Track(pass)).pairs.map(pair => (pair.frame, pair.number))
     == [(0, 10), (3, 11), (18, 13)]
 }
 
 test "another move has no pairs" {
-  expect aligned(:dolly, Take { move: :orbit }.samples()).is_empty()
-}
-
-fn pairs_of(pass: Filming, reference: Filming) -> List<Pair> {
-  align(Reference(reference.track(), 0.5), pass.track()).pairs
+  expect aligned(Take { move: :dolly }.track(), Take { move: :orbit }.track()).pairs.is_empty()
 }
 
 test "an uncounted drop in a short move between two stops makes no strays" {
   reference = Filming { legs: [Leg { to: 240.0, frames: 48 }], handles: (48, 48) }
   pass = Filming { ..reference, step: :double, dropped: [24.0] }
-  expect pairs_of(pass, reference) == pass.true_pairs(reference)
+  expect aligned(reference.track(), pass.track()).pairs == pass.true_pairs(reference)
 }
 
-type Length = Int where 32 <= it <= 64
+type ShortLeg = Int where 32 <= it <= 64  // in frames
 type Handles = (Handle, Handle)
 
 test "an uncounted drop costs no other frame, however long the move and its stops" (
-  frames: Length,
+  frames: ShortLeg,
   handles: (Handles, Handles),
   at: Percent,
   seed: u64,
@@ -241,7 +249,7 @@ test "an uncounted drop costs no other frame, however long the move and its stop
   dropped = whole.times().min_by(time => (time - F64(frames * at / 100)).abs())
     else panic("a pass has frames")
   pass = Filming { ..whole, dropped: [dropped] }
-  expect pairs_of(pass, reference) == pass.true_pairs(reference)
+  expect aligned(reference.track(), pass.track()).pairs == pass.true_pairs(reference)
 }
 
 test "an uncounted drop in a pause of a slow move is found when the rig moves on" {
@@ -252,16 +260,16 @@ test "an uncounted drop in a pause of a slow move is found when the rig moves on
   ]
   reference = Filming { legs }
   pass = Filming { ..reference, dropped: [150.0] }
-  (found, wanted) = (pairs_of(pass, reference), pass.true_pairs(reference))
+  (found, wanted) = (aligned(reference.track(), pass.track()).pairs, pass.true_pairs(reference))
   expect found.first_items(110) == wanted.first_items(110)
   expect found.last_items(110) == wanted.last_items(110)
 }
 
-type LegLength = Int where 60 <= it <= 240
+type LongLeg = Int where 60 <= it <= 240  // in frames
 type Hundredths = Int where 10 <= it <= 60
 
 test "wherever an uncounted drop falls, the frames shot at speed keep their numbers" (
-  frames: LegLength,
+  frames: LongLeg,
   pause: Handle,
   speed: Hundredths,
   turns_back: Bool,
@@ -281,7 +289,7 @@ test "wherever an uncounted drop falls, the frames shot at speed keep their numb
   pass = Filming { ..whole, dropped: [times[times.size * at / 100]] }
 
   middles = [frames / 2, frames + pause + frames / 2]
-  expect near_numbers(pairs_of(pass, reference), middles, frames / 4)
+  expect near_numbers(aligned(reference.track(), pass.track()).pairs, middles, frames / 4)
     == near_numbers(pass.true_pairs(reference), middles, frames / 4)
 }
 
@@ -333,7 +341,7 @@ test "three good frames on each side show a drop, whatever knocks and drops are 
 ) {
   // A drop's jump is within the tolerance, and then far beyond it.
   (reference, pass, logged) = with_mishaps(mishaps, step, travel: each(0.2, 5.0))
-  expect align(Reference(reference.track(), 0.5), logged).pairs == pass.true_pairs(reference)
+  expect aligned(reference.track(), logged).pairs == pass.true_pairs(reference)
 }
 
 test "three good frames on each side show the reference's drops too" (
@@ -342,13 +350,13 @@ test "three good frames on each side show the reference's drops too" (
 ) {
   (whole, reference, logged) = with_mishaps(mishaps, :same, travel: each(0.2, 5.0))
   pass = Filming { ..whole, step: if is_backward { :back } else { :same } }
-  expect align(Reference(logged, 0.5), pass.track()).pairs == pass.true_pairs(reference)
+  expect aligned(logged, pass.track()).pairs == pass.true_pairs(reference)
 }
 
 test "a slight knock doesn't make a slower pass's drops pass for a speed" {
   mishaps: Mishaps = [(4, :drop), (5, :drop), (4, :drop), (4, :knock(5, 1)), (4, :drop), (4, :drop)]
   (reference, pass, logged) = with_mishaps(mishaps, :half, travel: 0.2)
-  expect align(Reference(reference.track(), 0.5), logged).pairs == pass.true_pairs(reference)
+  expect aligned(reference.track(), logged).pairs == pass.true_pairs(reference)
 }
 
 const knocked_references: List<Mishaps> = [
@@ -375,11 +383,13 @@ const knocked_references: List<Mishaps> = [
 
 test "knocks in the reference hide none of its drops" {
   (whole, reference, logged) = with_mishaps(each(knocked_references), :same, travel: 0.2)
-  expect align(Reference(logged, 0.5), whole.track()).pairs == whole.true_pairs(reference)
+  expect aligned(logged, whole.track()).pairs == whole.true_pairs(reference)
 }
 
+type FlickerLength = Int where 1 <= it <= 5
+
 // Where each one starts, and how many frames it lasts.
-type Flickers = List<(u8, DropSize)> where it.size <= 8
+type Flickers = List<(u8, FlickerLength)> where it.size <= 8
 
 // Adds a count of 0.1 to x, as an encoder does that's on the edge between two.
 fn flickering(shot: Filming, flickers: Flickers) -> Track {
@@ -396,7 +406,7 @@ fn flickering(shot: Filming, flickers: Flickers) -> Track {
 
 test "a log that flickers by a count in a stop opens no gap" {
   pass = Filming { legs: [Leg { to: 240.0, frames: 48 }], handles: (0, 48) }
-  found = align(Reference(flickering(pass, [(80, 3)]), 0.5), flickering(pass, [(60, 3)]))
+  found = aligned(flickering(pass, [(80, 3)]), flickering(pass, [(60, 3)]))
   expect found.pairs == pass.true_pairs(pass)
 }
 
@@ -413,7 +423,7 @@ test "a pass that lost nothing has no gap, wherever the logs flicker" (
 
   reference = Filming { legs, handles: handles.0 }
   pass = Filming { legs, handles: handles.1, step: each(Step.all) }
-  found = align(Reference(flickering(reference, flickers.0), 0.5), flickering(pass, flickers.1))
+  found = aligned(flickering(reference, flickers.0), flickering(pass, flickers.1))
   expect found.pairs == pass.true_pairs(reference)
 }
 
@@ -425,7 +435,7 @@ test "a slow move's drop isn't taken for a flicker, however long it is or near t
 test "two flickers that end a pass open no gap" {
   reference = Filming { legs: [Leg { to: 240.0, frames: 24 }], handles: (26, 0) }
   pass = Filming { ..reference, handles: (9, 0) }
-  found = align(Reference(flickering(reference, [(16, 2)]), 0.5), flickering(pass, [(1, 2)]))
+  found = aligned(flickering(reference, [(16, 2)]), flickering(pass, [(1, 2)]))
   expect found.pairs == pass.true_pairs(reference)
 }
 
@@ -474,7 +484,7 @@ test "however the rig sways in a rest, every frame keeps its number" (
   reference = Filming { legs: legs_with_rest(place, rest), is_steady }
   pass = Filming { ..reference, step }
   during = (if place is :first { 0 } else { 40 }, rest)
-  found = align(Reference(swaying(reference, during, sway, 0), 0.5), swaying(pass, during, sway, 1))
+  found = aligned(swaying(reference, during, sway, 0), swaying(pass, during, sway, 1))
   expect found.pairs == pass.true_pairs(reference)
 }
 
@@ -486,7 +496,7 @@ test "a sway doesn't hide a drop in its rest from the move that follows" (
   reference = Filming { legs: legs_with_rest(:amid, rest), is_steady: true }
   pass = Filming { ..reference, dropped: [F64(40 + rest * at / 100)] }
   logged = swaying(reference, (40, rest), sway, 0)
-  found = align(Reference(logged, 0.5), swaying(pass, (40, rest), sway, 1)).pairs
+  found = aligned(logged, swaying(pass, (40, rest), sway, 1)).pairs
   wanted = pass.true_pairs(reference)
   expect found.first_items(40) == wanted.first_items(40)
   expect found.last_items(20) == wanted.last_items(20)
@@ -496,20 +506,17 @@ fn out_and_back(out: Int, back: Int) -> List<Leg> {
   [Leg { to: 240.0, frames: out }, Leg { to: 0.0, frames: back }]
 }
 
-fn direction_of(pass: [Sample], logged: [Sample]) -> Direction {
-  align(Reference(Track(copy logged), 0.5), Track(copy pass)).pace.direction
-}
-
 test "a row that's missing from each log doesn't reverse an out-and-back move" {
   samples = Filming { legs: out_and_back(60, 60) }.samples()
   logged = samples.filter(sample => sample.frame != 30)
-  expect direction_of(samples.filter(sample => sample.frame != 90), logged) == :forward
+  pass = samples.filter(sample => sample.frame != 90)
+  expect aligned(Track(logged), Track(pass)).pace.direction == :forward
 }
 
 type Noise = Int where 0 <= it <= 15  // in hundredths
 
 test "noise and missing rows never reverse an out-and-back move" (
-  frames: LegLength,
+  frames: LongLeg,
   handles: (Handles, Handles),
   step: Step,
   noise: Noise,
@@ -523,19 +530,19 @@ test "noise and missing rows never reverse an out-and-back move" (
   loss = each(0.0, 0.05)
   logged.retain(_ => not rng.chance(loss))
   pass.retain(_ => not rng.chance(loss))
-  expect direction_of(pass, logged) == :forward
+  expect aligned(Track(logged), Track(pass)).pace.direction == :forward
 }
 
 test "backlash doesn't hide a backward pass of a move that comes back faster" {
   reference = Filming { legs: out_and_back(80, 40), backlash: 0.05 }
   pass = Filming { ..reference, step: :back }
-  expect pairs_of(pass, reference) == pass.true_pairs(reference)
+  expect aligned(reference.track(), pass.track()).pairs == pass.true_pairs(reference)
 }
 
 type Backlash = Int where 0 <= it <= 15  // in hundredths
 
 test "a move that retraces its path at another speed is found either way, despite backlash" (
-  frames: Length,
+  frames: ShortLeg,
   lengths: (Term, Term),
   handles: (Handles, Handles),
   backlash: Backlash,
@@ -547,11 +554,11 @@ test "a move that retraces its path at another speed is found either way, despit
   legs = out_and_back(frames * lengths.0, frames * lengths.1)
   reference = Filming { legs, handles: handles.0, backlash: F64(backlash) / 100.0 }
   pass = Filming { ..reference, handles: handles.1, step: each(Step.all), noise: 0.002, seed }
-  expect pairs_of(pass, reference) == pass.true_pairs(reference)
+  expect aligned(reference.track(), pass.track()).pairs == pass.true_pairs(reference)
 }
 
 test "wherever an uncounted drop falls in a move that retraces its path, the pass isn't turned" (
-  frames: Length,
+  frames: ShortLeg,
   lengths: (Term, Term),
   is_steady: Bool,
   step: Step,
@@ -568,14 +575,16 @@ test "wherever an uncounted drop falls in a move that retraces its path, the pas
   culprit.dropped = [dropped]
 
   // Where the rig is slow, the gap may be put a few frames from the drop.
-  (found, wanted) = (pairs_of(pass, reference), pass.true_pairs(reference))
+  (found, wanted) = (aligned(reference.track(), pass.track()).pairs, pass.true_pairs(reference))
   expect found.filter(pair => (F64(pair.number) - dropped).abs() > 8.0)
     == wanted.filter(pair => (F64(pair.number) - dropped).abs() > 8.0)
 }
 
+type DetourLength = Int where 1 <= it <= 5
+
 test "a few frames that differ between the way out and the way back show the direction" (
   at: Percent,
-  size: DropSize,
+  size: DetourLength,
   seed: u64,
 ) {
   reference = Filming { legs: out_and_back(100, 100), noise: 0.02 }
@@ -585,13 +594,13 @@ test "a few frames that differ between the way out and the way back show the dir
     pass[200 - time].position.z += 2
   }
 
-  expect direction_of(pass, logged) == :backward
+  expect aligned(Track(logged), Track(pass)).pace.direction == :backward
 }
 
 test "backlash of a frame's travel doesn't put a pass a frame out" {
   reference = Filming { legs: out_and_back(63, 189), backlash: 0.15 }
   pass = Filming { ..reference, step: :half_back }
-  expect pairs_of(pass, reference) == pass.true_pairs(reference)
+  expect aligned(reference.track(), pass.track()).pairs == pass.true_pairs(reference)
 }
 
 // Five units of length are a degree, so an allowance of 0.1 is like a tolerance of 0.5.
@@ -612,31 +621,31 @@ fn on_the_spot(samples: [Sample], start: Aim) -> Track {
   }))
 }
 
-const tolerances: List<geometry.Tolerance> = [0, 0.0005, 0.5, 500]
+const tolerances: List<Tolerance> = [0, 0.0005, 0.5, 500]
 
 test "a move on the spot is lined up and its drops are found, whatever the tolerance" (
-  run: Run,
+  schedule: Schedule,
   start: Aim,
   at: Percent,
   size: DropSize,
   choice: u8,
   seed: u64,
 ) {
-  pass = run.of(each(Move.dolly, Move.crane, Move.orbit), noise: 0.05, seed)
+  pass = schedule.of(each(Move.dolly, Move.crane, Move.orbit), noise: 0.05, seed)
   var kept = pass.samples()
-  kept.remove_range(run.count * at / 100, run.count * at / 100 + size)
+  kept.remove_range(schedule.count * at / 100, schedule.count * at / 100 + size)
 
   tolerance = tolerances[Int(choice) % tolerances.size]
-  reference = Reference(on_the_spot(Take { move: pass.move }.samples(), start), tolerance, 0.1)
-  found = align(reference, on_the_spot(closed_up(kept), start)).pairs
+  reference = on_the_spot(Take { move: pass.move }.samples(), start)
+  found = aligned(reference, on_the_spot(closed_up(kept), start), tolerance, 0.1).pairs
   expect found.map(pair => Pair { ..pair, frame: kept[pair.frame].frame }) == true_pairs(pass, kept)
 }
 
 test "a drop in a slow pan is found even if its successors would be within the allowance" {
   (whole, start) = (Take { move: :creep }.samples(), Aim { pan: 359.7, tilt: 359.9 })
   kept = whole.filter(sample => not [30, 31, 80].has(sample.frame))
-  reference = Reference(on_the_spot(whole, start), each(tolerances), 0.1)
-  expect align(reference, on_the_spot(closed_up(kept), start)).pairs.map(pair => pair.number)
+  (reference, pass) = (on_the_spot(whole, start), on_the_spot(closed_up(kept), start))
+  expect aligned(reference, pass, each(tolerances), 0.1).pairs.map(pair => pair.number)
     == kept.map(sample => sample.frame)
 }
 
@@ -649,7 +658,7 @@ test "a steady error that's just allowed in every respect hides no start and no 
     sample.aim = Aim { pan: 0.1, tilt: 359.9, roll: 0.1 }
   }
 
-  found = align(Reference(Take { move }.track(), 0.5, 0.1), Track(closed_up(kept))).pairs
+  found = aligned(Take { move }.track(), Track(closed_up(kept)), allowance: 0.1).pairs
   expect found.map(pair => Pair { ..pair, frame: kept[pair.frame].frame }) == true_pairs(pass, kept)
 }
 
@@ -668,29 +677,29 @@ fn panning(pass: Take, samples: [Sample], micron: geometry.Length) -> List<Sampl
 }
 
 test "a slow pan shows which way a move out and back ran, in millimeters or meters" (
-  run: Run,
+  schedule: Schedule,
   at: Percent,
   seed: u64,
 ) {
-  expect_slow_pan_followed(run, at, seed)
+  expect_slow_pan_followed(schedule, at, seed)
 }
 
 test "a drop that noise hides at the turn moves no frame away from the turn" {
   expect_slow_pan_followed(:half, at: 48, seed: 3)
 }
 
-fn expect_slow_pan_followed(run: Run, at: Percent, seed: u64) {
+fn expect_slow_pan_followed(schedule: Schedule, at: Percent, seed: u64) {
   micron = geometry.Length.units(each(1, 1000))
-  (key, pass) = (Take { move: :out_and_back }, run.of(:out_and_back, noise: 0.02, seed))
+  (key, pass) = (Take { move: :out_and_back }, schedule.of(:out_and_back, noise: 0.02, seed))
   var kept = pass.samples()
-  dropped = kept.remove(run.count * at / 100)
+  dropped = kept.remove(schedule.count * at / 100)
 
-  reference = Reference(Track(panning(key, key.samples(), micron)), micron * 500, 0.1)
-  found = align(reference, Track(closed_up(panning(pass, kept, micron)))).pairs
+  reference = Track(panning(key, key.samples(), micron))
+  found = aligned(reference, Track(closed_up(panning(pass, kept, micron))), micron * 500, 0.1).pairs
     .map(pair => Pair { ..pair, frame: kept[pair.frame].frame })
 
   // At the turn only the head moves, and at half speed its jump isn't well above the rig's noise.
-  is_hidden = run is :half and (pass.time_of(dropped.frame) - 60.0).abs() <= 4.0
+  is_hidden = schedule is :half and (pass.time_of(dropped.frame) - 60.0).abs() <= 4.0
   unsure = if is_hidden { List.filled_by(9, i => 56 + i) } else { [] }
   expect found.filter(pair => not unsure.has(pair.number))
     == true_pairs(pass, kept).filter(pair => not unsure.has(pair.number))
@@ -762,8 +771,8 @@ fn expect_fullest_reading(
     }
   }
 
-  reference = Reference(steady_pan(logged, per_turn, noise, seed), 0.5, 0.1)
-  found = align(reference, steady_pan(shot, per_turn, noise, seed +% 1)).pairs
+  reference = steady_pan(logged, per_turn, noise, seed)
+  found = aligned(reference, steady_pan(shot, per_turn, noise, seed +% 1), allowance: 0.1).pairs
 
   // Each reading moves the whole pass by some number of turns.
   readings = List.filled_by(4 * turns + 25, turn => {
