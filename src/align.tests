@@ -1,9 +1,9 @@
+// Tests of the whole search, which compare the pairs that it finds with how a move was filmed.
 import random
 import ./aim { Aim, Allowance, Angle, Degrees }
 import ./alignment { Pair }
 import ./geometry { Tolerance }
-import ./moves { Move, Take }
-import ./routes { Filming, Handle, Leg, Step }
+import ./moves { Handle, Handles, Leg, Move, Step, StockMove, Take, film }
 import ./timing { Direction }
 import ./track { Sample }
 
@@ -16,15 +16,8 @@ fn aligned(
   align(Reference(reference, tolerance, allowance), pass)
 }
 
-// Returns the pairs that were shot at the same time in the move.
-fn true_pairs(pass: Take, samples: [Sample]) -> List<Pair> {
-  pairs = samples.filter_map(sample => {
-    time = pass.time_of(sample.frame)
-    if time != time.round() or time < 0.0 or time > 120.0 { return none }
-    Pair { number: try time.to_int(), frame: sample.frame }
-  })
-
-  pairs.sorted_by(pair => pair.number)
+fn expect_true_pairs(reference: Take, pass: Take) {
+  expect aligned(reference.track(), pass.track()).pairs == pass.true_pairs(reference)
 }
 
 // When a pass's first frame is shot, the time between its frames, and how many there are.
@@ -47,24 +40,25 @@ test "rows that are missing from a log move no other frame" (
   seed: u64,
 ) {
   pass = schedule.of(each(Move.dolly, Move.crane, Move.orbit), noise: 0.05, seed)
+  reference = film(pass.move)
   samples = pass.samples().filter(sample => not lost.has(u8.wrap(sample.frame)))
-  expect aligned(Take { move: pass.move }.track(), Track(samples)).pairs
-    == true_pairs(pass, samples)
+  expect aligned(reference.track(), Track(samples)).pairs
+    == pass.true_pairs(reference).filter(pair => not lost.has(u8.wrap(pair.frame)))
 }
 
 test "a bump moves no frame, even if it's to where the next frame belongs" (schedule: Schedule) {
-  pass = schedule.of(:crane)
+  (reference, pass) = (film(:crane), schedule.of(:crane))
   var samples = pass.samples()
   samples[each(30, 31)].position = samples[32].position
-  expect aligned(Take { move: :crane }.track(), Track(samples)).pairs == true_pairs(pass, samples)
+  expect aligned(reference.track(), Track(samples)).pairs == pass.true_pairs(reference)
 }
 
 test "a stretch that's pushed along the path for a moment moves no frame" (schedule: Schedule) {
-  pass = schedule.of(each(Move.dolly, Move.creep))
+  move = each(Move.dolly, Move.creep)
+  (reference, pass) = (film(move), schedule.of(move))
   var samples = pass.samples()
   for at in 20..28 { samples[at].position = samples[at + 4].position }
-  expect aligned(Take { move: pass.move }.track(), Track(samples)).pairs
-    == true_pairs(pass, samples)
+  expect aligned(reference.track(), Track(samples)).pairs == pass.true_pairs(reference)
 }
 
 test "noise in a long stop opens no gap" (seed: u64) {
@@ -72,17 +66,6 @@ test "noise in a long stop opens no gap" (seed: u64) {
   pass = Take { ..reference, seed }
   pairs = aligned(reference.track(), pass.track()).pairs
   expect pairs == List.filled_by(240, frame => Pair { number: frame, frame })
-}
-
-// Numbers the samples as a camera does that doesn't count the frames it drops.
-fn closed_up(samples: [Sample]) -> List<Sample> {
-  List.filled_by(samples.size, frame => Sample { ..samples[frame], frame })
-}
-
-fn expect_drops_found(pass: Take, dropped: [Int]) {
-  kept = pass.samples().filter(sample => not dropped.has(sample.frame - pass.first_frame))
-  found = aligned(Take { move: pass.move }.track(), Track(closed_up(kept))).pairs
-  expect found.map(pair => Pair { ..pair, frame: kept[pair.frame].frame }) == true_pairs(pass, kept)
 }
 
 type Percent = Int where 25 <= it <= 75
@@ -95,30 +78,27 @@ test "frames that the camera didn't count move no other frame" (
   seed: u64,
 ) {
   pass = schedule.of(each(Move.dolly, Move.crane, Move.orbit), noise: 0.05, seed)
-  expect_drops_found(pass, List.filled_by(size, i => schedule.count * at / 100 + i))
+  expect_true_pairs(film(pass.move), pass.dropping(pass.count * at / 100, size))
 }
 
 test "many uncounted drops are found" (schedule: Schedule) {
-  expect_drops_found(
-    schedule.of(:dolly),
-    [20, 27, 28, 35, 46, 53, 54, 55, 62].filter(at => at < schedule.count - 15),
-  )
+  dropped = [20, 27, 28, 35, 46, 53, 54, 55, 62].filter(shot => shot < schedule.count - 15)
+  expect_true_pairs(film(:dolly), Take { ..schedule.of(:dolly), dropped })
 }
 
 test "uncounted drops at a strict, short interval don't pass for a speed" {
   interval = each(4..=10)
-  expect_drops_found(Take { move: :dolly }, List.filled_by(114 / interval, i => 3 + i * interval))
+  dropped = List.filled_by(114 / interval, i => 3 + i * interval)
+  expect_true_pairs(film(:dolly), Take { move: :dolly, dropped })
 }
 
 test "an uncounted drop is found even if its successors would be within the tolerance" {
-  expect_drops_found(Take { move: :creep, count: 121 }, [30, 31, 80, 81])
-  expect_drops_found(Take { move: :crane }, [each(3, 4, 116)])
+  expect_true_pairs(film(:creep), Take { move: :creep, dropped: [30, 31, 80, 81] })
+  expect_true_pairs(film(:crane), film(:crane).dropping(each(3, 4, 116)))
 }
 
 test "a frame that the reference didn't count is left out of the others" {
-  pass = Take { move: :crane }.samples()
-  reference = closed_up(pass.filter(sample => sample.frame != 40))
-  pairs = aligned(Track(reference), Track(pass)).pairs
+  pairs = aligned(film(:crane).dropping(40).track(), film(:crane).track()).pairs
   expect pairs == List.filled_by(120, number => {
     Pair { number, frame: if number < 40 { number } else { number + 1 } }
   })
@@ -191,14 +171,14 @@ fn spliced(move: Move, pieces: [Piece], step: F64, shake: Shake, seed: u64) -> L
     }
 
     samples += shot.samples()
-    time = shot.time_of(samples.size)
+    time = shot.time_of_shot(piece.size)
   }
 
   samples
 }
 
 test "pairs are in order whatever the pieces' speeds, the noise and the missing rows" (
-  move: Move,
+  move: StockMove,
   pieces: Pieces,
   speed: (Term, Term),
   direction: Direction,
@@ -230,13 +210,12 @@ test "another move has no pairs" {
 }
 
 test "an uncounted drop in a short move between two stops makes no strays" {
-  reference = Filming { legs: [Leg { to: 240.0, frames: 48 }], handles: (48, 48) }
-  pass = Filming { ..reference, step: :double, dropped: [24.0] }
-  expect aligned(reference.track(), pass.track()).pairs == pass.true_pairs(reference)
+  move = Move.eased([Leg { to: 240.0, frames: 48 }])
+  pass = film(move, :double, (48, 48)).dropping(36)  // That's in the middle of the move.
+  expect_true_pairs(film(move, :same, (48, 48)), pass)
 }
 
 type ShortLeg = Int where 32 <= it <= 64  // in frames
-type Handles = (Handle, Handle)
 
 test "an uncounted drop costs no other frame, however long the move and its stops" (
   frames: ShortLeg,
@@ -244,12 +223,11 @@ test "an uncounted drop costs no other frame, however long the move and its stop
   at: Percent,
   seed: u64,
 ) {
-  reference = Filming { legs: [Leg { to: 5.0 * F64(frames), frames }], handles: handles.0 }
-  whole = Filming { ..reference, handles: handles.1, step: each(Step.all), noise: 0.02, seed }
-  dropped = whole.times().min_by(time => (time - F64(frames * at / 100)).abs())
+  move = Move.eased([Leg { to: 5.0 * F64(frames), frames }])
+  whole = film(move, each(Step.all), handles.1, noise: 0.02, seed: seed)
+  dropped = whole.times().find_min_by(time => (time - F64(frames * at / 100)).abs())
     else panic("a pass has frames")
-  pass = Filming { ..whole, dropped: [dropped] }
-  expect aligned(reference.track(), pass.track()).pairs == pass.true_pairs(reference)
+  expect_true_pairs(film(move, :same, handles.0), whole.dropping(dropped))
 }
 
 test "an uncounted drop in a pause of a slow move is found when the rig moves on" {
@@ -258,8 +236,8 @@ test "an uncounted drop in a pause of a slow move is found when the rig moves on
     Leg { to: 15.0, frames: 60 },
     Leg { to: 30.0, frames: 120 },
   ]
-  reference = Filming { legs }
-  pass = Filming { ..reference, dropped: [150.0] }
+  reference = film(:eased(legs))
+  pass = reference.dropping(150)
   (found, wanted) = (aligned(reference.track(), pass.track()).pairs, pass.true_pairs(reference))
   expect found.first_items(110) == wanted.first_items(110)
   expect found.last_items(110) == wanted.last_items(110)
@@ -283,10 +261,9 @@ test "wherever an uncounted drop falls, the frames shot at speed keep their numb
     Leg { to: if turns_back { -0.5 * far } else { 2.0 * far }, frames },
   ]
 
-  reference = Filming { legs }
-  whole = Filming { legs, step: each(Step.all), noise: 0.001, seed }
-  times = whole.times()
-  pass = Filming { ..whole, dropped: [times[times.size * at / 100]] }
+  reference = film(:eased(legs))
+  whole = film(reference.move, each(Step.all), noise: 0.001, seed: seed)
+  pass = whole.dropping(whole.count * at / 100)
 
   middles = [frames / 2, frames + pause + frames / 2]
   expect near_numbers(aligned(reference.track(), pass.track()).pairs, middles, frames / 4)
@@ -306,7 +283,7 @@ type Mishaps = List<(GoodFrames, Mishap)> where it.size <= 6
 
 // Films a steady move that's just long enough for the mishaps, and returns it without and with
 // them.
-fn with_mishaps(mishaps: Mishaps, step: Step, travel: F64) -> (Filming, Filming, Track) {
+fn with_mishaps(mishaps: Mishaps, step: Step, travel: F64) -> (Take, Take, Track) {
   var dropped = List<Int>(), knocks = Map<Int, Tenths>(), at = 4
   for (good, mishap) in mishaps {
     at += good
@@ -323,9 +300,8 @@ fn with_mishaps(mishaps: Mishaps, step: Step, travel: F64) -> (Filming, Filming,
   }
 
   frames = (F64(at + 8) * step.time.abs()).to_int() else panic("it's small")
-  whole = Filming { legs: [Leg { to: travel * F64(frames), frames }], is_steady: true }
-  times = Filming { ..whole, step }.times()
-  flawed = Filming { ..whole, step, dropped: dropped.map(frame => times[frame]) }
+  whole = film(:steady([Leg { to: travel * F64(frames), frames }]))
+  flawed = Take { ..film(whole.move, step), dropped }
 
   var samples = flawed.samples()
   for frame, size in knocks {
@@ -349,7 +325,7 @@ test "three good frames on each side show the reference's drops too" (
   is_backward: Bool,
 ) {
   (whole, reference, logged) = with_mishaps(mishaps, :same, travel: each(0.2, 5.0))
-  pass = Filming { ..whole, step: if is_backward { :back } else { :same } }
+  pass = film(whole.move, if is_backward { :back } else { :same })
   expect aligned(logged, pass.track()).pairs == pass.true_pairs(reference)
 }
 
@@ -392,7 +368,7 @@ type FlickerLength = Int where 1 <= it <= 5
 type Flickers = List<(u8, FlickerLength)> where it.size <= 8
 
 // Adds a count of 0.1 to x, as an encoder does that's on the edge between two.
-fn flickering(shot: Filming, flickers: Flickers) -> Track {
+fn flickering(shot: Take, flickers: Flickers) -> Track {
   var samples = shot.samples()
   runs = flickers.map(((spot, count)) => (Int(spot) % samples.size, count))
   for edit sample in samples {
@@ -405,7 +381,7 @@ fn flickering(shot: Filming, flickers: Flickers) -> Track {
 }
 
 test "a log that flickers by a count in a stop opens no gap" {
-  pass = Filming { legs: [Leg { to: 240.0, frames: 48 }], handles: (0, 48) }
+  pass = film(:eased([Leg { to: 240.0, frames: 48 }]), handles: (0, 48))
   found = aligned(flickering(pass, [(80, 3)]), flickering(pass, [(60, 3)]))
   expect found.pairs == pass.true_pairs(pass)
 }
@@ -421,20 +397,20 @@ test "a pass that lost nothing has no gap, wherever the logs flicker" (
     Leg { to: 400.0, frames: 24 },
   ]
 
-  reference = Filming { legs, handles: handles.0 }
-  pass = Filming { legs, handles: handles.1, step: each(Step.all) }
+  reference = film(:eased(legs), :same, handles.0)
+  pass = film(reference.move, each(Step.all), handles.1)
   found = aligned(flickering(reference, flickers.0), flickering(pass, flickers.1))
   expect found.pairs == pass.true_pairs(reference)
 }
 
 test "a slow move's drop isn't taken for a flicker, however long it is or near the end" {
   (first, count) = each((113, 5), (20, 9), (40, 60))
-  expect_drops_found(Take { move: :creep }, List.filled_by(count, i => first + i))
+  expect_true_pairs(film(:creep), film(:creep).dropping(first, count))
 }
 
 test "two flickers that end a pass open no gap" {
-  reference = Filming { legs: [Leg { to: 240.0, frames: 24 }], handles: (26, 0) }
-  pass = Filming { ..reference, handles: (9, 0) }
+  reference = film(:eased([Leg { to: 240.0, frames: 24 }]), handles: (26, 0))
+  pass = film(reference.move, handles: (9, 0))
   found = aligned(flickering(reference, [(16, 2)]), flickering(pass, [(1, 2)]))
   expect found.pairs == pass.true_pairs(reference)
 }
@@ -459,7 +435,7 @@ fn legs_with_rest(place: RestPlace, rest: Int) -> List<Leg> {
   }
 }
 
-fn swaying(shot: Filming, rest: (Int, Int), sway: Sway, log: Size) -> Track {
+fn swaying(shot: Take, rest: (Int, Int), sway: Sway, log: Size) -> Track {
   (size, phase) = sway.logs[log]
   var samples = shot.samples()
   for at, time in shot.times() {
@@ -481,8 +457,9 @@ test "however the rig sways in a rest, every frame keeps its number" (
   step: Step,
 ) {
   place = each(RestPlace.all)
-  reference = Filming { legs: legs_with_rest(place, rest), is_steady }
-  pass = Filming { ..reference, step }
+  legs = legs_with_rest(place, rest)
+  reference = film(if is_steady { :steady(legs) } else { :eased(legs) })
+  pass = film(reference.move, step)
   during = (if place is :first { 0 } else { 40 }, rest)
   found = aligned(swaying(reference, during, sway, 0), swaying(pass, during, sway, 1))
   expect found.pairs == pass.true_pairs(reference)
@@ -493,8 +470,8 @@ test "a sway doesn't hide a drop in its rest from the move that follows" (
   sway: Sway,
   at: Percent,
 ) {
-  reference = Filming { legs: legs_with_rest(:amid, rest), is_steady: true }
-  pass = Filming { ..reference, dropped: [F64(40 + rest * at / 100)] }
+  reference = film(:steady(legs_with_rest(:amid, rest)))
+  pass = reference.dropping(40 + rest * at / 100)
   logged = swaying(reference, (40, rest), sway, 0)
   found = aligned(logged, swaying(pass, (40, rest), sway, 1)).pairs
   wanted = pass.true_pairs(reference)
@@ -507,7 +484,7 @@ fn out_and_back(out: Int, back: Int) -> List<Leg> {
 }
 
 test "a row that's missing from each log doesn't reverse an out-and-back move" {
-  samples = Filming { legs: out_and_back(60, 60) }.samples()
+  samples = film(:eased(out_and_back(60, 60))).samples()
   logged = samples.filter(sample => sample.frame != 30)
   pass = samples.filter(sample => sample.frame != 90)
   expect aligned(Track(logged), Track(pass)).pace.direction == :forward
@@ -522,10 +499,10 @@ test "noise and missing rows never reverse an out-and-back move" (
   noise: Noise,
   seed: u64,
 ) {
-  legs = out_and_back(frames, frames)
-  reference = Filming { legs, handles: handles.0, noise: F64(noise) / 100.0, seed }
-  var logged = reference.samples(), rng = random.new(seed +% 1)
-  var pass = Filming { ..reference, handles: handles.1, step, seed: seed +% 2 }.samples()
+  (move, deviation) = (Move.eased(out_and_back(frames, frames)), F64(noise) / 100.0)
+  var logged = film(move, :same, handles.0, noise: deviation, seed: seed).samples()
+  var pass = film(move, step, handles.1, noise: deviation, seed: seed +% 2).samples()
+  var rng = random.new(seed +% 1)
 
   loss = each(0.0, 0.05)
   logged.retain(_ => not rng.chance(loss))
@@ -534,9 +511,8 @@ test "noise and missing rows never reverse an out-and-back move" (
 }
 
 test "backlash doesn't hide a backward pass of a move that comes back faster" {
-  reference = Filming { legs: out_and_back(80, 40), backlash: 0.05 }
-  pass = Filming { ..reference, step: :back }
-  expect aligned(reference.track(), pass.track()).pairs == pass.true_pairs(reference)
+  move = Move.eased(out_and_back(80, 40))
+  expect_true_pairs(film(move, backlash: 0.05), film(move, :back, backlash: 0.05))
 }
 
 type Backlash = Int where 0 <= it <= 15  // in hundredths
@@ -551,10 +527,11 @@ test "a move that retraces its path at another speed is found either way, despit
   // Legs of one length make a move that's the same in both directions, which has its own tests.
   if lengths.0 == lengths.1 { return }
 
-  legs = out_and_back(frames * lengths.0, frames * lengths.1)
-  reference = Filming { legs, handles: handles.0, backlash: F64(backlash) / 100.0 }
-  pass = Filming { ..reference, handles: handles.1, step: each(Step.all), noise: 0.002, seed }
-  expect aligned(reference.track(), pass.track()).pairs == pass.true_pairs(reference)
+  move = Move.eased(out_and_back(frames * lengths.0, frames * lengths.1))
+  lag = F64(backlash) / 100.0
+  reference = film(move, :same, handles.0, backlash: lag)
+  pass = film(move, each(Step.all), handles.1, noise: 0.002, backlash: lag, seed)
+  expect_true_pairs(reference, pass)
 }
 
 test "wherever an uncounted drop falls in a move that retraces its path, the pass isn't turned" (
@@ -567,12 +544,13 @@ test "wherever an uncounted drop falls in a move that retraces its path, the pas
   // A move that's the same in both directions is taken as forward.
   if lengths.0 == lengths.1 and step.time < 0.0 { return }
 
-  var reference = Filming { legs: out_and_back(frames * lengths.0, frames * lengths.1), is_steady }
-  var pass = Filming { ..reference, step }
+  legs = out_and_back(frames * lengths.0, frames * lengths.1)
+  var reference = film(if is_steady { :steady(legs) } else { :eased(legs) })
+  var pass = film(reference.move, step)
   edit culprit = if each(true, false) { reference } else { pass }
-  times = culprit.times()
-  dropped = times[times.size * at / 100]
-  culprit.dropped = [dropped]
+  shot = culprit.count * at / 100
+  culprit.dropped = [shot]
+  dropped = culprit.time_of_shot(shot)
 
   // Where the rig is slow, the gap may be put a few frames from the drop.
   (found, wanted) = (aligned(reference.track(), pass.track()).pairs, pass.true_pairs(reference))
@@ -587,8 +565,9 @@ test "a few frames that differ between the way out and the way back show the dir
   size: DetourLength,
   seed: u64,
 ) {
-  reference = Filming { legs: out_and_back(100, 100), noise: 0.02 }
-  var logged = reference.samples(), pass = Filming { ..reference, step: :back, seed }.samples()
+  move = Move.eased(out_and_back(100, 100))
+  var logged = film(move, noise: 0.02).samples()
+  var pass = film(move, :back, noise: 0.02, seed: seed).samples()
   for time in at..at + size {
     logged[time].position.z += 2
     pass[200 - time].position.z += 2
@@ -598,9 +577,8 @@ test "a few frames that differ between the way out and the way back show the dir
 }
 
 test "backlash of a frame's travel doesn't put a pass a frame out" {
-  reference = Filming { legs: out_and_back(63, 189), backlash: 0.15 }
-  pass = Filming { ..reference, step: :half_back }
-  expect aligned(reference.track(), pass.track()).pairs == pass.true_pairs(reference)
+  move = Move.eased(out_and_back(63, 189))
+  expect_true_pairs(film(move, backlash: 0.15), film(move, :half_back, backlash: 0.15))
 }
 
 // Five units of length are a degree, so an allowance of 0.1 is like a tolerance of 0.5.
@@ -609,8 +587,8 @@ fn angle_for(length: geometry.Length, start: Angle) -> Angle {
 }
 
 // Turns a move along x, y and z into one of pan, tilt and roll.
-fn on_the_spot(samples: [Sample], start: Aim) -> Track {
-  Track(samples.map(sample => Sample {
+fn on_the_spot(shot: Take, start: Aim) -> Track {
+  Track(shot.samples().map(sample => Sample {
     frame: sample.frame,
     position: geometry.Position { x: 100, y: 200, z: 1500 },
     aim: Aim {
@@ -631,49 +609,50 @@ test "a move on the spot is lined up and its drops are found, whatever the toler
   choice: u8,
   seed: u64,
 ) {
-  pass = schedule.of(each(Move.dolly, Move.crane, Move.orbit), noise: 0.05, seed)
-  var kept = pass.samples()
-  kept.remove_range(schedule.count * at / 100, schedule.count * at / 100 + size)
+  reference = film(each(Move.dolly, Move.crane, Move.orbit))
+  pass = schedule.of(reference.move, noise: 0.05, seed).dropping(schedule.count * at / 100, size)
 
   tolerance = tolerances[Int(choice) % tolerances.size]
-  reference = on_the_spot(Take { move: pass.move }.samples(), start)
-  found = aligned(reference, on_the_spot(closed_up(kept), start), tolerance, 0.1).pairs
-  expect found.map(pair => Pair { ..pair, frame: kept[pair.frame].frame }) == true_pairs(pass, kept)
+  found = aligned(on_the_spot(reference, start), on_the_spot(pass, start), tolerance, 0.1)
+  expect found.pairs == pass.true_pairs(reference)
 }
 
 test "a drop in a slow pan is found even if its successors would be within the allowance" {
-  (whole, start) = (Take { move: :creep }.samples(), Aim { pan: 359.7, tilt: 359.9 })
-  kept = whole.filter(sample => not [30, 31, 80].has(sample.frame))
-  (reference, pass) = (on_the_spot(whole, start), on_the_spot(closed_up(kept), start))
-  expect aligned(reference, pass, each(tolerances), 0.1).pairs.map(pair => pair.number)
-    == kept.map(sample => sample.frame)
+  (reference, pass) = (film(:creep), Take { move: :creep, dropped: [30, 31, 80] })
+  start = Aim { pan: 359.7, tilt: 359.9 }
+  found = aligned(on_the_spot(reference, start), on_the_spot(pass, start), each(tolerances), 0.1)
+  expect found.pairs == pass.true_pairs(reference)
 }
 
 test "a steady error that's just allowed in every respect hides no start and no drop" {
-  (move, dropped) = each((Move.creep, -1), (Move.dolly, 60))
-  pass = Take { move, start: 20.0, count: 80 }
-  var kept = pass.samples().filter(sample => sample.frame != dropped)
-  for edit sample in kept {
+  whole = Take { move: :creep, start: 20.0, count: 80 }
+  pass = each(whole, Take { ..whole, move: :dolly, dropped: [60] })
+  var samples = pass.samples()
+  for edit sample in samples {
     sample.position.z = 0.4
     sample.aim = Aim { pan: 0.1, tilt: 359.9, roll: 0.1 }
   }
 
-  found = aligned(Take { move }.track(), Track(closed_up(kept)), allowance: 0.1).pairs
-  expect found.map(pair => Pair { ..pair, frame: kept[pair.frame].frame }) == true_pairs(pass, kept)
+  reference = film(pass.move)
+  found = aligned(reference.track(), Track(samples), allowance: 0.1)
+  expect found.pairs == pass.true_pairs(reference)
 }
 
 // Adds a pan of 0.06 degrees a frame. The take is in millimeters, and is logged to a thousandth of
 // one, which is `micron` in the log's unit.
-fn panning(pass: Take, samples: [Sample], micron: geometry.Length) -> List<Sample> {
-  samples.map(sample => Sample {
+fn panning(pass: Take, micron: geometry.Length) -> Track {
+  times = pass.times()
+  Track(pass.samples().map(sample => Sample {
     frame: sample.frame,
     position: geometry.Position {
       x: micron * (sample.position.x.units / 1000),
       y: micron * (sample.position.y.units / 1000),
       z: micron * (sample.position.z.units / 1000),
     },
-    aim: Aim { pan: angle_for(moves.coordinate(0.3 * pass.time_of(sample.frame)), 358) },
-  })
+    aim: Aim {
+      pan: angle_for(moves.coordinate(0.3 * times[sample.frame - pass.first_frame]), 358),
+    },
+  }))
 }
 
 test "a slow pan shows which way a move out and back ran, in millimeters or meters" (
@@ -690,25 +669,22 @@ test "a drop that noise hides at the turn moves no frame away from the turn" {
 
 fn expect_slow_pan_followed(schedule: Schedule, at: Percent, seed: u64) {
   micron = geometry.Length.units(each(1, 1000))
-  (key, pass) = (Take { move: :out_and_back }, schedule.of(:out_and_back, noise: 0.02, seed))
-  var kept = pass.samples()
-  dropped = kept.remove(schedule.count * at / 100)
-
-  reference = Track(panning(key, key.samples(), micron))
-  found = aligned(reference, Track(closed_up(panning(pass, kept, micron))), micron * 500, 0.1).pairs
-    .map(pair => Pair { ..pair, frame: kept[pair.frame].frame })
+  (reference, dropped) = (film(:out_and_back), schedule.count * at / 100)
+  pass = schedule.of(:out_and_back, noise: 0.02, seed).dropping(dropped)
+  found = aligned(panning(reference, micron), panning(pass, micron), micron * 500, 0.1).pairs
 
   // At the turn only the head moves, and at half speed its jump isn't well above the rig's noise.
-  is_hidden = schedule is :half and (pass.time_of(dropped.frame) - 60.0).abs() <= 4.0
+  is_hidden = schedule is :half and (pass.time_of_shot(dropped) - 60.0).abs() <= 4.0
   unsure = if is_hidden { List.filled_by(9, i => 56 + i) } else { [] }
   expect found.filter(pair => not unsure.has(pair.number))
-    == true_pairs(pass, kept).filter(pair => not unsure.has(pair.number))
+    == pass.true_pairs(reference).filter(pair => not unsure.has(pair.number))
 }
 
 type FramesPerTurn = Int where 12 <= it <= 72
 type TurnCount = Int where 2 <= it <= 6
 type Overrun = Int where -8 <= it <= 40  // how far a pass runs beyond an end of the reference
 
+// A Take has no angles, so this logs a pan at a take's times. The noise is in degrees.
 fn steady_pan(times: [F64], per_turn: FramesPerTurn, noise: F64, seed: u64) -> Track {
   var samples = List<Sample>(), rng = random.new(seed)
   for frame, time in times {
@@ -754,8 +730,8 @@ fn expect_fullest_reading(
   seed: u64,
 ) {
   (length, noise) = (per_turn * turns + 24, if is_noisy { 0.01 } else { 0.0 })
-  var logged = Filming { legs: [Leg { to: 0.0, frames: length }] }.times()
-  whole = Filming { legs: [Leg { to: 0.0, frames: length + overruns.0 + overruns.1 }], step }
+  var logged = film(:steady([Leg { to: 0.0, frames: length }])).times()
+  whole = film(:steady([Leg { to: 0.0, frames: length + overruns.0 + overruns.1 }]), step)
   var shot = whole.times().map(time => time - F64(overruns.0))
 
   // A double-speed frame on the reference's drop is paired with a neighbor, so it isn't drawn.

@@ -1,5 +1,5 @@
 import ./geometry { Coordinate, Position, Tolerance }
-import ./moves { Move, Take }
+import ./moves { StockMove, Take }
 import ./track { Sample }
 
 // Returns the timing that the best reading starts from.
@@ -12,8 +12,8 @@ fn timing_of(reference: Track, pass: Track, tolerance: Tolerance = 0.5) -> Timin
 // The reference's frame n has to be the one that's shot at time n.
 fn expect_true_timing(reference: Take, pass: Take, tolerance: Tolerance = 0.5) {
   found = timing_of(reference.track(), pass.track(), tolerance)
-  for frame in pass.first_frame..pass.first_frame + 12 {
-    time = pass.time_of(frame)
+  for shot in 0..12 {
+    (frame, time) = (pass.first_frame + shot, pass.time_of_shot(shot))
     is_whole = (time - time.round()).abs() < 0.001
     expect found.number_of(frame) == if is_whole { time.round().to_int() } else { none }
   }
@@ -23,7 +23,7 @@ type Lead = Int where -30 <= it <= 30
 type Term = Int where 1 <= it <= 4
 
 test "finds the start, speed and direction of any pass" (
-  move: Move,
+  move: StockMove,
   lead: Lead,
   speed: (Term, Term),
   direction: Direction,
