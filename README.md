@@ -1,24 +1,37 @@
 # lineup
 
-Renumbers the frame folders of repeated camera moves, so that equal numbers show the same camera
-position. It works out each pass's start, speed and direction from the rig's logs. The new sequences
-are hard links, so they take no space, and they have to be on the same disk as the passes.
+A robotic camera can repeat one move several times, with different lighting on each pass. But a pass
+may start early, run backward or go at another speed, so its frame numbers don't match the others'.
 
-Build it with `stet release -o out/lineup`.
+`lineup` is a Linux command that renumbers the passes' frames, so that equal numbers show the same
+camera position. It works out each pass's start, speed and direction from the rig's logs, builds a
+new sequence for each, and reports the frames that are missing or out of place. The sequences are
+hard links, so they take no space, and your own frames are never changed.
 
-## Running it
+It's proved that a frame is chosen for a number only if it was logged within your tolerance of the
+reference's position there. The search that finds the frames' numbers is only tested, and has some
+[limits](#limits). [A later section](#whats-proved-and-whats-only-tested) says just what's proved.
 
-    lineup REFERENCE PASS... --tolerance DISTANCE [--angle-tolerance DEGREES] [--need RANGE]
-           [--out FOLDER]
+## Building it
+
+You need the Stet toolchain. In this folder, these commands build the program and put it on your
+shell's path:
+
+    stet release -o out/lineup
+    export PATH="$PWD/out:$PATH"
+
+## Lining up passes
+
+    lineup REFERENCE PASS... --tolerance DISTANCE [--out FOLDER]
 
 Each pass is a folder of numbered frames, such as `take.0041.exr`, with the rig's log in `rig.csv`.
-The log has the columns `frame`, `x`, `y` and `z`, and any others are ignored, except for angles that
-are compared. The tolerance is the allowed distance, in the log's unit. Without `--out`, it only
-reports. `--log NAME` chooses another name for the logs, and `--extension EXT` picks the frames in
-folders that have several kinds.
+The log needs the columns `frame`, `x`, `y` and `z`. The first pass is the *reference*, and the others
+take its numbers. The tolerance says how far a frame may be from the reference's position, in the
+log's unit. The sequences go in the `--out` folder, which has to be on the same disk as the passes.
+Without `--out`, the program only reports.
 
-This shoots a reference, and a pass that starts early, runs backward at double speed, loses one
-frame and is knocked at another:
+To try it, run this in an empty folder. It makes up a reference, `key`, and a pass, `fill`, that starts
+early, runs backward at double speed, loses one frame and is knocked at another.
 
 ```sh
 mkdir key fill
@@ -28,6 +41,8 @@ for n in $(seq 1 12); do echo $n > fill/f$n.exr; echo $n,$((130 - n * 10)),0,$((
 rm fill/f5.exr
 lineup key fill --tolerance 0.5 --out lined
 ```
+
+It prints this report:
 
 ```text
 key: the reference, 20 frames as 1-20
@@ -40,23 +55,19 @@ shared range: 2-20
 in every sequence: 2-6x2, 10-14x2, 18, 20
 ```
 
-Now `lined/key/key.0002.exr` and `lined/fill/fill.0002.exr` show the same position. The report's
-numbers are the reference's, except that those after "its" are the pass's own. `2-6x2` is every
-second number from 2 to 6.
+Now `lined/key/key.0002.exr` and `lined/fill/fill.0002.exr` show the same position.
 
-A frame file with no bytes, as a full card can leave, is a dropped frame. It's listed as "left out,
-empty", and is never linked or removed. A pass with only empty frames is refused.
+### Reading the report
 
-If a log has frames numbered above its folder's highest frame file, the report says that the log
-outlasts its files, and lists them. The camera may have missed a frame and closed up its numbers, and
-then the links after the drop show the wrong position. They're still built, so check that pass.
+The report's numbers are the reference's, except that those after "its" are the pass's own. `2-6x2`
+means every second number from 2 to 6.
 
-If a pass has frame files numbered above its log's highest row, even empty ones, the report says that
-its files outlast its log, and lists them. The log may count from 0 beside files that count from 1, or
-have missed a row and counted on, so check that pass too. Files below the lowest row get no such line.
-
-The reference has to move. If every row of its log matches its lowest-numbered row, the run is
-refused, with or without `--out`. So a pan on the spot needs `--angle-tolerance`.
+- A *gap* is a number where a pass should have a frame, and has none. The numbers that a faster pass
+  skips aren't gaps.
+- A *stray* is a frame that's too far from the reference's position. It isn't linked, so it leaves a
+  gap.
+- The *shared range* is the part of the move that every sequence covers, though it may have gaps.
+- The last line gives the numbers at which every sequence has a frame.
 
 | Exit code | Meaning |
 |-|-|
@@ -65,7 +76,28 @@ refused, with or without `--out`. So a pan on the spot needs `--angle-tolerance`
 | 2 | An argument or a pass can't be used, the reference doesn't move, or the output folder holds something else. No sequence was built. |
 | 3 | Building or printing failed. Each sequence is whole or missing. Once the cause is mended, running it again finishes the job. |
 
-With `--need`, 0 and 1 go by the needed frames, as the next section says.
+With `--need`, 0 and 1 go by [the needed frames](#checking-the-frames-that-a-cut-needs).
+
+### Logs and frame files
+
+`--log NAME` chooses another name for the logs, and `--extension EXT` picks the frames in folders that
+have several kinds. A log's other columns are ignored, unless they're angles that you ask to
+[compare](#comparing-where-the-camera-points).
+
+A frame file with no bytes, as a full card can leave, is a dropped frame. It's listed as "left out,
+empty", and is never linked or removed. A pass with only empty frames is refused.
+
+If a log has frames numbered above its folder's highest frame file, empty or not, the report says that
+the log outlasts its files, and lists them. The camera may have missed a frame and closed up its
+numbers, and then the links after the drop show the wrong position. They're still built, so check
+that pass.
+
+If a pass has frame files numbered above its log's highest row, even empty ones, the report says that
+its files outlast its log, and lists them. The log may count from 0 beside files that count from 1, or
+have missed a row and counted on, so check that pass too. Files below the lowest row get no such line.
+
+The reference has to move. If every row of its log matches its lowest-numbered row, the run is
+refused, with or without `--out`. So a pan on the spot needs `--angle-tolerance`.
 
 ## Checking the frames that a cut needs
 
@@ -193,7 +225,7 @@ a move by the tolerance.
 - A log is refused if two columns have one name, even in different cases, or if a cell has a stray
   quote. That goes for the columns that are otherwise ignored too.
 
-## How sure it is
+## What's proved and what's only tested
 
 The program first searches the logs to *pair* each pass's frames with the reference's numbers. Then
 it *chooses* the paired frames that will be linked.
@@ -205,7 +237,7 @@ are within the tolerance of each other, a wrong number can get exit code 0 and "
 The proofs start from the logs and the files' names and sizes as they were read, and trust that the
 file numbered N was shot at the log's row for frame N. They don't rule out a panic.
 
-Proved about the sequences:
+### Proved about the sequences
 
 - A frame is chosen for a sequence only if its logged position is within the tolerance of the
   reference's for that number, and each compared angle is within the allowance. Every paired frame
@@ -224,7 +256,7 @@ Proved about the sequences:
 - Every frame's file is chosen, a stray or left out. The strays are exactly the paired frames that
   have a file and don't match.
 
-Proved about the report and the exit code:
+### Proved about the report and the exit code
 
 - The shared range is exactly the numbers that lie between every sequence's first and last frames,
   and the numbers "in every sequence" are exactly those at which each has a frame.
@@ -245,7 +277,9 @@ Proved about the report and the exit code:
   that's lacking is found, with the first pass that lacks it. Reading the range and printing that line
   are only tested.
 
-Proved about the files, provided that the system does what it's asked:
+### Proved about the files
+
+These hold provided that the system does what it's asked.
 
 - Each link is made from a chosen frame's file, and named for that frame's number, with its sign and
   padding. The number can be read back from the name.
@@ -253,23 +287,36 @@ Proved about the files, provided that the system does what it's asked:
 - The program writes no file's contents and replaces no name. All that it removes is its working
   folder, `.lineup-unfinished` in the output folder, with whatever that holds.
 
-Only tested:
+### Only tested
 
-- Reading the command line, logs and file names, and that the command then runs each proved step on
-  them, with your tolerance and allowance. That includes which angles are compared, that none is
-  without the option, and that whole turns don't change how an angle is rounded.
-- That no file with bytes is taken for an empty one, and that a pass with only empty frames is refused.
-- Which frames are paired. That includes finding the start, speed and direction, and drops that are
-  missing from the log too. It also includes finding those beside a knock, opening no gap for a sway,
-  and taking the whole turn that links the most.
-- Which angles a stray's line gives, and the closest pair of a pass whose head had slipped. That
-  search is compared with trying every pair.
-- The report's wording, and that each list is printed on the right line. Random shoots are run
-  through the whole program, and its folders, lists and exit code are compared with how they were shot.
-- That `--need` changes no link and no other line. Random shoots are run with it and without.
-- That with `--out`, exit code 0 or 1 means that every sequence's folder is there. That includes
-  telling whether the output folder already holds what this run would build.
-- Surviving a crash, a power cut or a second run at the same time.
+- Tests cover reading the command line, logs and file names, and check that the command then runs
+  each proved step on them, with your tolerance and allowance. That includes which angles are
+  compared, that none is without the option, and that whole turns don't change how one is rounded.
+- They check that no file with bytes is taken for an empty one, and that a pass with only empty frames
+  is refused.
+- They check which frames are paired. That includes finding the start, speed and direction, finding
+  uncounted drops even beside a knock, opening no gap for a sway, and taking the whole turn that links
+  the most.
+- They check which angles a stray's line gives, and the closest pair of a pass whose head had slipped.
+  That search is compared with trying every pair.
+- They check the report's wording, and that each list is printed on the right line. Random shoots are
+  run through the whole program, and its folders, lists and exit code are compared with how they were
+  shot.
+- Random shoots are run with `--need` and without, to check that it changes no link and no other line.
+- Tests check that with `--out`, exit code 0 or 1 means that every sequence's folder is there. That
+  includes telling whether the output folder already holds what this run would build.
+- Simulations check that the output survives a crash, a power cut or a second run at the same time.
+
+## Speed
 
 Three passes of a 20,000-frame move take about 2 seconds, and of a 200,000-frame move about 20.
 A pan on the spot takes about as long.
+
+## Changing it
+
+NOTES.md has the rules that a change has to keep. Check them with `stet prove --thorough`, and then
+`stet test --thorough --scripts`, which also runs the examples on this page.
+
+In src/, main.stet reads the passes and hands them to lineup.stet. The search begins in align.stet,
+sequence.stet chooses the links, output.stet builds them, and report.stet words the report. The tests
+of the whole command are in main.tests and command/.
