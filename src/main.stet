@@ -151,6 +151,10 @@ fn main() -> u8 {
     return complain(:bad_input, message)
   }
 
+  // The verdict is on the members, so this carries it back to the passes that were read.
+  prove result.members.size == passes.size
+    and every at, pass in passes { result.members[at].pass == pass }
+
   if options.out is some(out) {
     output.build(result, folders, out.path()) catch e {
       return match e {
