@@ -4,13 +4,13 @@ import ./frame_files { FrameFiles }
 import ./runs { is_rising }
 import ./track { Track }
 
-pub data Pass { name: Text, track: track.Track, files: frame_files.FrameFiles }
+pub data Pass { name: Text, track: Track, files: FrameFiles }
 
 // Returns the logged frames that are numbered above every file. They're the only sign of a camera
 // that closed up its numbers after a drop, so that file N is no longer the log's row N.
 pub fn Pass.frames_past_files(self) -> List<Int> {
   claim every frame: Int { result.has(frame) == @is_past_files(frame) }
-  claim runs.is_rising(result)
+  claim is_rising(result)
 
   @track.samples.map(sample => Int(sample.frame)).filter(frame => frame > @files.highest)
 }
@@ -25,7 +25,7 @@ pub spec fn Pass.is_past_files(self, frame: Int) -> Bool {
 // that closed up its numbers, or that counts from lower than the camera does.
 pub fn Pass.frames_past_log(self) -> List<Int> {
   claim every frame: Int { result.has(frame) == @is_past_log(frame) }
-  claim runs.is_rising(result)
+  claim is_rising(result)
 
   // A log with no rows is refused when it's read, but a Track may be empty.
   last_row = @track.samples.last() else return @files.frames()
